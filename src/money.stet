@@ -1,0 +1,46 @@
+// Amounts of money, and how a fee is shared.
+
+pub type Usd = Decimal(2)
+
+// A price, a fee, a minimum or a limit. The upper bound only keeps totals from overflowing.
+pub type Amount = Usd where 0 <= it <= 1_000_000_000
+
+// What's left of someone's limit once their meal is paid for. It's negative if the meal is too
+// dear.
+pub type Room = Usd where -1_000_000_000 <= it <= 1_000_000_000
+
+// Whether people with this much room can share the fee evenly, to within a cent.
+pub fn can_share(fee: Amount, rooms: [Room]) -> Bool {
+  require rooms.size > 0
+
+  base = fee.units / rooms.size
+  odd_cents = fee.units % rooms.size
+  rooms.all(room => room.units >= base) and rooms.count(room => room.units > base) >= odd_cents
+}
+
+// Returns each person's share of the fee. The odd cents go to the first who have room for one.
+pub fn share_fee(fee: Amount, rooms: [Room]) -> List<Amount> {
+  require rooms.size > 0
+  proved require can_share(fee, rooms)
+  claim result.size == rooms.size
+  claim result.sum(share => share.units) == fee.units
+  claim every at, share in result { share <= rooms[at] }
+  claim every a in result {
+    every b in result { a.units - b.units <= 1 }
+  }
+
+  base = fee.units / rooms.size
+  var odd_cents = fee.units % rooms.size, shares = List<Amount>()
+  for at, room in rooms {
+    invariant shares.size == at
+    invariant shares.sum(share => share.units) + odd_cents + base * (rooms.size - at) == fee.units
+    invariant 0 <= odd_cents <= rooms[at..].count(other => other.units > base)
+    invariant every i, share in shares { share <= rooms[i] and base <= share.units <= base + 1 }
+
+    extra = if odd_cents > 0 and room.units > base { 1 } else { 0 }
+    odd_cents -= extra
+    shares.push(Usd.units(base + extra))
+  }
+
+  shares
+}
