@@ -1,0 +1,93 @@
+// Reads the day's file, and turns the names in it into ids.
+import json { Json }
+import unicode { name_key }
+import ./lunch { Lunch, Meal, MealId, Person, Restaurant, RestaurantId }
+import ./money { Amount }
+
+type Name = Text where is_name(it), "must have some text, and no control characters"
+
+data DayFile { restaurants: List<RestaurantEntry>, people: List<PersonEntry> }
+
+data RestaurantEntry { name: Name, minimum: Amount, delivery_fee: Amount, menu: List<DishEntry> }
+
+data DishEntry { dish: Name, price: Amount }
+
+// Each choice is a restaurant's name and a dish's.
+data PersonEntry { name: Name, limit: Amount, choices: List<(Name, Name)> }
+
+DayFile is Json
+
+pub data Invalid { message: Text }
+
+fn is_name(text: Str) -> Bool {
+  not unicode.trim(text).is_empty() and not text.chars.any(char => char.is_unsafe_to_print())
+}
+
+pub fn parse(source: [u8]) -> Lunch {
+  file = json.decode_strict<DayFile>(source) catch e { fail Invalid { message: "{e}" } }
+  var lunch = Lunch { restaurants: [], meals: [], people: [] }
+  var menus = Map<Text, Map<Text, MealId>>()
+  for entry in file.restaurants {
+    if menus.has(name_key(entry.name)) {
+      fail Invalid { message: "two restaurants are named {entry.name}" }
+    }
+
+    menus[name_key(entry.name)] = add_restaurant(edit lunch, entry)
+  }
+
+  var names = Set<Text>()
+  for entry in file.people {
+    if not names.add(name_key(entry.name)) {
+      fail Invalid { message: "two people are named {entry.name}" }
+    }
+
+    lunch.people.push(Person {
+      name: entry.name,
+      limit: entry.limit,
+      choices: find_choices(menus, entry),
+    })
+  }
+
+  lunch
+}
+
+// Returns the restaurant's meals, by the keys of their names.
+fn add_restaurant(edit lunch: Lunch, entry: RestaurantEntry) -> Map<Text, MealId> {
+  restaurant = RestaurantId(lunch.restaurants.size)
+  lunch.restaurants.push(Restaurant {
+    name: entry.name,
+    minimum: entry.minimum,
+    delivery_fee: entry.delivery_fee,
+  })
+
+  var menu = Map<Text, MealId>()
+  for item in entry.menu {
+    if menu.has(name_key(item.dish)) {
+      fail Invalid { message: "{entry.name} has {item.dish} on its menu twice" }
+    }
+
+    menu[name_key(item.dish)] = MealId(lunch.meals.size)
+    lunch.meals.push(Meal { restaurant, dish: item.dish, price: item.price })
+  }
+
+  menu
+}
+
+fn find_choices(menus: Map<Text, Map<Text, MealId>>, person: PersonEntry) -> List<MealId> {
+  var choices = Set<MealId>()
+  for (restaurant, dish) in person.choices {
+    menu = menus.get(name_key(restaurant)) else fail Invalid {
+      message: "{person.name} lists {restaurant}, which isn't one of the restaurants",
+    }
+
+    meal = menu.get(name_key(dish)) else fail Invalid {
+      message: "{person.name} lists {dish}, which isn't on the menu at {restaurant}",
+    }
+
+    if not choices.add(meal) {
+      fail Invalid { message: "{person.name} lists {dish} from {restaurant} twice" }
+    }
+  }
+
+  choices.keys()
+}

@@ -1,0 +1,16 @@
+// What's known before any kitchen is called: the menus, and what everyone would like.
+import ./money { Amount }
+
+pub data Lunch { restaurants: List<Restaurant>, meals: List<Meal>, people: List<Person> }
+
+pub type RestaurantId = index of Lunch.restaurants
+pub type MealId = index of Lunch.meals
+pub type PersonId = index of Lunch.people
+
+// The minimum is on the food alone, before the fee.
+pub data Restaurant { name: Text, minimum: Amount, delivery_fee: Amount }
+
+pub data Meal { restaurant: RestaurantId, dish: Text, price: Amount }
+
+// The choices are ranked, with the favorite first.
+pub data Person { name: Text, limit: Amount, choices: List<MealId> }
