@@ -1,0 +1,149 @@
+// The record of every order that a kitchen may have been asked to confirm. Only this module can
+// make an Order, so whatever the planner proposes and whatever the kitchens do, the claims on Book
+// hold of all that's ordered and billed.
+import ./cart { Cart, Pick }
+import ./lunch { Lunch, MealId, PersonId, RestaurantId }
+import ./money { Amount, Usd }
+
+// One person's bill.
+pub data Line { person: PersonId, meal: MealId, price: Amount, fee_share: Amount }
+
+pub fn Line.total(self) -> Usd { @price + @fee_share }
+
+pub type Status =
+  | pending  // The kitchen may or may not have confirmed it.
+  | confirmed
+  | void  // The kitchen has promised never to confirm it.
+
+pub type Order {
+  pub readonly number: Size,  // its position in the book
+  pub readonly restaurant: RestaurantId,
+  pub readonly lines: List<Line>,
+  pub readonly status: Status = :pending,
+}
+
+pub type Book { pub readonly lunch: Lunch, pub readonly orders: List<Order> = [] }
+  // Nobody is in two orders that could both be confirmed.
+  claim every i, first in @orders {
+    every j, second in @orders {
+      if i != j and first.status != :void and second.status != :void {
+        every a in first.lines {
+          every b in second.lines { a.person != b.person }
+        }
+      }
+    }
+  }
+  claim every order in @orders { is_fair(@lunch, order.restaurant, order.lines) }
+
+spec fn is_fair(lunch: Lunch, id: RestaurantId, lines: [Line]) -> Bool {
+  restaurant = lunch.restaurants.get(Int(id)) else return false
+  lines.sum(line => line.fee_share.units) == restaurant.delivery_fee.units
+    and lines.sum(line => line.price) >= restaurant.minimum
+    and every line in lines { is_fair_line(lunch, id, line) }
+    and every i, a in lines {
+      every j, b in lines { i == j or a.person != b.person }
+    }
+}
+
+spec fn is_fair_line(lunch: Lunch, restaurant: RestaurantId, line: Line) -> Bool {
+  person = lunch.people.get(Int(line.person)) else return false
+  meal = lunch.meals.get(Int(line.meal)) else return false
+  person.choices.has(line.meal)
+    and meal.restaurant == restaurant
+    and line.price == meal.price
+    and line.price + line.fee_share <= person.limit
+}
+
+pub type Refusal = empty | unlisted_meal | double_booked | unfit(cart.Problem)
+
+pub fn Book.new(take lunch: Lunch) -> Book { Book { lunch } }
+
+pub fn Order.picks(self) -> List<Pick> {
+  @lines.map(line => Pick { person: line.person, meal: line.meal })
+}
+
+// Whether this person is in an order that is confirmed, or could be.
+pub fn Book.is_booked(self, person: PersonId) -> Bool {
+  @orders.any(order => order.status != :void and order.lines.any(line => line.person == person))
+}
+
+// Enters the cart as a pending order. This comes before the kitchen is asked, because from then on
+// it may confirm at any time, whether or not its answer arrives.
+pub fn Book.place(edit self, proposed: Cart) -> Order {
+  claim identical(@lunch, old @lunch)
+  claim if succeeds {
+    @orders == old @orders + [result] and result.status == :pending
+  } else {
+    @orders == old @orders
+  }
+
+  if proposed.picks.any(pick => @is_booked(pick.person)) { fail Refusal.double_booked }
+  order = Order {
+    number: @orders.size,
+    restaurant: proposed.restaurant,
+    lines: bill(@lunch, proposed),
+  }
+
+  @orders.push(order)
+  order
+}
+
+// Records the kitchen's last word on a pending order.
+pub fn Book.settle(edit self, number: Size, status: Status) {
+  require number < @orders.size and @orders[number].status == :pending
+  claim identical(@lunch, old @lunch) and @orders.size == old @orders.size
+  claim every at, order in old @orders {
+    @orders[at] == if at == number { Order { ..order, status } } else { order }
+  }
+
+  @orders[number].status = status
+}
+
+fn bill(lunch: Lunch, proposed: Cart) -> List<Line> {
+  claim if succeeds { is_fair(lunch, proposed.restaurant, result) }
+  claim if succeeds {
+    result.size == proposed.picks.size and every at, pick in proposed.picks {
+      result[at].person == pick.person and result[at].meal == pick.meal
+    }
+  }
+
+  picks = proposed.picks
+  if picks.is_empty() { fail Refusal.empty }
+  if has_someone_twice(picks) { fail Refusal.double_booked }
+  if not picks.all(
+    pick => pick.person.choices.has(pick.meal) and pick.meal.restaurant == proposed.restaurant
+  ) {
+    fail Refusal.unlisted_meal
+  }
+
+  if proposed.problem(lunch) is some(problem) { fail Refusal.unfit(problem) }
+
+  shares = money.share_fee(proposed.restaurant.delivery_fee, proposed.rooms(lunch))
+  var lines = List<Line>()
+  for at, pick in picks {
+    invariant lines.size == at
+    invariant lines.sum(line => line.fee_share.units) == shares[..at].sum(share => share.units)
+    invariant lines.sum(line => line.price) == picks[..at].sum(done => lunch.meals[done.meal].price)
+
+    lines.push(Line {
+      person: pick.person,
+      meal: pick.meal,
+      price: pick.meal.price,
+      fee_share: shares[at],
+    })
+  }
+
+  lines
+}
+
+fn has_someone_twice(picks: [Pick]) -> Bool {
+  claim result == any i, a in picks {
+    any j, b in picks { i != j and a.person == b.person }
+  }
+
+  for at, pick in picks {
+    if picks[..at].any(earlier => earlier.person == pick.person) { return true }
+  }
+
+  false
+}
