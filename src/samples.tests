@@ -1,7 +1,7 @@
 // Lunches for the other tests to use.
 import ./cart { Cart, Pick }
 import ./lunch { Lunch, Meal, MealId, Person, PersonId, Restaurant, RestaurantId }
-import ./money { Amount }
+import ./money { Amount, Usd }
 
 pub const thai = RestaurantId(0)
 pub const deli = RestaurantId(1)
@@ -15,8 +15,8 @@ pub const taco = MealId(4)
 
 const names: List<Text> = ["Ann", "Bo", "Cy", "Di", "Ed", "Flo"]
 
-// Three restaurants, and a person for each limit and list of choices. Thai needs two people, Deli
-// needs two unless both have soup, and Stall will serve one.
+// Three restaurants, and a person for each limit and list of choices. Thai and Deli each need
+// two people, though two soups are too little, and Stall will serve one.
 pub fn lunch_for(people: [(Amount, List<MealId>)]) -> Lunch {
   Lunch {
     restaurants: [
@@ -41,4 +41,40 @@ pub fn lunch_for(people: [(Amount, List<MealId>)]) -> Lunch {
 
 pub fn cart_of(restaurant: RestaurantId, picks: [(Size, MealId)]) -> Cart {
   Cart { restaurant, picks: picks.map(((person, meal)) => Pick { person: PersonId(person), meal }) }
+}
+
+// A generated lunch. Its numbers are small and close together, so that minimums, limits and odd
+// cents often decide what happens.
+pub data Sketch { restaurants: [RestaurantSketch; 3], people: List<PersonSketch> }
+  where people.size <= 12
+
+pub data RestaurantSketch { minimum: Digit, fee: Digit, prices: [Digit; 2] }
+pub data PersonSketch { limit: Digit, choices: [MealNumber; 3] }
+pub type Digit = Int where 0 <= it <= 9
+pub type MealNumber = Int where 0 <= it < 6
+
+pub fn Sketch.lunch(self) -> Lunch {
+  var lunch = Lunch { restaurants: [], meals: [], people: [] }
+  for at, sketch in @restaurants {
+    lunch.restaurants.push(Restaurant {
+      name: "R{at}",
+      minimum: Usd.units(sketch.minimum * 2),
+      delivery_fee: Usd.units(sketch.fee),
+    })
+
+    for price in sketch.prices {
+      lunch.meals.push(Meal {
+        restaurant: RestaurantId(at),
+        dish: "M{lunch.meals.size}",
+        price: Usd.units(price),
+      })
+    }
+  }
+
+  for at, sketch in @people {
+    choices = Set.of(sketch.choices.map(number => MealId(number))).keys()
+    lunch.people.push(Person { name: "P{at}", limit: Usd.units(sketch.limit + 3), choices })
+  }
+
+  lunch
 }

@@ -1,0 +1,80 @@
+// Groups people into carts that are fit to order. It looks for a good plan, not the best one.
+import ./cart { Cart, Pick }
+import ./lunch { Lunch, MealId, PersonId, RestaurantId }
+
+// How many portions are left of each meal that's known to be scarce.
+pub type Portions = Map<MealId, Size>
+
+// A cart for each restaurant, which is empty if nothing is wanted from it.
+pub type Plan = SideTable<RestaurantId, Cart>
+
+type Draft { carts: Plan, meals: SideTable<PersonId, MealId?>, portions: Portions }
+
+// People who have to leave a cart, and whether they've run out of choices.
+data Departure { picks: List<Pick>, goes_hungry: Bool }
+
+// Starts everyone at their first choice, and moves people down their lists until every cart is fit.
+// Scarce portions go to those who come first in `hungry`.
+pub fn plan(lunch: Lunch, hungry: [PersonId], portions: Portions) -> Plan {
+  var draft = Draft.new(lunch, portions)
+  for person in hungry { draft.seat(lunch, person, draft.next_choice(lunch, person)) }
+
+  while draft.next_departure(lunch) is some(departure) {
+    for pick in departure.picks {
+      draft.seat(lunch, pick.person, draft.next_choice(lunch, pick.person))
+    }
+  }
+
+  // The same people with the same meals then make equal carts, however they got there.
+  for edit planned in draft.carts.items { planned.picks.sort_by(pick => pick.person) }
+  draft.carts
+}
+
+fn Draft.new(lunch: Lunch, portions: Portions) -> Draft {
+  var carts = SideTable<RestaurantId, Cart>.new()
+  for restaurant: RestaurantId, _ in lunch.restaurants { carts.push(Cart { restaurant }) }
+  Draft { carts, meals: SideTable<PersonId, MealId?>.filled(lunch.people, none), portions }
+}
+
+// Gives the person this meal, or no meal, in place of the one that they had.
+fn Draft.seat(edit self, lunch: Lunch, person: PersonId, choice: MealId?) {
+  if replace(edit @meals[person], choice) is some(had) {
+    @carts[had.restaurant].picks.retain(pick => pick.person != person)
+    if edit @portions.get(had) is some(left) { left += 1 }
+  }
+
+  if choice is some(meal) {
+    @carts[meal.restaurant].picks.push(Pick { person, meal })
+    if edit @portions.get(meal) is some(left) { left -= 1 }
+  }
+}
+
+fn Draft.is_available(self, lunch: Lunch, pick: Pick) -> Bool {
+  @portions.get(pick.meal) != 0 and pick.room(lunch) >= 0
+}
+
+// The best available meal below the one that this person has, or the best of all if they have none.
+fn Draft.next_choice(self, lunch: Lunch, person: PersonId) -> MealId? {
+  from = if @meals[person] is some(meal) { person.rank(lunch, meal) + 1 } else { 0 }
+  person.choices[from..].first_where(meal => @is_available(lunch, Pick { person, meal }))
+}
+
+// Carts are broken up one at a time, since those who leave one may rescue another. The first to go
+// is the one that disturbs the fewest people, but leaving anyone hungry is put off until last.
+fn Draft.next_departure(self, lunch: Lunch) -> Departure? {
+  departures = @carts.items.filter_map(planned => @departure_from(lunch, planned))
+  departures.min_by(departure => (departure.goes_hungry, departure.picks.size))
+}
+
+fn Draft.departure_from(self, lunch: Lunch, planned: Cart) -> Departure? {
+  leaving: List<Pick> = match try planned.problem(lunch) {
+    :under_minimum => planned.picks
+    :over_limit => [
+      planned.picks.min_by(pick => pick.room(lunch)) else panic("an empty cart has no problem"),
+    ]
+  }
+
+  movable = leaving.filter(pick => @next_choice(lunch, pick.person) is not none)
+  if movable.is_empty() { return Departure { picks: leaving, goes_hungry: true } }
+  Departure { picks: movable, goes_hungry: false }
+}

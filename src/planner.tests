@@ -1,0 +1,95 @@
+import ./samples { Digit, MealNumber, Sketch, curry, lunch_for, noodles, soup, taco, wrap }
+
+fn everyone(lunch: Lunch) -> List<PersonId> {
+  List.filled_by(lunch.people.size, at => PersonId(at))
+}
+
+// Each person's meal in the plan.
+fn planned_meals(lunch: Lunch, portions: Portions) -> List<MealId?> {
+  var meals = List<MealId?>.filled(lunch.people.size, none)
+  for planned in plan(lunch, everyone(lunch), portions).items {
+    for pick in planned.picks {
+      expect meals[Int(pick.person)] is none and pick.meal.restaurant == planned.restaurant
+      meals[Int(pick.person)] = pick.meal
+    }
+  }
+
+  meals
+}
+
+fn dishes(lunch: Lunch, portions: [(MealId, Size)] = []) -> Text {
+  planned_meals(lunch, Map.of_pairs(portions))
+    .map(choice => if choice is some(meal) { meal.dish } else { "-" })
+    .join(" ")
+}
+
+test "everyone gets their first choice if they can" {
+  expect dishes(lunch_for([(20, [curry, taco]), (20, [noodles, taco])])) == "Curry Noodles"
+  expect dishes(lunch_for([(20, [])])) == "-"
+  expect dishes(lunch_for([])) == ""
+}
+
+test "a sold-out dish drops a cart below its minimum" {
+  lunch = lunch_for([(20, [curry, taco]), (20, [noodles, taco])])
+  expect dishes(lunch, [(curry, 0)]) == "Taco Taco"
+}
+
+test "a sold-out dish raises the shares, which moves one person after another" {
+  lunch = lunch_for([
+    (20, [noodles, taco]),
+    (13.20, [curry, wrap]),  // can pay a fifth of the fee
+    (13.50, [curry, wrap]),  // can pay a quarter
+    (15, [curry]),
+    (15, [curry]),
+  ])
+  expect dishes(lunch) == "Noodles Curry Curry Curry Curry"
+  expect dishes(lunch, [(noodles, 0)]) == "Taco Wrap Wrap Curry Curry"
+}
+
+test "the last portions go to those who signed up first" {
+  lunch = lunch_for([(20, [curry, noodles]), (20, [curry, noodles]), (20, [curry])])
+  expect dishes(lunch, [(curry, 1)]) == "Curry Noodles -"
+}
+
+test "two carts below their minimums merge, and don't swap" {
+  expect dishes(lunch_for([(20, [curry, wrap]), (20, [wrap, curry])])) == "Wrap Wrap"
+}
+
+test "someone with another choice moves before someone with none" {
+  expect dishes(lunch_for([(20, [curry]), (20, [wrap, curry, taco])])) == "Curry Curry"
+  expect dishes(lunch_for([(20, [soup]), (20, [soup, wrap])])) == "Soup Wrap"
+}
+
+// Whether these meals could be ordered, worked out from the spec with none of the program's rules.
+fn is_allowed(lunch: Lunch, portions: Portions, meals: [MealId?]) -> Bool {
+  if portions.any((meal, left) => meals.count(other => other == meal) > left) { return false }
+  for id: RestaurantId, restaurant in lunch.restaurants {
+    var food = 0, spare_cents = List<Int>()
+    for at, person in lunch.people {
+      meal = meals[at] else continue
+      if not person.choices.has(meal) { return false }
+      if meal.restaurant != id { continue }
+      food += meal.price.units
+      spare_cents.push(person.limit.units - meal.price.units)
+    }
+
+    if spare_cents.is_empty() { continue }
+
+    // Deals the fee out a cent at a time, starting with whoever has the most to spare.
+    spare_cents.sort_by(cents => -cents)
+    for cent in 0..restaurant.delivery_fee.units { spare_cents[cent % spare_cents.size] -= 1 }
+    if food < restaurant.minimum.units or spare_cents.any(cents => cents < 0) { return false }
+  }
+
+  true
+}
+
+fn portions_of(scarce: [(MealNumber, Digit)]) -> Portions {
+  Map.of(scarce, ((meal, left)) => (MealId(meal), Size(left)))
+}
+
+test "every plan could be ordered" (sketch: Sketch, scarce: [(MealNumber, Digit); 3]) {
+  lunch = sketch.lunch()
+  portions = portions_of(scarce)
+  expect is_allowed(lunch, portions, planned_meals(lunch, portions))
+}
