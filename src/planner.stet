@@ -14,7 +14,8 @@ type Draft { carts: Plan, meals: SideTable<PersonId, MealId?>, portions: Portion
 data Departure { picks: List<Pick>, goes_hungry: Bool }
 
 // Starts everyone at their first choice, and moves people down their lists until every cart is fit.
-// Scarce portions go to those who come first in `hungry`.
+// Then it moves them back up wherever that has become possible. Scarce portions are offered in the
+// order of `hungry`.
 pub fn plan(lunch: Lunch, hungry: [PersonId], portions: Portions) -> Plan {
   var draft = Draft.new(lunch, portions)
   for person in hungry { draft.seat(lunch, person, draft.next_choice(lunch, person)) }
@@ -24,6 +25,8 @@ pub fn plan(lunch: Lunch, hungry: [PersonId], portions: Portions) -> Plan {
       draft.seat(lunch, pick.person, draft.next_choice(lunch, pick.person))
     }
   }
+
+  while draft.move_people_up(lunch, hungry) {}
 
   // The same people with the same meals then make equal carts, however they got there.
   for edit planned in draft.carts.items { planned.picks.sort_by(pick => pick.person) }
@@ -77,4 +80,67 @@ fn Draft.departure_from(self, lunch: Lunch, planned: Cart) -> Departure? {
   movable = leaving.filter(pick => @next_choice(lunch, pick.person) is not none)
   if movable.is_empty() { return Departure { picks: leaving, goes_hungry: true } }
   Departure { picks: movable, goes_hungry: false }
+}
+
+// Someone who left a cart early may fit in it now that others have joined, and people who tried a
+// restaurant one at a time may reach its minimum together. Returns whether anyone moved.
+fn Draft.move_people_up(edit self, lunch: Lunch, hungry: [PersonId]) -> Bool {
+  var has_moved = false
+  for restaurant: RestaurantId, _ in lunch.restaurants {
+    if @improved_at(lunch, hungry, restaurant) is some(better) {
+      self = better
+      has_moved = true
+    }
+  }
+
+  has_moved
+}
+
+// A draft in which some people have a better meal from this restaurant, and nobody has a worse one.
+// It tries all who'd like one, and drops their wishes one by one until the cart is fit.
+fn Draft.improved_at(self, lunch: Lunch, hungry: [PersonId], restaurant: RestaurantId) -> Draft? {
+  var wishes = hungry.flat_map(person => @wishes(lunch, person, restaurant))
+  while not wishes.is_empty() {
+    var trial = copy self
+    granted = trial.grant(lunch, wishes)
+    if granted.is_empty() { return none }
+
+    problem = trial.carts[restaurant].problem(lunch) else return trial
+    dropped = try match problem {
+      :over_limit => granted.min_by(pick => pick.room(lunch))
+      // Another dish on this person's list may cost more.
+      :under_minimum =>
+        granted.first_where(pick => wishes.count(wish => wish.person == pick.person) > 1)
+    }
+
+    wishes.retain(wish => wish != dropped)
+  }
+
+  none
+}
+
+// The meals from this restaurant that the person would rather have, best first.
+fn Draft.wishes(self, lunch: Lunch, person: PersonId, restaurant: RestaurantId) -> List<Pick> {
+  rank = if @meals[person] is some(meal) { person.rank(lunch, meal) } else { person.choices.size }
+  person.choices[..rank]
+    .filter(meal => meal.restaurant == restaurant)
+    .map(meal => Pick { person, meal })
+}
+
+// Grants each person's first available wish, unless the cart that they'd leave depends on them.
+fn Draft.grant(edit self, lunch: Lunch, wishes: [Pick]) -> List<Pick> {
+  var granted = List<Pick>()
+  for wish in wishes {
+    if granted.last()?.person == wish.person or not @is_available(lunch, wish) { continue }
+
+    previous = @meals[wish.person]
+    @seat(lunch, wish.person, wish.meal)
+    if previous is some(meal) and @carts[meal.restaurant].problem(lunch) is not none {
+      @seat(lunch, wish.person, previous)
+    } else {
+      granted.push(wish)
+    }
+  }
+
+  granted
 }

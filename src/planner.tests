@@ -60,6 +60,20 @@ test "someone with another choice moves before someone with none" {
   expect dishes(lunch_for([(20, [soup]), (20, [soup, wrap])])) == "Soup Wrap"
 }
 
+test "someone who couldn't pay their share comes back once the cart has grown" {
+  lunch = lunch_for([(13.50, [curry, taco]), (20, [curry]), (20, [curry]), (20, [wrap, curry])])
+  expect dishes(lunch) == "Curry Curry Curry Curry"
+}
+
+test "a portion that's given up goes to the next person who wants it" {
+  lunch = lunch_for([(12, [curry, taco]), (20, [curry, noodles]), (20, [noodles])])
+  expect dishes(lunch, [(curry, 1)]) == "Taco Curry Noodles"
+}
+
+test "people who failed apart order together" {
+  expect dishes(lunch_for([(20, [curry, soup]), (20, [soup, curry])])) == "Curry Curry"
+}
+
 // Whether these meals could be ordered, worked out from the spec with none of the program's rules.
 fn is_allowed(lunch: Lunch, portions: Portions, meals: [MealId?]) -> Bool {
   if portions.any((meal, left) => meals.count(other => other == meal) > left) { return false }
@@ -92,4 +106,21 @@ test "every plan could be ordered" (sketch: Sketch, scarce: [(MealNumber, Digit)
   lunch = sketch.lunch()
   portions = portions_of(scarce)
   expect is_allowed(lunch, portions, planned_meals(lunch, portions))
+}
+
+test "nobody could have a better meal while everyone else keeps theirs" (
+  sketch: Sketch,
+  scarce: [(MealNumber, Digit); 3],
+) {
+  lunch = sketch.lunch()
+  portions = portions_of(scarce)
+  meals = planned_meals(lunch, portions)
+  for at, person in lunch.people {
+    for better in person.choices {
+      if meals[at] == better { break }
+      var changed = copy meals
+      changed[at] = better
+      expect not is_allowed(lunch, portions, changed)
+    }
+  }
 }
