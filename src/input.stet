@@ -3,19 +3,30 @@ import json { Json }
 import unicode { name_key }
 import ./lunch { Lunch, Meal, MealId, Person, Restaurant, RestaurantId }
 import ./money { Amount }
+import ./stand_ins { Behavior, Setup }
 
 type Name = Text where is_name(it), "must have some text, and no control characters"
 
 data DayFile { restaurants: List<RestaurantEntry>, people: List<PersonEntry> }
 
-data RestaurantEntry { name: Name, minimum: Amount, delivery_fee: Amount, menu: List<DishEntry> }
+data RestaurantEntry {
+  name: Name,
+  minimum: Amount,
+  delivery_fee: Amount,
+  menu: List<DishEntry>,
+  delay_ms: Size = 0,
+  behavior: Behavior = :reliable,
+}
 
-data DishEntry { dish: Name, price: Amount }
+data DishEntry { dish: Name, price: Amount, stock: Size? }
 
 // Each choice is a restaurant's name and a dish's.
 data PersonEntry { name: Name, limit: Amount, choices: List<(Name, Name)> }
 
 DayFile is Json
+
+// What the worker is told, and apart from it, how each restaurant's stand-in kitchen will act.
+pub data Day { lunch: Lunch, setups: List<Setup> }
 
 pub data Invalid { message: Text }
 
@@ -23,16 +34,16 @@ fn is_name(text: Str) -> Bool {
   not unicode.trim(text).is_empty() and not text.chars.any(char => char.is_unsafe_to_print())
 }
 
-pub fn parse(source: [u8]) -> Lunch {
+pub fn parse(source: [u8]) -> Day {
   file = json.decode_strict<DayFile>(source) catch e { fail Invalid { message: "{e}" } }
-  var lunch = Lunch { restaurants: [], meals: [], people: [] }
+  var day = Day { lunch: Lunch { restaurants: [], meals: [], people: [] }, setups: [] }
   var menus = Map<Text, Map<Text, MealId>>()
   for entry in file.restaurants {
     if menus.has(name_key(entry.name)) {
       fail Invalid { message: "two restaurants are named {entry.name}" }
     }
 
-    menus[name_key(entry.name)] = add_restaurant(edit lunch, entry)
+    menus[name_key(entry.name)] = add_restaurant(edit day, entry)
   }
 
   var names = Set<Text>()
@@ -41,35 +52,39 @@ pub fn parse(source: [u8]) -> Lunch {
       fail Invalid { message: "two people are named {entry.name}" }
     }
 
-    lunch.people.push(Person {
+    day.lunch.people.push(Person {
       name: entry.name,
       limit: entry.limit,
       choices: find_choices(menus, entry),
     })
   }
 
-  lunch
+  day
 }
 
 // Returns the restaurant's meals, by the keys of their names.
-fn add_restaurant(edit lunch: Lunch, entry: RestaurantEntry) -> Map<Text, MealId> {
-  restaurant = RestaurantId(lunch.restaurants.size)
-  lunch.restaurants.push(Restaurant {
+fn add_restaurant(edit day: Day, entry: RestaurantEntry) -> Map<Text, MealId> {
+  restaurant = RestaurantId(day.lunch.restaurants.size)
+  day.lunch.restaurants.push(Restaurant {
     name: entry.name,
     minimum: entry.minimum,
     delivery_fee: entry.delivery_fee,
   })
 
+  var setup = Setup { delay: Duration.from_ms(entry.delay_ms), behavior: entry.behavior }
   var menu = Map<Text, MealId>()
   for item in entry.menu {
     if menu.has(name_key(item.dish)) {
       fail Invalid { message: "{entry.name} has {item.dish} on its menu twice" }
     }
 
-    menu[name_key(item.dish)] = MealId(lunch.meals.size)
-    lunch.meals.push(Meal { restaurant, dish: item.dish, price: item.price })
+    meal = MealId(day.lunch.meals.size)
+    day.lunch.meals.push(Meal { restaurant, dish: item.dish, price: item.price })
+    menu[name_key(item.dish)] = meal
+    if item.stock is some(left) { setup.stock[meal] = left }
   }
 
+  day.setups.push(setup)
   menu
 }
 

@@ -11,10 +11,20 @@ fn complaint(restaurants: Str, people: Str) -> Text {
 }
 
 test "names become ids, whatever their case, and choices keep their order" {
-  lunch = parse(file(deli, ann))
+  lunch = parse(file(deli, ann)).lunch
   expect lunch.restaurants == [Restaurant { name: "Deli", minimum: 20, delivery_fee: 3.50 }]
   expect lunch.meals[MealId(0)] == Meal { restaurant: RestaurantId(0), dish: "Soup", price: 6.25 }
   expect lunch.people == [Person { name: "Ann", limit: 12, choices: [MealId(1), MealId(0)] }]
+}
+
+test "a kitchen is quick, reliable and fully stocked unless the file says otherwise" {
+  expect parse(file(deli, "")).setups == [Setup {}]
+
+  troubled = deli
+    .replace(`"price":9`, `"price":9,"stock":2`)
+    .replace(`"menu"`, `"delay_ms":250,"behavior":"flaky","menu"`)
+  expect parse(file(troubled, "")).setups
+    == [Setup { stock: Map.of_pairs([(MealId(1), Size(2))]), delay: 250ms, behavior: :flaky }]
 }
 
 test "a name can't be used twice" {
@@ -48,6 +58,6 @@ test "a damaged file never gives a choice that isn't a meal" (position: u16, new
   var source = file(deli, ann).into_bytes()
   at = Int(position) % source.size
   if new_byte is some(byte) { source[at] = byte } else { source.truncate(at) }
-  lunch = parse(source) catch _ { return }
+  lunch = (parse(source) catch _ { return }).lunch
   expect lunch.people.all(person => person.choices.all(meal => Int(meal) < lunch.meals.size))
 }

@@ -1,0 +1,91 @@
+// Kitchens that live in this process, and are as slow and unreliable as the day's file says.
+import tasks
+import ./book { Order }
+import ./cart { Cart }
+import ./kitchens { Kitchens, Ticket }
+import ./lunch { RestaurantId }
+import ./pantry { Pantry }
+import ./planner { Portions }
+
+pub type Behavior =
+  | reliable
+  | closed      // declines every hold
+  | backs_out   // holds a cart, and then declines to confirm it
+  | flaky       // does as it's asked, but every second answer is lost
+  | silent      // does as it's asked, but every answer is lost
+  | goes_quiet  // confirms an order, and is silent from then on
+
+// The stock is the kitchen's secret. The worker only learns of it by asking for too much.
+pub data Setup { stock: Portions = Map(), delay: Duration = 0s, behavior: Behavior = :reliable }
+
+type Kitchen { pantry: Pantry, delay: Duration, behavior: Behavior, answer_count: Size = 0 }
+
+pub type Street { kitchens: SideTable<RestaurantId, Kitchen> }
+
+// A shared value's methods can't wait, so the kitchens' state is behind this port, and StandIns
+// does the waiting. Provide them both.
+pub shared port Counter = Street { hold, confirm, release, answer_delay }
+
+pub data StandIns {}
+
+pub StandIns is Kitchens {
+  fn hold(self, ticket: Ticket, cart: Cart) -> Kitchens.hold {
+    answer = Counter.hold(ticket, cart)
+    if answer_arrives(cart.restaurant) { answer } else { :timed_out }
+  }
+
+  fn confirm(self, ticket: Ticket, order: Order) -> Kitchens.confirm {
+    answer = Counter.confirm(ticket, order)
+    if answer_arrives(order.restaurant) { answer } else { :timed_out }
+  }
+
+  fn release(self, ticket: Ticket, restaurant: RestaurantId) -> Kitchens.release {
+    answer = Counter.release(ticket, restaurant)
+    if answer_arrives(restaurant) { answer } else { :timed_out }
+  }
+}
+
+// Waits out the kitchen's delay, and returns false if the caller gave up first.
+fn answer_arrives(restaurant: RestaurantId) -> Bool {
+  tasks.sleep(Counter.answer_delay(restaurant)) is :woke
+}
+
+// Takes a setup for each restaurant, in order.
+pub fn Street.new(setups: [Setup]) -> Street {
+  items = setups.map(setup => Kitchen {
+    pantry: Pantry.new(setup.stock),
+    delay: setup.delay,
+    behavior: setup.behavior,
+  })
+
+  Street { kitchens: SideTable { items } }
+}
+
+fn Street.hold(edit self, ticket: Ticket, cart: Cart) -> Kitchens.hold {
+  edit kitchen = @kitchens[cart.restaurant]
+  if kitchen.behavior is :closed { :declined } else { kitchen.pantry.hold(ticket, cart.picks) }
+}
+
+fn Street.confirm(edit self, ticket: Ticket, order: Order) -> Kitchens.confirm {
+  edit kitchen = @kitchens[order.restaurant]
+  if kitchen.behavior is :backs_out { return :declined }
+  kitchen.pantry.confirm(ticket, order.picks())
+}
+
+fn Street.release(edit self, ticket: Ticket, restaurant: RestaurantId) -> Kitchens.release {
+  @kitchens[restaurant].pantry.release(ticket)
+}
+
+// How long the kitchen's next answer takes, which is forever if it's lost.
+fn Street.answer_delay(edit self, restaurant: RestaurantId) -> Duration {
+  edit kitchen = @kitchens[restaurant]
+  kitchen.answer_count += 1
+  is_lost = match kitchen.behavior {
+    :reliable | :closed | :backs_out => false
+    :flaky => kitchen.answer_count % 2 == 0
+    :silent => true
+    :goes_quiet => not kitchen.pantry.confirmed.is_empty()
+  }
+
+  if is_lost { forever } else { kitchen.delay }
+}
