@@ -67,6 +67,19 @@ pub fn Book.is_booked(self, person: PersonId) -> Bool {
   @orders.any(order => order.status != :void and order.lines.any(line => line.person == person))
 }
 
+pub fn Book.unbooked_people(self) -> List<PersonId> {
+  @lunch.everyone().filter(person => not @is_booked(person))
+}
+
+// How many of this meal are in orders that are confirmed, or could be.
+pub fn Book.portions_booked(self, meal: MealId) -> Int {
+  @orders.sum(order => if order.status is :void {
+    0
+  } else {
+    order.lines.count(line => line.meal == meal)
+  })
+}
+
 // Enters the cart as a pending order. This comes before the kitchen is asked, because from then on
 // it may confirm at any time, whether or not its answer arrives.
 pub fn Book.place(edit self, proposed: Cart) -> Order {

@@ -1,13 +1,9 @@
 import ./samples { Digit, MealNumber, Sketch, curry, lunch_for, noodles, soup, taco, wrap }
 
-fn everyone(lunch: Lunch) -> List<PersonId> {
-  List.filled_by(lunch.people.size, at => PersonId(at))
-}
-
 // Each person's meal in the plan.
 fn planned_meals(lunch: Lunch, portions: Portions) -> List<MealId?> {
   var meals = List<MealId?>.filled(lunch.people.size, none)
-  for planned in plan(lunch, everyone(lunch), portions).items {
+  for planned in plan(lunch, lunch.everyone(), portions).items {
     for pick in planned.picks {
       expect meals[Int(pick.person)] is none and pick.meal.restaurant == planned.restaurant
       meals[Int(pick.person)] = pick.meal

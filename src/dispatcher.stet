@@ -1,0 +1,190 @@
+// Decides what to ask each kitchen next, from what they have all said so far. It never waits and
+// uses no port. Its caller keeps at most one request open with each kitchen.
+import ./book { Book, Order }
+import ./cart { Cart }
+import ./kitchens { Ticket }
+import ./lunch { Lunch, MealId, PersonId, RestaurantId }
+import ./planner { Plan, Portions }
+
+// A kitchen is dropped after this many requests in a row go unanswered.
+pub const max_silences = 3
+
+pub type Request = hold(Ticket, Cart) | confirm(Ticket, Order) | release(Ticket)
+
+// After `silence`, the kitchen may or may not have acted on the request.
+pub type Answer = held | short(Portions) | declined | confirmed | released | silence
+
+// Why a kitchen gets no more carts.
+pub type Dropout = declined | silent
+
+type Stage =
+  | gathering  // Nothing is ordered until every cart is held, so people can still join any of them.
+  | last_call  // A cart is ordered as soon as it's held.
+  | closed     // Whatever isn't confirmed is released.
+
+// Where things stand with one kitchen.
+type Standing =
+  | idle
+  | unsure(Ticket, Cart)  // It has been asked to hold this cart or release it, and hasn't answered.
+  | holding(Ticket, Cart)
+  | confirming(Ticket, Order)
+
+data Contact { standing: Standing = :idle, silences: Size = 0, dropout: Dropout? = none }
+
+pub type Dispatcher {
+  pub readonly book: Book,
+  pub readonly plan: Plan,  // for those who aren't booked
+  contacts: SideTable<RestaurantId, Contact>,
+  stock: Portions = Map(),  // as far as it's known, and including what's booked
+  stage: Stage = :gathering,
+  last_ticket: Ticket = 0,
+}
+
+pub fn Dispatcher.new(take lunch: Lunch) -> Dispatcher {
+  contacts = SideTable<RestaurantId, Contact>.filled(lunch.restaurants, Contact {})
+  var dispatcher = Dispatcher { book: Book.new(lunch), plan: SideTable.new(), contacts }
+  dispatcher.replan()
+  dispatcher
+}
+
+pub fn Dispatcher.is_finished(self) -> Bool {
+  @contacts.items.all(contact => contact.standing is :idle)
+    and not @plan.items.any(cart => @wants(cart.restaurant))
+}
+
+pub fn Dispatcher.dropout(self, restaurant: RestaurantId) -> Dropout? {
+  @contacts[restaurant].dropout
+}
+
+// This is none unless the kitchen has said that the meal is scarce.
+pub fn Dispatcher.portions_left(self, meal: MealId) -> Size? {
+  stock = try @stock.get(meal)
+  stock - @book.portions_booked(meal)
+}
+
+// Returns none if there's nothing to ask this kitchen for now. Pass its answer to `hear`.
+pub fn Dispatcher.next_request(edit self, restaurant: RestaurantId) -> Request? {
+  // After the cutoff, nothing is held or confirmed.
+  claim if old @stage == :closed { result is none or result is some(:release(_)) }
+
+  match @contacts[restaurant].standing {
+    :confirming(ticket, order) => {
+      is_given_up = @stage is :closed or @dropout(restaurant) is not none
+      return if is_given_up { :release(ticket) } else { :confirm(ticket, order) }
+    }
+    :unsure(ticket, cart) | :holding(ticket, cart) => if not @wants(restaurant) {
+      @contacts[restaurant].standing = :unsure(ticket, cart)
+      return :release(ticket)
+    }
+    :idle => {}
+  }
+
+  if not @wants(restaurant) or @ticket_for_plan(restaurant) is not none { return none }
+
+  @last_ticket += 1
+  @contacts[restaurant].standing = :unsure(@last_ticket, @plan[restaurant])
+  :hold(@last_ticket, @plan[restaurant])
+}
+
+pub fn Dispatcher.hear(edit self, restaurant: RestaurantId, answer: Answer) {
+  if answer is not :silence { @contacts[restaurant].silences = 0 }
+
+  match answer {
+    :held => {
+      :unsure(ticket, cart) =
+        @contacts[restaurant].standing else panic("only a request to hold is answered with held")
+      @contacts[restaurant].standing = :holding(ticket, cart)
+    }
+    :short(portions) => {
+      @end_ticket(restaurant, :void)
+      for meal, left in portions { @stock[meal] = left + @book.portions_booked(meal) }
+      @replan()
+    }
+    :declined => {
+      @drop_kitchen(restaurant, :declined)
+      @end_ticket(restaurant, :void)
+    }
+    :confirmed => @end_ticket(restaurant, :confirmed)
+    :released => @end_ticket(restaurant, :void)
+    :silence => @count_silence(restaurant)
+  }
+
+  @place_ready_carts()
+}
+
+// Stops waiting for the slowest kitchen before ordering from the others.
+pub fn Dispatcher.call_last_orders(edit self) {
+  if @stage is :gathering { @stage = :last_call }
+  @place_ready_carts()
+}
+
+pub fn Dispatcher.close(edit self) { @stage = :closed }
+
+fn Dispatcher.wants(self, restaurant: RestaurantId) -> Bool {
+  @stage is not :closed and not @plan[restaurant].picks.is_empty()
+}
+
+// The ticket under which the kitchen is holding exactly the planned cart, if it is.
+fn Dispatcher.ticket_for_plan(self, restaurant: RestaurantId) -> Ticket? {
+  :holding(ticket, cart) = @contacts[restaurant].standing else return none
+  if cart == @plan[restaurant] { ticket } else { none }
+}
+
+fn Dispatcher.place_ready_carts(edit self) {
+  wanted = @plan.items.map(cart => cart.restaurant).filter(restaurant => @wants(restaurant))
+  if @stage is :gathering and wanted.any(restaurant => @ticket_for_plan(restaurant) is none) {
+    return
+  }
+
+  for restaurant in wanted {
+    ticket = @ticket_for_plan(restaurant) else continue
+    cart = replace(edit @plan[restaurant], Cart { restaurant })
+    order = @book.place(cart) catch _ {
+      panic("a plan has only fit carts, of people who aren't booked")
+    }
+
+    @contacts[restaurant].standing = :confirming(ticket, order)
+  }
+}
+
+// The kitchen has said its last word on its ticket. If that was for an order, this is its fate.
+fn Dispatcher.end_ticket(edit self, restaurant: RestaurantId, fate: book.Status) {
+  :confirming(_, order) = replace(edit @contacts[restaurant].standing, :idle) else return
+  @book.settle(order.number, fate)
+  if fate is :void { @replan() }
+}
+
+fn Dispatcher.count_silence(edit self, restaurant: RestaurantId) {
+  edit contact = @contacts[restaurant]
+  contact.silences += 1
+
+  // A hold that's left behind costs nobody anything, so once the kitchen is dropped, it gets just
+  // one more try at a release. A pending order is never forgotten.
+  if contact.silences > max_silences and contact.standing is :unsure(_, _) {
+    contact.standing = :idle
+  }
+
+  if contact.silences >= max_silences { @drop_kitchen(restaurant, :silent) }
+}
+
+fn Dispatcher.drop_kitchen(edit self, restaurant: RestaurantId, dropout: Dropout) {
+  if @dropout(restaurant) is not none { return }
+  @contacts[restaurant].dropout = dropout
+  @replan()
+}
+
+fn Dispatcher.replan(edit self) {
+  if @stage is :closed { return }
+
+  lunch = @book.lunch
+  var portions: Portions = Map()
+  for id: MealId, meal in lunch.meals {
+    if @dropout(meal.restaurant) is not none {
+      portions[id] = 0
+    } else if @portions_left(id) is some(left) {
+      portions[id] = left
+    }
+  }
+
+  @plan = planner.plan(lunch, @book.unbooked_people(), portions)
+}

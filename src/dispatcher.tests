@@ -1,0 +1,101 @@
+import ./samples { curry, deli, lunch_for, noodles, stall, taco, thai, wrap }
+
+// Ann and Bo start at Thai, and Cy and Di at Deli.
+fn two_pairs() -> Dispatcher {
+  Dispatcher.new(lunch_for([
+    (20, [curry, wrap]),
+    (20, [noodles, wrap]),
+    (20, [wrap]),
+    (20, [wrap]),
+  ]))
+}
+
+// Takes the kitchen's next request, and returns it in words.
+fn Dispatcher.ask(edit self, restaurant: RestaurantId) -> Text {
+  people = @book.lunch.people
+  match @next_request(restaurant) else return "nothing" {
+    :hold(_, cart) => "hold " + cart.picks.map(pick => people[Int(pick.person)].name).join(" ")
+    :confirm(_, order) =>
+      "confirm " + order.lines.map(line => people[Int(line.person)].name).join(" ")
+    :release(_) => "release"
+  }
+}
+
+fn Dispatcher.exchange(edit self, restaurant: RestaurantId, request: Str, answer: Answer) {
+  expect @ask(restaurant) == request
+  @hear(restaurant, answer)
+}
+
+// Deli has confirmed, and Thai is about to be asked to.
+fn one_order_to_go() -> Dispatcher {
+  var desk = two_pairs()
+  desk.exchange(thai, "hold Ann Bo", :held)
+  desk.exchange(deli, "hold Cy Di", :held)
+  desk.exchange(deli, "confirm Cy Di", :confirmed)
+  desk
+}
+
+test "a held cart waits, so that people from a failed one can join it" {
+  var desk = two_pairs()
+  desk.exchange(deli, "hold Cy Di", :held)
+  expect desk.ask(deli) == "nothing"
+  desk.exchange(thai, "hold Ann Bo", :short(Map.of_pairs([(curry, Size(0))])))
+  desk.exchange(deli, "hold Ann Bo Cy Di", :held)
+  desk.exchange(deli, "confirm Ann Bo Cy Di", :confirmed)
+  expect desk.is_finished()
+}
+
+test "a hold that was overtaken by a new plan isn't confirmed" {
+  var desk = two_pairs()
+  expect desk.ask(deli) == "hold Cy Di"
+  desk.exchange(thai, "hold Ann Bo", :declined)
+  desk.hear(deli, :held)
+  expect desk.ask(deli) == "hold Ann Bo Cy Di"
+}
+
+test "a hold that's no longer wanted is released" {
+  var desk = Dispatcher.new(lunch_for([(20, [curry, wrap]), (20, [curry]), (20, [wrap, taco])]))
+  desk.exchange(stall, "hold Cy", :held)
+  desk.exchange(thai, "hold Ann Bo", :declined)
+  desk.exchange(stall, "release", :released)
+  expect desk.ask(deli) == "hold Ann Cy"
+}
+
+test "at last call, a held cart stops waiting for the others" {
+  var desk = two_pairs()
+  desk.exchange(deli, "hold Cy Di", :held)
+  desk.call_last_orders()
+  expect desk.ask(deli) == "confirm Cy Di"
+}
+
+test "when a kitchen backs out, its people make a second order elsewhere" {
+  var desk = one_order_to_go()
+  desk.exchange(thai, "confirm Ann Bo", :declined)
+  expect desk.ask(deli) == "hold Ann Bo"
+}
+
+test "people stay in an unanswered order until the kitchen says what became of it" {
+  var desk = one_order_to_go()
+  for _ in 0..3 { desk.exchange(thai, "confirm Ann Bo", :silence) }
+  for _ in 0..10 { desk.exchange(thai, "release", :silence) }
+  expect desk.ask(deli) == "nothing" and not desk.is_finished()
+
+  was_confirmed = each(true, false)
+  desk.exchange(thai, "release", if was_confirmed { :confirmed } else { :released })
+  expect desk.ask(deli) == if was_confirmed { "nothing" } else { "hold Ann Bo" }
+}
+
+test "people leave an unanswered hold, which can't be confirmed" {
+  var desk = two_pairs()
+  for _ in 0..3 { desk.exchange(thai, "hold Ann Bo", :silence) }
+  expect desk.ask(deli) == "hold Ann Bo Cy Di"
+  desk.exchange(thai, "release", :silence)
+  expect desk.ask(thai) == "nothing"
+}
+
+test "after the cutoff, what's open is released and nobody moves" {
+  var desk = one_order_to_go()
+  desk.close()
+  desk.exchange(thai, "release", :released)
+  expect desk.ask(deli) == "nothing" and desk.is_finished()
+}
