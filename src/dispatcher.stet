@@ -47,6 +47,9 @@ pub fn Dispatcher.new(take lunch: Lunch) -> Dispatcher {
   dispatcher
 }
 
+// A port owns its value, so this is how to get one back out.
+pub fn Dispatcher.snapshot(self) -> Dispatcher { self }
+
 pub fn Dispatcher.is_finished(self) -> Bool {
   @contacts.items.all(contact => contact.standing is :idle)
     and not @plan.items.any(cart => @wants(cart.restaurant))

@@ -94,13 +94,9 @@ fn is_allowed(lunch: Lunch, portions: Portions, meals: [MealId?]) -> Bool {
   true
 }
 
-fn portions_of(scarce: [(MealNumber, Digit)]) -> Portions {
-  Map.of(scarce, ((meal, left)) => (MealId(meal), Size(left)))
-}
-
 test "every plan could be ordered" (sketch: Sketch, scarce: [(MealNumber, Digit); 3]) {
   lunch = sketch.lunch()
-  portions = portions_of(scarce)
+  portions = samples.portions_of(scarce)
   expect is_allowed(lunch, portions, planned_meals(lunch, portions))
 }
 
@@ -109,7 +105,7 @@ test "nobody could have a better meal while everyone else keeps theirs" (
   scarce: [(MealNumber, Digit); 3],
 ) {
   lunch = sketch.lunch()
-  portions = portions_of(scarce)
+  portions = samples.portions_of(scarce)
   meals = planned_meals(lunch, portions)
   for at, person in lunch.people {
     for better in person.choices {

@@ -2,6 +2,7 @@
 import ./cart { Cart, Pick }
 import ./lunch { Lunch, Meal, MealId, Person, PersonId, Restaurant, RestaurantId }
 import ./money { Amount, Usd }
+import ./planner { Portions }
 
 pub const thai = RestaurantId(0)
 pub const deli = RestaurantId(1)
@@ -77,4 +78,8 @@ pub fn Sketch.lunch(self) -> Lunch {
   }
 
   lunch
+}
+
+pub fn portions_of(scarce: [(MealNumber, Digit)]) -> Portions {
+  Map.of(scarce, ((meal, left)) => (MealId(meal), Size(left)))
 }

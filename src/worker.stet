@@ -1,0 +1,98 @@
+// Talks to all the kitchens at once, with a task for each, until lunch is settled or time runs out.
+import tasks
+import ./dispatcher { Answer, Dispatcher, Request }
+import ./kitchens { Kitchens }
+import ./lunch { Lunch, RestaurantId }
+
+pub data Timing {
+  cutoff: Duration,    // from the start
+  patience: Duration,  // for each answer
+}
+
+// How long the kitchens get, after the cutoff, to release what's still open.
+pub fn Timing.wind_down(self) -> Duration { @patience * dispatcher.max_silences }
+
+shared port Desk = Dispatcher { next_request, hear, call_last_orders, close, is_finished, snapshot }
+
+// One kitchen's answer can give any other's task something to do.
+const changed = tasks.Notify.new()
+
+// Returns how things ended. A cancel has the same effect as an early cutoff.
+pub fn order_lunch(lunch: Lunch, timing: Timing) -> Dispatcher {
+  with Desk = Dispatcher.new(lunch) {
+    tasks.limit_waits(
+      timing.cutoff,
+      () => tasks.cancel_when(
+        () => talk_to_kitchens(lunch, timing.patience),
+        () => call_last_orders_after(timing.cutoff / 2),
+      ),
+    )
+
+    Desk.close()
+    tasks.uncanceled(timing.wind_down(), () => talk_to_kitchens(lunch, timing.patience))
+    Desk.snapshot()
+  }
+}
+
+// Runs until it's canceled.
+fn call_last_orders_after(delay: Duration) {
+  if tasks.sleep(delay) is not :woke { return }
+  Desk.call_last_orders()
+  changed.wake_all()
+  _ = tasks.sleep(forever)
+}
+
+fn talk_to_kitchens(lunch: Lunch, patience: Duration) {
+  tasks.each_index(lunch.restaurants.size, at => talk_to(RestaurantId(at), patience))
+}
+
+fn talk_to(restaurant: RestaurantId, patience: Duration) {
+  while not tasks.is_canceled() and not Desk.is_finished() {
+    request = Desk.next_request(restaurant) else {
+      _ = changed.wait()
+      continue
+    }
+
+    answer = tasks.limit_waits(patience, () => ask(restaurant, request))
+    if answer is :silence and tasks.is_canceled() { return }  // That wasn't the kitchen's fault.
+
+    Desk.hear(restaurant, answer)
+    changed.wake_all()
+
+    // A call that breaks at once mustn't be retried in a tight loop.
+    if answer is :silence {
+      _ = changed.wait_until(patience / 10, () => Desk.is_finished())
+    }
+  }
+}
+
+fn ask(restaurant: RestaurantId, request: Request) -> Answer {
+  // An order only counts as confirmed, or as void, on the kitchen's word.
+  claim if result is :confirmed {
+    Kitchens.confirm returned :confirmed or Kitchens.release returned :already_confirmed
+  }
+
+  claim if result is :released { Kitchens.release returned :released }
+  claim if result is :declined {
+    Kitchens.hold returned :declined or Kitchens.confirm returned :declined
+  }
+
+  match request {
+    :hold(ticket, cart) => match Kitchens.hold(ticket, cart) {
+      :held => :held
+      :short(portions) => :short(portions)
+      :declined => :declined
+      :timed_out | :canceled | :malformed => :silence
+    }
+    :confirm(ticket, order) => match Kitchens.confirm(ticket, order) {
+      :confirmed => :confirmed
+      :declined => :declined
+      :timed_out | :canceled | :malformed => :silence
+    }
+    :release(ticket) => match Kitchens.release(ticket, restaurant) {
+      :released => :released
+      :already_confirmed => :confirmed
+      :timed_out | :canceled | :malformed => :silence
+    }
+  }
+}

@@ -1,0 +1,145 @@
+import sim
+import ./book { Order, Status }
+import ./cart { Cart, Pick }
+import ./kitchens { Ticket }
+import ./lunch { MealId }
+import ./pantry { Pantry }
+import ./planner { Portions }
+import ./samples { Digit, MealNumber, Sketch, curry, lunch_for, noodles, taco, wrap }
+import ./stand_ins { Counter, Setup, StandIns, Street }
+
+const usual = Timing { cutoff: 20s, patience: 1s }
+
+// Kitchens as they are on a good day. The simulator loses and delays their calls.
+shared type WatchedKitchens { pantries: List<Pantry> = [] }
+
+WatchedKitchens is Kitchens {
+  fn hold(edit self, ticket: Ticket, cart: Cart) -> Kitchens.hold {
+    if sim.should_fail("hold") { return :declined }
+    @pantries[Int(cart.restaurant)].hold(ticket, cart.picks)
+  }
+
+  fn confirm(edit self, ticket: Ticket, order: Order) -> Kitchens.confirm {
+    edit pantry = @pantries[Int(order.restaurant)]
+    if sim.should_fail("the hold lapses") { _ = pantry.release(ticket) }
+    answer = pantry.confirm(ticket, order.picks())
+
+    diners = @cooking().flat_map(picks => picks.map(pick => pick.person))
+    expect Set.of(diners).size == diners.size  // Nobody ever gets two lunches.
+    answer
+  }
+
+  fn release(edit self, ticket: Ticket, restaurant: RestaurantId) -> Kitchens.release {
+    @pantries[Int(restaurant)].release(ticket)
+  }
+}
+
+fn WatchedKitchens.open(edit self, stock: Portions) {
+  @pantries = List.filled(3, Pantry.new(stock))
+}
+
+fn WatchedKitchens.cooking(self) -> List<List<Pick>> {
+  @pantries.flat_map(pantry => pantry.confirmed.values())
+}
+
+fn office() -> Lunch {
+  lunch_for([
+    (20, [curry, wrap, taco]),
+    (20, [curry, noodles, taco]),
+    (14, [curry, wrap]),
+    (20, [wrap, noodles]),
+    (20, [wrap, noodles, taco]),
+    (20, [taco, wrap]),
+  ])
+}
+
+fn picks_with(ending: Dispatcher, status: Status) -> List<List<Pick>> {
+  ending.book.orders.filter(order => order.status == status).map(order => order.picks())
+}
+
+fn fed_count(ending: Dispatcher) -> Int { picks_with(ending, :confirmed).sum(picks => picks.size) }
+
+// What the worker calls confirmed is cooking, and nothing else is unless it's called pending.
+fn expect_truthful(ending: Dispatcher, cooking: [List<Pick>]) {
+  confirmed = picks_with(ending, :confirmed)
+  pending = picks_with(ending, :pending)
+  expect confirmed.all(picks => cooking.has(picks))
+  expect cooking.all(picks => confirmed.has(picks) or pending.has(picks))
+}
+
+test "whatever fails, the book agrees with the kitchens" with Kitchens = WatchedKitchens {} {
+  Kitchens.open(Map.of_pairs([(curry, Size(1))]))
+  ending = simulate(() => order_lunch(office(), usual))
+  expect_truthful(ending, Kitchens.cooking())
+}
+
+test "whenever the cutoff comes, the book agrees with the kitchens"
+    with Kitchens = WatchedKitchens {} {
+  Kitchens.open(Map.of_pairs([(curry, Size(1))]))
+  cutoff = each(0ms, 2ms, 5ms, 10ms, 20ms, 500ms, 1100ms)
+  ending = simulate(() => order_lunch(office(), Timing { ..usual, cutoff }))
+  expect_truthful(ending, Kitchens.cooking())
+}
+
+test "in any order of answers, everyone eats and no hold is left"
+    with Kitchens = WatchedKitchens {} {
+  Kitchens.open(Map.of_pairs([(curry, Size(0))]))
+  ending = simulate(only: [], () => order_lunch(office(), usual))
+  expect fed_count(ending) == 6
+  expect not Kitchens.pantries.any(pantry => pantry.is_holding())
+}
+
+test "the book agrees with the kitchens for any lunch" (
+  sketch: Sketch,
+  scarce: [(MealNumber, Digit); 3],
+) with Kitchens = WatchedKitchens {} {
+  Kitchens.open(samples.portions_of(scarce))
+  ending = simulate(() => order_lunch(sketch.lunch(), usual))
+  expect_truthful(ending, Kitchens.cooking())
+}
+
+// Orders the office's lunch from stand-ins for Thai, Deli and Stall, and returns how long it took.
+fn timed(setups: [Setup], timing: Timing) -> (Dispatcher, Duration) {
+  sim.set_max_delay(0ms)
+  start = Clock.monotonic()
+  ending = with Counter = Street.new(setups), Kitchens = StandIns {} {
+    order_lunch(office(), timing)
+  }
+
+  (ending, Clock.monotonic() - start)
+}
+
+test "the kitchens are asked at the same time" {
+  (ending, time) = timed(List.filled(3, Setup { delay: 500ms }), usual)
+  expect fed_count(ending) == 6 and time == 1s
+}
+
+test "lunch survives any one kitchen's fault" {
+  behavior: stand_ins.Behavior = each(:closed, :backs_out, :flaky, :silent)
+  var setups = List.filled(3, Setup { delay: 100ms })
+  faulty = each(0..3)
+  setups[faulty].behavior = behavior
+  (ending, time) = timed(setups, usual)
+
+  // By the time Stall backs out, Deli's order is final, and Flo can't reach its minimum alone.
+  is_flo_stranded = behavior is :backs_out and faulty == 2
+  expect fed_count(ending) == if is_flo_stranded { 5 } else { 6 }
+  expect time < 5s
+}
+
+test "a slow kitchen doesn't make the others miss the cutoff, and gets no order after it" {
+  (ending, _) =
+    timed([Setup { delay: 11s }, Setup {}, Setup {}], Timing { cutoff: 10s, patience: 12s })
+  expect fed_count(ending) == 3 and ending.book.orders.size == 2
+}
+
+test "an order that the cutoff interrupts is found to have been confirmed" {
+  (ending, _) = timed(List.filled(3, Setup { delay: 600ms }), Timing { ..usual, cutoff: 1s })
+  expect fed_count(ending) == 6
+}
+
+test "a kitchen that goes quiet leaves its order pending, and its people where they are" {
+  (ending, time) = timed([Setup { behavior: :goes_quiet }, Setup {}, Setup {}], usual)
+  expect ending.book.orders.map(order => order.status) == [:pending, :confirmed, :confirmed]
+  expect time == 23s
+}
