@@ -14,6 +14,8 @@ pub type Request = hold(Ticket, Cart) | confirm(Ticket, Order) | release(Ticket)
 // After `silence`, the kitchen may or may not have acted on the request.
 pub type Answer = held | short(Portions) | declined | confirmed | released | silence
 
+pub data Move { person: PersonId, from: MealId?, to: MealId? }
+
 // Why a kitchen gets no more carts.
 pub type Dropout = declined | silent
 
@@ -38,11 +40,13 @@ pub type Dispatcher {
   stock: Portions = Map(),  // as far as it's known, and including what's booked
   stage: Stage = :gathering,
   last_ticket: Ticket = 0,
+  announced: SideTable<PersonId, MealId?>,  // each person's meal, as of the last `take_moves`
 }
 
 pub fn Dispatcher.new(take lunch: Lunch) -> Dispatcher {
   contacts = SideTable<RestaurantId, Contact>.filled(lunch.restaurants, Contact {})
-  var dispatcher = Dispatcher { book: Book.new(lunch), plan: SideTable.new(), contacts }
+  announced = SideTable<PersonId, MealId?>.filled_by(lunch.people, person => person.choices.first())
+  var dispatcher = Dispatcher { book: Book.new(lunch), plan: SideTable.new(), contacts, announced }
   dispatcher.replan()
   dispatcher
 }
@@ -122,6 +126,18 @@ pub fn Dispatcher.call_last_orders(edit self) {
 }
 
 pub fn Dispatcher.close(edit self) { @stage = :closed }
+
+// Returns who has moved since the last call. Everyone starts at their first choice.
+pub fn Dispatcher.take_moves(edit self) -> List<Move> {
+  var meals = SideTable<PersonId, MealId?>.filled(@book.lunch.people, none)
+  booked = @book.orders.filter(order => order.status is not :void).flat_map(order => order.picks())
+  for pick in booked + @plan.items.flat_map(cart => cart.picks) { meals[pick.person] = pick.meal }
+
+  before = replace(edit @announced, meals)
+  @book.lunch.everyone()
+    .map(person => Move { person, from: before[person], to: @announced[person] })
+    .filter(move => move.from != move.to)
+}
 
 fn Dispatcher.wants(self, restaurant: RestaurantId) -> Bool {
   @stage is not :closed and not @plan[restaurant].picks.is_empty()

@@ -3,6 +3,7 @@ import io
 import system
 import ./input { Day }
 import ./kitchens { Kitchens }
+import ./progress { Commentary, Progress }
 import ./report
 import ./stand_ins { Counter, StandIns, Street }
 import ./worker { Timing }
@@ -35,7 +36,8 @@ fn main() -> u8 {
 }
 
 fn run(day: Day, timing: Timing) -> u8 {
-  ending = with Counter = Street.new(day.setups), Kitchens = StandIns {} {
+  commentary = Commentary { lunch: day.lunch, start: Clock.monotonic() }
+  ending = with Counter = Street.new(day.setups), Kitchens = StandIns {}, Progress = commentary {
     worker.order_lunch(day.lunch, timing)
   }
 

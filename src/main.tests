@@ -1,4 +1,5 @@
 // These tests run the real main on a simulated machine.
+import sim
 import server/scenarios { CommandResult, run_command }
 
 const day: [u8] = embed "../test/small.json"
@@ -32,6 +33,23 @@ test "the report has the orders, the bills and why anyone went without" with sce
         Ed listed no meals
 
       Lunch is confirmed for 3 of 5.
+
+      """
+  })
+}
+
+test "the commentary follows each answer with the moves that it set off" with scenarios {
+  sim.set_max_delay(0ms)
+  with_tool(() => {
+    expect order("").stderr == """
+       0.00s   Di: Feast from Deli -> Rolls from Thai
+       0.20s Thai is short: 1 left of Curry, 0 left of Rolls
+       0.20s   Bo: Curry from Thai -> Noodles from Thai
+       0.20s   Di: Rolls from Thai -> Taco from Stall
+       0.30s Stall declines to hold 1 meal
+       0.30s   Di: Taco from Stall -> nothing
+       0.40s Thai holds 3 meals
+       0.60s Thai confirms 3 meals
 
       """
   })

@@ -3,6 +3,7 @@ import tasks
 import ./dispatcher { Answer, Dispatcher, Request }
 import ./kitchens { Kitchens }
 import ./lunch { Lunch, RestaurantId }
+import ./progress { Progress }
 
 pub data Timing {
   cutoff: Duration,    // from the start
@@ -12,7 +13,15 @@ pub data Timing {
 // How long the kitchens get, after the cutoff, to release what's still open.
 pub fn Timing.wind_down(self) -> Duration { @patience * dispatcher.max_silences }
 
-shared port Desk = Dispatcher { next_request, hear, call_last_orders, close, is_finished, snapshot }
+shared port Desk = Dispatcher {
+  next_request,
+  hear,
+  take_moves,
+  call_last_orders,
+  close,
+  is_finished,
+  snapshot,
+}
 
 // One kitchen's answer can give any other's task something to do.
 const changed = tasks.Notify.new()
@@ -20,6 +29,7 @@ const changed = tasks.Notify.new()
 // Returns how things ended. A cancel has the same effect as an early cutoff.
 pub fn order_lunch(lunch: Lunch, timing: Timing) -> Dispatcher {
   with Desk = Dispatcher.new(lunch) {
+    announce_moves()
     tasks.limit_waits(
       timing.cutoff,
       () => tasks.cancel_when(
@@ -58,12 +68,18 @@ fn talk_to(restaurant: RestaurantId, patience: Duration) {
 
     Desk.hear(restaurant, answer)
     changed.wake_all()
+    Progress.heard(restaurant, request, answer)
+    announce_moves()
 
     // A call that breaks at once mustn't be retried in a tight loop.
     if answer is :silence {
       _ = changed.wait_until(patience / 10, () => Desk.is_finished())
     }
   }
+}
+
+fn announce_moves() {
+  for move in Desk.take_moves() { Progress.moved(move) }
 }
 
 fn ask(restaurant: RestaurantId, request: Request) -> Answer {
