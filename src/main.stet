@@ -1,5 +1,6 @@
 import cli
 import io
+import sockets
 import system
 import ./input { Day }
 import ./kitchens { Kitchens }
@@ -11,6 +12,8 @@ import ./worker { Timing }
 const exit_in_doubt = 1
 const exit_bad_input = 2
 const exit_lost_report = 3
+
+const time_to_report = 5s
 
 // Turns coworkers' ranked meal choices into confirmed orders, and prints each person's bill.
 data Options {
@@ -32,7 +35,12 @@ fn main() -> u8 {
     })
   }
 
-  run(day, Timing { cutoff: options.cutoff, patience: options.patience })
+  // A signal brings the cutoff forward. Dying at once would leave orders that nobody knows about.
+  timing = Timing { cutoff: options.cutoff, patience: options.patience }
+  grace = timing.wind_down() + time_to_report
+  (exit_code, received) = sockets.until_signal([:int, :term, :hup], grace, () => run(day, timing))
+  if received is some(signal) { Signals.exit_with_signal(signal) }
+  exit_code
 }
 
 fn run(day: Day, timing: Timing) -> u8 {
@@ -41,7 +49,7 @@ fn run(day: Day, timing: Timing) -> u8 {
     worker.order_lunch(day.lunch, timing)
   }
 
-  io.write_stdout(report.write(ending)) catch e {
+  as_cleanup(() => io.write_stdout(report.write(ending))) catch e {
     return complain(exit_lost_report, "the report was lost: {e}")
   }
 

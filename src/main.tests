@@ -1,6 +1,6 @@
 // These tests run the real main on a simulated machine.
 import sim
-import server/scenarios { CommandResult, run_command }
+import server/scenarios { CommandResult, run_command, start_command, wait, write_file }
 
 const day: [u8] = embed "../test/small.json"
 
@@ -77,6 +77,21 @@ test "the cutoff and the patience can be set" with scenarios {
     expect order("--cutoff 50ms").stdout.contains("Curry from Thai: it was too late to order")
     expect order("--patience 50ms").stdout.contains("Curry from Thai: the kitchen didn't answer")
     expect order("--cutoff 0s").exit_code == 2
+  })
+}
+
+test "Ctrl-C releases what's held, and still reports what was confirmed" with scenarios {
+  sim.set_max_delay(0ms)
+  (time, last_answer, fed) =
+    each((350ms, "Thai releases its cart", 0), (500ms, "Thai had already confirmed", 3))
+  with_tool(() => {
+    write_file("day.json", day)
+    process = start_command("day.json")
+    wait(time)
+    process.signal(:int)
+    expect process.wait_for_exit(1m) == 130
+    expect process.stderr().ends_with("{last_answer}\n")
+    expect process.stdout().ends_with("Lunch is confirmed for {fed} of 5.\n")
   })
 }
 
