@@ -23,6 +23,10 @@ small=$(dirname "$0")/small.json
 expect_exit 0 "$PROGRAM" "$small"
 expect_text out 'Lunch is confirmed for 3 of 5.'
 
+expect_exit 0 "$PROGRAM" "$(dirname "$0")/../examples/friday.json" --cutoff 1m
+expect_text out 'Lunch is confirmed for 28 of 30.'
+expect_text err 'Sushi Go declines to confirm 4 meals'
+
 expect_exit 2 "$PROGRAM" missing
 expect_text err 'no such file or folder'
 
