@@ -108,15 +108,17 @@ fn Draft.improved_at(self, lunch: Lunch, hungry: [PersonId], restaurant: Restaur
     problem = trial.carts[restaurant].problem(lunch) else return trial
     dropped = try match problem {
       :over_limit => granted.min_by(pick => pick.room(lunch))
-      // Another dish on this person's list may cost more.
-      :under_minimum =>
-        granted.first_where(pick => wishes.count(wish => wish.person == pick.person) > 1)
+      :under_minimum => granted.first_where(pick => has_pricier_wish(lunch, wishes, pick))
     }
 
     wishes.retain(wish => wish != dropped)
   }
 
   none
+}
+
+fn has_pricier_wish(lunch: Lunch, wishes: [Pick], pick: Pick) -> Bool {
+  wishes.any(wish => wish.person == pick.person and wish.meal.price > pick.meal.price)
 }
 
 // The meals from this restaurant that the person would rather have, best first.

@@ -70,6 +70,12 @@ test "people who failed apart order together" {
   expect dishes(lunch_for([(20, [curry, soup]), (20, [soup, curry])])) == "Curry Curry"
 }
 
+test "nobody is switched to a cheaper dish to reach a minimum" {
+  var lunch = lunch_for([(20, [curry, noodles]), (20, [noodles, curry])])
+  lunch.restaurants[samples.thai].minimum = 24
+  expect dishes(lunch) == "Curry Curry"
+}
+
 // Whether these meals could be ordered, worked out from the spec with none of the program's rules.
 fn is_allowed(lunch: Lunch, portions: Portions, meals: [MealId?]) -> Bool {
   if portions.any((meal, left) => meals.count(other => other == meal) > left) { return false }
