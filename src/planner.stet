@@ -108,7 +108,9 @@ fn Draft.improved_at(self, lunch: Lunch, hungry: [PersonId], restaurant: Restaur
     problem = trial.carts[restaurant].problem(lunch) else return trial
     dropped = try match problem {
       :over_limit => granted.min_by(pick => pick.room(lunch))
+      // Dropping a wish can let in a pricier one, whether that person's or someone else's.
       :under_minimum => granted.first_where(pick => has_pricier_wish(lunch, wishes, pick))
+        else granted.min_by(pick => pick.meal.price)
     }
 
     wishes.retain(wish => wish != dropped)

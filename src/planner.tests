@@ -1,4 +1,7 @@
-import ./samples { Digit, MealNumber, Sketch, curry, lunch_for, noodles, soup, taco, wrap }
+import ./samples {
+  Digit, MealNumber, PersonSketch, RestaurantSketch, Sketch, curry, lunch_for, noodles, soup, taco,
+  wrap,
+}
 
 // Each person's meal in the plan.
 fn planned_meals(lunch: Lunch, portions: Portions) -> List<MealId?> {
@@ -74,6 +77,23 @@ test "nobody is switched to a cheaper dish to reach a minimum" {
   var lunch = lunch_for([(20, [curry, noodles]), (20, [noodles, curry])])
   lunch.restaurants[samples.thai].minimum = 24
   expect dishes(lunch) == "Curry Curry"
+}
+
+test "someone who can't order alone doesn't block someone who can" {
+  sketch = Sketch {
+    restaurants: [
+      RestaurantSketch { minimum: 1, fee: 2, prices: [0, 2] },
+      RestaurantSketch { minimum: 2, fee: 0, prices: [2, 0] },
+      RestaurantSketch { minimum: 0, fee: 0, prices: [0, 0] },
+    ],
+    people: [
+      PersonSketch { limit: 0, choices: [1, 0, 2] },
+      PersonSketch { limit: 1, choices: [1, 1, 2] },
+      PersonSketch { limit: 0, choices: [1, 2, 0] },
+    ],
+  }
+
+  expect dishes(sketch.lunch(), [(MealId(0), 1), (MealId(1), 1)]) == "M2 M1 M2"
 }
 
 // Whether these meals could be ordered, worked out from the spec with none of the program's rules.
