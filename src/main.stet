@@ -11,7 +11,7 @@ import ./worker { Timing }
 
 const exit_in_doubt = 1
 const exit_bad_input = 2
-const exit_lost_report = 3
+const exit_bad_output = 3
 
 const time_to_report = 5s
 
@@ -49,8 +49,10 @@ fn run(day: Day, timing: Timing) -> u8 {
     worker.order_lunch(day.lunch, timing)
   }
 
-  as_cleanup(() => io.write_stdout(report.write(ending))) catch e {
-    return complain(exit_lost_report, "the report was lost: {e}")
+  text = report.write(ending)
+  as_cleanup(() => io.write_stdout(text)) catch e {
+    io.print_error(text)  // The orders stand, so the bills have to go somewhere.
+    return complain(exit_bad_output, "couldn't write the report: {e}")
   }
 
   if ending.book.orders.any(order => order.status is :pending) { exit_in_doubt } else { 0 }

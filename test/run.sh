@@ -27,6 +27,11 @@ expect_exit 0 "$PROGRAM" "$(dirname "$0")/../examples/friday.json" --cutoff 1m
 expect_text out 'Lunch is confirmed for 28 of 30.'
 expect_text err 'Sushi Go declines to confirm 4 meals'
 
+if [ -w /dev/full ]; then
+  expect_exit 3 sh -c '"$PROGRAM" "$1" > /dev/full' sh "$small"
+  expect_text err 'Lunch is confirmed for 3 of 5.'
+fi
+
 expect_exit 2 "$PROGRAM" missing
 expect_text err 'no such file or folder'
 
