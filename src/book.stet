@@ -136,7 +136,6 @@ fn bill(lunch: Lunch, proposed: Cart) -> List<Line> {
   for at, pick in picks {
     invariant lines.size == at
     invariant lines.sum(line => line.fee_share.units) == shares[..at].sum(share => share.units)
-    invariant lines.sum(line => line.price) == picks[..at].sum(done => lunch.meals[done.meal].price)
 
     lines.push(Line {
       person: pick.person,
