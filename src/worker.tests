@@ -133,6 +133,25 @@ test "a slow kitchen doesn't make the others miss the cutoff, and gets no order 
   expect fed_count(ending) == 3 and ending.book.orders.size == 2
 }
 
+// Holds up every task for a minute, as a log that nobody is reading would.
+data StuckProgress {}
+
+StuckProgress is Progress {
+  fn heard(self, _restaurant: RestaurantId, _request: Request, _answer: Answer) {
+    Sim.delay(60_000)
+  }
+
+  fn moved(self, _move: dispatcher.Move) {}
+}
+
+test "a worker that stalls past the cutoff confirms nothing"
+    with Kitchens = WatchedKitchens {}, Progress = StuckProgress {} {
+  Kitchens.open(Map())
+  ending = order_lunch(lunch_for([(20, [taco])]), usual)
+  expect Kitchens.confirm never called
+  expect ending.book.orders.map(order => order.status) == [:void]
+}
+
 test "an order that the cutoff interrupts is found to have been confirmed" {
   (ending, _) = timed(List.filled(3, Setup { delay: 600ms }), Timing { ..usual, cutoff: 1s })
   expect fed_count(ending) == 6
