@@ -6,6 +6,8 @@
 - SPEC.md doesn't say what to do when a kitchen is asked to confirm and is never heard from again.
   The order may be cooking, so its people aren't moved, and it's reported as in doubt. They may go
   hungry, but they never pay for two lunches.
+- Should someone give up a choice that works, to help another cart reach its minimum? That would
+  sometimes feed more people, but SPEC.md only moves people when their own cart fails, so nobody does.
 
 ## Rules that must always hold
 1. Nobody is in two carts that could both be confirmed.
@@ -15,3 +17,23 @@
 5. No order is placed below its restaurant's minimum, or after the cutoff.
 6. The report tells the truth: everyone is in it once, and nobody is told that they have lunch, or
    that they have none, unless that's so.
+
+## Other rules
+- A minimum counts the food alone, without the fee.
+- A fee's odd cents go to the first people in the file who have room for one. Beyond that cent,
+  nobody covers for someone who can't afford their share.
+- Scarce portions are offered in the file's order, first choices first.
+- When a cart can't bear its fee, the person with the least room leaves first. When it's below its
+  minimum, those who have another choice leave first.
+- People move back up their lists when there's room, unless the cart that they'd leave needs them.
+- For the first half of the time, nothing is confirmed until every cart is held. After that, a cart
+  is confirmed as soon as it's held.
+- A confirmed order is final. People who come to that restaurant later make a second order, with its
+  own minimum and fee.
+- A kitchen that declines, or misses three answers in a row, gets no more carts.
+- An unanswered order is then asked to be released, again and again until time runs out. Its people
+  only move on once the kitchen agrees.
+- After the cutoff, up to three times the patience is spent releasing what's open. An order that was
+  sent in time may turn out then to have been confirmed.
+- Names match whatever their case. A repeated name or choice, an unknown dish or an unknown field
+  refuses the whole file. Amounts are whole cents, from 0 to a billion.
