@@ -103,3 +103,146 @@ test "a bad file is refused" with scenarios {
       == CommandResult { exit_code: 2, stderr: "lunch: two people are named Ann\n" }
   })
 }
+
+const wrap = `["Deli", "Wrap"]`
+const bento_then_wrap = `["Sushi", "Bento"], ["Deli", "Wrap"]`
+
+// Runs the command on a day with these people, who each have a name, a limit and choices. Deli has
+// the given terms and a Wrap at 10, Sushi backs out, and Stall goes quiet.
+fn order_for(deli_terms: Str, people: [(Str, Str, Str)], options: Str = "") -> CommandResult {
+  restaurants = [
+    ("Deli", deli_terms, "Wrap", 10),
+    ("Sushi", `"minimum": 0, "delivery_fee": 0, "behavior": "backs_out"`, "Bento", 10),
+    ("Stall", `"minimum": 0, "delivery_fee": 0, "behavior": "goes_quiet"`, "Taco", 5),
+  ]
+    .map(
+      ((
+        name,
+        terms,
+        dish,
+        price,
+      )) => "\{\"name\": \"{name}\", {terms}, \"menu\": [\{\"dish\": \"{dish}\", \"price\": {price}}]}"
+    )
+    .join(", ")
+
+  entries = people
+    .map(
+      ((
+        name,
+        limit,
+        choices,
+      )) => "\{\"name\": \"{name}\", \"limit\": {limit}, \"choices\": [{choices}]}"
+    )
+    .join(", ")
+
+  run_command("- {options}", input: "\{\"restaurants\": [{restaurants}], \"people\": [{entries}]}")
+}
+
+test "someone who missed an order with an hour to go isn't told that it was too late"
+    with scenarios {
+  with_tool(() => {
+    people = [("Ann", "15", wrap), ("Bo", "15", wrap), ("Cy", "15", bento_then_wrap)]
+    result = order_for(`"minimum": 20, "delivery_fee": 2`, people, "--cutoff 1h")
+    expect result.exit_code == 0
+    expect result.stdout == """
+      Confirmed: Deli
+        Name   Meal  Price   Fee   Bill  Limit
+        Ann    Wrap  10.00  1.00  11.00  15.00
+        Bo     Wrap  10.00  1.00  11.00  15.00
+        Total        20.00  2.00  22.00
+
+      Without lunch
+        Cy, with a limit of 15.00
+          Bento from Sushi: the kitchen declined
+          Wrap from Deli: its order was already placed, and a second one couldn't be made
+
+      Lunch is confirmed for 2 of 3.
+
+      """
+  })
+}
+
+test "only someone who could have paid their share is told that they missed the order"
+    with scenarios {
+  with_tool(() => {
+    result = order_for(`"minimum": 0, "delivery_fee": 6`, [
+      ("Ann", "15", wrap),
+      ("Bo", "15", wrap),
+      ("Cy", "12", bento_then_wrap),
+      ("Di", "11.99", bento_then_wrap),
+    ])
+    expect result.exit_code == 0
+    expect result.stdout == """
+      Confirmed: Deli
+        Name   Meal  Price   Fee   Bill  Limit
+        Ann    Wrap  10.00  3.00  13.00  15.00
+        Bo     Wrap  10.00  3.00  13.00  15.00
+        Total        20.00  6.00  26.00
+
+      Without lunch
+        Cy, with a limit of 12.00
+          Bento from Sushi: the kitchen declined
+          Wrap from Deli: its order was already placed, and a second one couldn't be made
+        Di, with a limit of 11.99
+          Bento from Sushi: the kitchen declined
+          Wrap from Deli: over their limit with the delivery fee
+
+      Lunch is confirmed for 2 of 4.
+
+      """
+  })
+}
+
+test "waiting until the cutoff for a quiet kitchen makes nobody else too late" with scenarios {
+  with_tool(() => {
+    people = [
+      ("Ann", "15", wrap),
+      ("Bo", "15", wrap),
+      ("Cy", "15", bento_then_wrap),
+      ("Di", "15", `["Stall", "Taco"]`),
+    ]
+    result = order_for(`"minimum": 20, "delivery_fee": 2`, people, "--cutoff 2s --patience 300ms")
+    expect result.exit_code == 1
+    expect result.stdout == """
+      Confirmed: Deli
+        Name   Meal  Price   Fee   Bill  Limit
+        Ann    Wrap  10.00  1.00  11.00  15.00
+        Bo     Wrap  10.00  1.00  11.00  15.00
+        Total        20.00  2.00  22.00
+
+      IN DOUBT: Stall may be cooking this. Ask them before you order anything else.
+        Name   Meal  Price   Fee  Bill  Limit
+        Di     Taco   5.00  0.00  5.00  15.00
+        Total         5.00  0.00  5.00
+
+      Without lunch
+        Cy, with a limit of 15.00
+          Bento from Sushi: the kitchen declined
+          Wrap from Deli: its order was already placed, and a second one couldn't be made
+
+      Lunch is confirmed for 2 of 4, and in doubt for 1.
+
+      """
+  })
+}
+
+test "people whose cart the cutoff stopped are told that it was too late" with scenarios {
+  with_tool(() => {
+    result = order_for(
+      `"minimum": 20, "delivery_fee": 2, "delay_ms": 1500`,
+      [("Ann", "15", wrap), ("Bo", "15", wrap)],
+      "--cutoff 500ms --patience 3s",
+    )
+    expect result.exit_code == 0
+    expect result.stdout == """
+      Without lunch
+        Ann, with a limit of 15.00
+          Wrap from Deli: it was too late to order
+        Bo, with a limit of 15.00
+          Wrap from Deli: it was too late to order
+
+      Lunch is confirmed for 0 of 2.
+
+      """
+  })
+}
