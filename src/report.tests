@@ -1,0 +1,83 @@
+// These tests order generated lunches from stand-in kitchens, and read the printed reasons back.
+import sim
+import ./kitchens { Kitchens }
+import ./lunch { RestaurantId }
+import ./samples { Digit, MealNumber, Sketch }
+import ./stand_ins { Behavior, Counter, Setup, StandIns, Street }
+import ./worker { Timing }
+
+const too_late = "it was too late to order"
+const already_placed = "its order was already placed, and a second one couldn't be made"
+
+data Day { sketch: Sketch, kitchens: [(Behavior, Digit); 3], scarce: [(MealNumber, Digit); 3] }
+
+fn Day.order_lunch(self, cutoff: Duration) -> Dispatcher {
+  sim.set_max_delay(0ms)
+  setups = @kitchens.map(((behavior, delay)) => Setup {
+    stock: samples.portions_of(@scarce),
+    delay: 10ms * (delay + 1),
+    behavior,
+  })
+
+  with Counter = Street.new(setups), Kitchens = StandIns {} {
+    worker.order_lunch(@sketch.lunch(), Timing { cutoff, patience: 1s })
+  }
+}
+
+// What the report says of each meal on the list of each person without lunch.
+fn printed_reasons(ending: Dispatcher) -> Map<Pick, Text> {
+  lunch = ending.book.lunch
+  printed = write(ending)
+  var reasons = Map<Pick, Text>()
+  for id in ending.book.unbooked_people() {
+    person = lunch.people[id]
+    for meal in person.choices {
+      section = text_after(printed, "  {person.name}, with a limit")
+      reason = text_after(section, "{lunch.describe(meal)}: ")
+      reasons[Pick { person: id, meal }] = reason.cut('\n').0
+    }
+  }
+
+  reasons
+}
+
+fn text_after(text: Str, marker: Str) -> Text {
+  text.cut_text(marker).1 else panic("the report doesn't have {marker}")
+}
+
+fn has_order(ending: Dispatcher, restaurant: RestaurantId) -> Bool {
+  ending.book.orders.any(order => order.restaurant == restaurant and order.status is not :void)
+}
+
+// What was never ordered, or was taken back, for lack of time. A stand-in that has been dropped for
+// its silence never answers again, so an order is only void if it was declined or time ran out.
+fn stopped_picks(ending: Dispatcher) -> List<Pick> {
+  taken_back = ending.book.orders.filter(
+    order => order.status is :void and ending.dropout(order.restaurant) != :declined
+  )
+
+  ending.plan.items.flat_map(cart => cart.picks) + taken_back.flat_map(order => order.picks())
+}
+
+test "with time to spare, nobody is told that it was too late" (day: Day) {
+  expect not write(day.order_lunch(1m)).contains(too_late)
+}
+
+test "it's too late where time ran out on a cart, and elsewhere an order was missed" (day: Day) {
+  for cutoff in [25ms, 75ms, 150ms, 400ms, 5s] {
+    ending = day.order_lunch(cutoff)
+    lunch = ending.book.lunch
+    stopped = stopped_picks(ending)
+    for pick, reason in printed_reasons(ending) {
+      restaurant = lunch.meals[pick.meal].restaurant
+      did_time_run_out = stopped.any(
+        other => other.person == pick.person or lunch.meals[other.meal].restaurant == restaurant
+      )
+
+      if reason == too_late { expect did_time_run_out }
+      if reason == already_placed {
+        expect not did_time_run_out and has_order(ending, restaurant)
+      }
+    }
+  }
+}
