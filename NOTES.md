@@ -17,6 +17,7 @@
 5. No order is placed below its restaurant's minimum, or after the cutoff.
 6. The report tells the truth: everyone is in it once, and nobody is told that they have lunch, or
    that they have none, unless that's so.
+7. Nobody is told that it was too late unless time really ran out on a cart.
 
 ## Other rules
 - A minimum counts the food alone, without the fee.
@@ -35,5 +36,7 @@
   only move on once the kitchen agrees.
 - After the cutoff, up to three times the patience is spent releasing what's open. An order that was
   sent in time may turn out then to have been confirmed.
+- The cutoff stopped a cart if it was still planned then, or if it was an order that the kitchen
+  released afterward. An order that ends confirmed or in doubt wasn't stopped.
 - Names match whatever their case. A repeated name or choice, an unknown dish or an unknown field
   refuses the whole file. Amounts are whole cents, from 0 to a billion.

@@ -17,6 +17,15 @@ cutoff, and still prints the report.
 It exits with 0 when every order's fate is known, even if some people go without, 1 if an order is in
 doubt, 2 for a bad file or option, and 3 if the report had to go to standard error instead.
 
+## Why someone went without
+
+The report gives a reason for each meal on their list. If the meal would have fitted in its
+restaurant's cart, the reason is one of these:
+- "it was too late to order", if the cutoff or Ctrl-C stopped that person's own cart, or one at that
+  restaurant.
+- "its order was already placed, and a second one couldn't be made" otherwise. That includes a run
+  that lasts until the cutoff only because some other kitchen has gone quiet.
+
 ## The file
 
 ```json
@@ -59,6 +68,7 @@ Only tested:
 - The book agrees with what the kitchens are cooking, and no two kitchens cook for the same person,
   under simulated lost, late and reordered calls.
 - Nothing is ordered after the cutoff.
+- Nobody is told that it was too late unless time ran out on a cart.
 - The file is read correctly, and the printed bills are right. test/audit.py checks the built
   program's reports against its input, for up to 1,000 people.
 

@@ -1,7 +1,7 @@
 // Decides what to ask each kitchen next, from what they have all said so far. It never waits and
 // uses no port. Its caller keeps at most one request open with each kitchen.
 import ./book { Book, Order }
-import ./cart { Cart }
+import ./cart { Cart, Pick }
 import ./kitchens { Ticket }
 import ./lunch { Lunch, MealId, PersonId, RestaurantId }
 import ./planner { Plan, Portions }
@@ -33,9 +33,13 @@ type Standing =
 
 data Contact { standing: Standing = :idle, silences: Size = 0, dropout: Dropout? = none }
 
+// Who was in the carts that the cutoff stopped, and where those carts were from.
+pub data Stopped { people: Set<PersonId> = Set(), restaurants: Set<RestaurantId> = Set() }
+
 pub type Dispatcher {
   pub readonly book: Book,
   pub readonly plan: Plan,  // for those who aren't booked
+  pub readonly stopped: Stopped = Stopped {},
   contacts: SideTable<RestaurantId, Contact>,
   stock: Portions = Map(),  // as far as it's known, and including what's booked
   stage: Stage = :gathering,
@@ -125,7 +129,11 @@ pub fn Dispatcher.call_last_orders(edit self) {
   @place_ready_carts()
 }
 
-pub fn Dispatcher.close(edit self) { @stage = :closed }
+// Stops every cart that's still planned. A pending order is only stopped if it turns out void.
+pub fn Dispatcher.close(edit self) {
+  @stage = :closed
+  for cart in @plan.items { @stopped.add(cart.restaurant, cart.picks) }
+}
 
 // Returns who has moved since the last call. Everyone starts at their first choice.
 pub fn Dispatcher.take_moves(edit self) -> List<Move> {
@@ -170,7 +178,14 @@ fn Dispatcher.place_ready_carts(edit self) {
 fn Dispatcher.end_ticket(edit self, restaurant: RestaurantId, fate: book.Status) {
   :confirming(_, order) = replace(edit @contacts[restaurant].standing, :idle) else return
   @book.settle(order.number, fate)
-  if fate is :void { @replan() }
+  if fate is not :void { return }
+  if @stage is :closed { @stopped.add(restaurant, order.picks()) } else { @replan() }
+}
+
+fn Stopped.add(edit self, restaurant: RestaurantId, picks: [Pick]) {
+  if picks.is_empty() { return }
+  @restaurants.add(restaurant)
+  @people.extend(picks.map(pick => pick.person))
 }
 
 fn Dispatcher.count_silence(edit self, restaurant: RestaurantId) {

@@ -99,3 +99,25 @@ test "after the cutoff, what's open is released and nobody moves" {
   desk.exchange(thai, "release", :released)
   expect desk.ask(deli) == "nothing" and desk.is_finished()
 }
+
+test "the cutoff stops the carts that are still planned" {
+  var desk = two_pairs()
+  desk.exchange(deli, "hold Cy Di", :held)
+  desk.call_last_orders()
+  desk.close()
+  expect desk.stopped.restaurants == Set.of([thai])
+  expect desk.stopped.people == Set.of([PersonId(0), PersonId(1)])
+}
+
+test "the cutoff only stops an order that the kitchen then releases" {
+  var desk = one_order_to_go()
+  desk.close()
+  answer: Answer = each(:released, :confirmed, :silence)
+  desk.exchange(thai, "release", answer)
+  expect desk.stopped
+    == if answer is :released {
+      Stopped { people: Set.of([PersonId(0), PersonId(1)]), restaurants: Set.of([thai]) }
+    } else {
+      Stopped {}
+    }
+}

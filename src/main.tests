@@ -92,6 +92,7 @@ test "Ctrl-C releases what's held, and still reports what was confirmed" with sc
     expect process.wait_for_exit(1m) == 130
     expect process.stderr().ends_with("{last_answer}\n")
     expect process.stdout().ends_with("Lunch is confirmed for {fed} of 5.\n")
+    expect process.stdout().contains("it was too late to order") == (fed == 0)
   })
 }
 

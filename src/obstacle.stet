@@ -1,7 +1,7 @@
 // Explains, once ordering is over, why someone without lunch didn't get a meal on their list.
 import ./cart { Cart, Pick }
 import ./dispatcher { Dispatcher }
-import ./lunch { RestaurantId }
+import ./lunch { PersonId, RestaurantId }
 
 pub table Obstacle | words: Str {
   price            | "costs more than their limit"
@@ -11,6 +11,7 @@ pub table Obstacle | words: Str {
   under_minimum    | "too few others to reach the minimum"
   fee              | "over their limit with the delivery fee"
   too_late         | "it was too late to order"
+  already_placed   | "its order was already placed, and a second one couldn't be made"
 }
 
 pub fn find(ending: Dispatcher, pick: Pick) -> Obstacle {
@@ -30,8 +31,17 @@ pub fn find(ending: Dispatcher, pick: Pick) -> Obstacle {
   match joined.problem(lunch) {
     some(:under_minimum) => :under_minimum
     some(:over_limit) => :fee
-    none => :too_late
+    none => if did_time_run_out(ending, pick.person, restaurant) {
+      :too_late
+    } else {
+      :already_placed
+    }
   }
+}
+
+// Whether the cutoff stopped this person's own cart, or one at this restaurant.
+fn did_time_run_out(ending: Dispatcher, person: PersonId, restaurant: RestaurantId) -> Bool {
+  ending.stopped.people.has(person) or ending.stopped.restaurants.has(restaurant)
 }
 
 // What was still planned for this restaurant at the end, or else what was last ordered from it.
