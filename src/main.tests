@@ -247,3 +247,62 @@ test "people whose cart the cutoff stopped are told that it was too late" with s
       """
   })
 }
+
+test "someone who can't pay their share of a cart that reached its minimum is told so"
+    with scenarios {
+  with_tool(() => {
+    result =
+      order_for(`"minimum": 20, "delivery_fee": 6`, [("Ann", "12", wrap), ("Bo", "20", wrap)])
+    expect result.exit_code == 0
+    expect result.stdout == """
+      Without lunch
+        Ann, with a limit of 12.00
+          Wrap from Deli: over their limit with the delivery fee
+        Bo, with a limit of 20.00
+          Wrap from Deli: too few others to reach the minimum
+
+      Lunch is confirmed for 0 of 2.
+
+      """
+  })
+}
+
+test "someone who can't afford the dish doesn't count toward the minimum" with scenarios {
+  with_tool(() => {
+    people = [("Ann", "12", wrap), ("Bo", "20", wrap), ("Cy", "9.99", wrap)]
+    result = order_for(`"minimum": 20.01, "delivery_fee": 6`, people)
+    expect result.exit_code == 0
+    expect result.stdout == """
+      Without lunch
+        Ann, with a limit of 12.00
+          Wrap from Deli: too few others to reach the minimum
+        Bo, with a limit of 20.00
+          Wrap from Deli: too few others to reach the minimum
+        Cy, with a limit of 9.99
+          Wrap from Deli: costs more than their limit
+
+      Lunch is confirmed for 0 of 3.
+
+      """
+  })
+}
+
+test "the fee is the reason only for those who are short of an even share" with scenarios {
+  with_tool(() => {
+    people = [("Ann", "11.99", wrap), ("Bo", "12", wrap), ("Cy", "10", wrap)]
+    result = order_for(`"minimum": 30, "delivery_fee": 6`, people)
+    expect result.exit_code == 0
+    expect result.stdout == """
+      Without lunch
+        Ann, with a limit of 11.99
+          Wrap from Deli: over their limit with the delivery fee
+        Bo, with a limit of 12.00
+          Wrap from Deli: too few others to reach the minimum
+        Cy, with a limit of 10.00
+          Wrap from Deli: over their limit with the delivery fee
+
+      Lunch is confirmed for 0 of 3.
+
+      """
+  })
+}
