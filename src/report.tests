@@ -8,6 +8,11 @@ import ./worker { Timing }
 
 const too_late = "it was too late to order"
 const already_placed = "its order was already placed, and a second one couldn't be made"
+const too_few = "too few others to reach the minimum"
+const over_with_fee = "over their limit with the delivery fee"
+
+// These fall before, among and after the kitchens' answers.
+const cutoffs = [25ms, 75ms, 150ms, 400ms, 5s]
 
 data Day { sketch: Sketch, kitchens: [(Behavior, Digit); 3], scarce: [(MealNumber, Digit); 3] }
 
@@ -64,7 +69,7 @@ test "with time to spare, nobody is told that it was too late" (day: Day) {
 }
 
 test "it's too late where time ran out on a cart, and elsewhere an order was missed" (day: Day) {
-  for cutoff in [25ms, 75ms, 150ms, 400ms, 5s] {
+  for cutoff in cutoffs {
     ending = day.order_lunch(cutoff)
     lunch = ending.book.lunch
     stopped = stopped_picks(ending)
@@ -78,6 +83,49 @@ test "it's too late where time ran out on a cart, and elsewhere an order was mis
       if reason == already_placed {
         expect not did_time_run_out and has_order(ending, restaurant)
       }
+    }
+  }
+}
+
+// Whether the meal reaches the minimum along with what's still planned from its restaurant, or else
+// the last order from it, if there is either.
+fn Dispatcher.reaches_minimum_with_cart(self, pick: Pick) -> Bool {
+  restaurant = pick.meal.restaurant
+  carts = @book.orders.map(order => order.picks()) + [@plan[restaurant].picks]
+  latest: List<Pick> =
+    carts.last_where(picks => picks.any(other => other.meal.restaurant == restaurant)) else []
+  others = latest.filter(other => other.person != pick.person)
+  others.sum(other => other.meal.price) + pick.meal.price >= restaurant.minimum
+}
+
+// The rule for who might have ordered together, from its words and with none of the program's code.
+fn Dispatcher.were_enough_but_for_fee(self, pick: Pick) -> Bool {
+  restaurant = pick.meal.restaurant
+  if has_order(self, restaurant) { return false }
+  if stopped_picks(self).any(other => other.meal.restaurant == restaurant) { return false }
+
+  var cents: List<Int> = [pick.meal.price.units]
+  for other in @book.unbooked_people() {
+    if other == pick.person { continue }
+    dish = other.choices.first_where(
+      meal => meal.restaurant == restaurant
+        and @portions_left(meal) != 0
+        and meal.price <= other.limit
+    ) else continue
+    cents.push(dish.price.units)
+  }
+
+  bill = pick.meal.price.units + restaurant.delivery_fee.units / cents.size
+  cents.sum() >= restaurant.minimum.units and bill > pick.person.limit.units
+}
+
+test "people are told to find others or to raise their limit, whichever was in the way" (day: Day) {
+  for cutoff in cutoffs {
+    ending = day.order_lunch(cutoff)
+    for pick, reason in printed_reasons(ending) {
+      if reason != too_few and reason != over_with_fee { continue }
+      is_fee = ending.reaches_minimum_with_cart(pick) or ending.were_enough_but_for_fee(pick)
+      expect reason == if is_fee { over_with_fee } else { too_few }
     }
   }
 }
