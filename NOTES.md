@@ -18,6 +18,8 @@
 6. The report tells the truth: everyone is in it once, and nobody is told that they have lunch, or
    that they have none, unless that's so.
 7. Nobody is told that it was too late unless time really ran out on a cart.
+8. Nobody is told to find more people when there were enough, by README.md's rule, and their own
+   limit was in the way.
 
 ## Other rules
 - A minimum counts the food alone, without the fee.

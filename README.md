@@ -26,6 +26,20 @@ restaurant's cart, the reason is one of these:
 - "its order was already placed, and a second one couldn't be made" otherwise. That includes a run
   that lasts until the cutoff only because some other kitchen has gone quiet.
 
+At a restaurant with no order in the report and no cart that the cutoff stopped, one rule says who
+might have ordered together, for a dish that's below the minimum on its own. Count this person with
+this dish. Add everyone else without lunch who lists a dish there that isn't sold out and doesn't
+cost more than their limit, each with the first such dish on their list. If that food reaches the
+minimum, and this dish plus an even share of the fee among them, rounded down to the cent, is over
+this person's limit, the reason is "over their limit with the delivery fee". Otherwise it's "too few
+others to reach the minimum".
+
+That rule is a guess, so a higher limit may not be enough. It doesn't ask whether the others could
+pay their shares, whether there are portions for them all, or who would pay an odd cent, and it
+tries no other mix of people or dishes. A dish only counts as sold out if its kitchen has said how
+many it has. And someone who could pay their share is still told "too few others" when the cart fell
+apart because someone else couldn't.
+
 ## The file
 
 ```json
@@ -68,7 +82,8 @@ Only tested:
 - The book agrees with what the kitchens are cooking, and no two kitchens cook for the same person,
   under simulated lost, late and reordered calls.
 - Nothing is ordered after the cutoff.
-- Nobody is told that it was too late unless time ran out on a cart.
+- Nobody is told that it was too late unless time ran out on a cart, and the choice between
+  "too few others" and the fee follows the rule above.
 - The file is read correctly, and the printed bills are right. test/audit.py checks the built
   program's reports against its input, for up to 1,000 people.
 

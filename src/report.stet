@@ -11,7 +11,9 @@ pub fn write(ending: Dispatcher) -> Text {
   var sections = ending.book.orders.filter_map(order => order_section(ending.book.lunch, order))
   hungry = ending.book.unbooked_people()
   if not hungry.is_empty() {
-    sections.push("Without lunch\n" + hungry.map(person => explanation(ending, person)).join(""))
+    groups = obstacle.find_groups(ending, hungry)
+    explanations = hungry.map(person => explanation(ending, groups, person))
+    sections.push("Without lunch\n" + explanations.join(""))
   }
 
   sections.push(summary(ending.book))
@@ -49,16 +51,15 @@ fn row(name: Str, dish: Str, amounts: [money.Usd]) -> List<Text> {
   labels + amounts.map(amount => "{amount}")
 }
 
-fn explanation(ending: Dispatcher, id: PersonId) -> Text {
+fn explanation(ending: Dispatcher, groups: obstacle.Groups, id: PersonId) -> Text {
   lunch = ending.book.lunch
   person = lunch.people[id]
   if person.choices.is_empty() { return "  {person.name} listed no meals\n" }
 
   var text = "  {person.name}, with a limit of {person.limit}\n"
   for meal in person.choices {
-    text.add(
-      "    {lunch.describe(meal)}: {obstacle.find(ending, Pick { person: id, meal }).words}\n"
-    )
+    reason = obstacle.find(ending, groups, Pick { person: id, meal })
+    text.add("    {lunch.describe(meal)}: {reason.words}\n")
   }
 
   text
