@@ -1,13 +1,7 @@
 # Notes
 
 ## Open questions
-- SPEC.md says "fees", but names only the delivery fee. Each order has that one flat fee, split
-  evenly, and prices are taken to include tax and tip. Should there be others?
-- SPEC.md doesn't say what to do when a kitchen is asked to confirm and is never heard from again.
-  The order may be cooking, so its people aren't moved, and it's reported as in doubt. They may go
-  hungry, but they never pay for two lunches.
-- Should someone give up a choice that works, to help another cart reach its minimum? That would
-  sometimes feed more people, but SPEC.md only moves people when their own cart fails, so nobody does.
+None.
 
 ## Rules that must always hold
 1. Nobody is in two carts that could both be confirmed.
@@ -22,12 +16,14 @@
    limit was in the way.
 
 ## Other rules
+- Each order has one flat fee, split evenly. Prices include tax and tip.
 - A minimum counts the food alone, without the fee.
 - A fee's odd cents go to the first people in the file who have room for one. Beyond that cent,
   nobody covers for someone who can't afford their share.
 - Scarce portions are offered in the file's order, first choices first.
 - When a cart can't bear its fee, the person with the least room leaves first. When it's below its
   minimum, those who have another choice leave first.
+- Nobody gives up a choice that works to rescue another cart, even if that would feed more people.
 - People move back up their lists when there's room, unless the cart that they'd leave needs them.
 - For the first half of the time, nothing is confirmed until every cart is held. After that, a cart
   is confirmed as soon as it's held.
@@ -35,7 +31,8 @@
   own minimum and fee.
 - A kitchen that declines, or misses three answers in a row, gets no more carts.
 - An unanswered order is then asked to be released, again and again until time runs out. Its people
-  only move on once the kitchen agrees.
+  only move on once the kitchen agrees. If it never does, the order is reported as in doubt, and
+  they aren't moved: they may go hungry, but they never pay for two lunches.
 - After the cutoff, up to three times the patience is spent releasing what's open. An order that was
   sent in time may turn out then to have been confirmed.
 - The cutoff stopped a cart if it was still planned then, or if it was an order that the kitchen
