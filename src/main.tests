@@ -108,34 +108,25 @@ test "a bad file is refused" with scenarios {
 const wrap = `["Deli", "Wrap"]`
 const bento_then_wrap = `["Sushi", "Bento"], ["Deli", "Wrap"]`
 
+fn restaurant_json(name: Str, terms: Str, dish: Str, price: Int) -> Text {
+  "\{\"name\": \"{name}\", {terms}, \"menu\": [\{\"dish\": \"{dish}\", \"price\": {price}}]}"
+}
+
+fn person_json(name: Str, limit: Str, choices: Str) -> Text {
+  "\{\"name\": \"{name}\", \"limit\": {limit}, \"choices\": [{choices}]}"
+}
+
 // Runs the command on a day with these people, who each have a name, a limit and choices. Deli has
 // the given terms and a Wrap at 10, Sushi backs out, and Stall goes quiet.
 fn order_for(deli_terms: Str, people: [(Str, Str, Str)], options: Str = "") -> CommandResult {
+  free = `"minimum": 0, "delivery_fee": 0`
   restaurants = [
-    ("Deli", deli_terms, "Wrap", 10),
-    ("Sushi", `"minimum": 0, "delivery_fee": 0, "behavior": "backs_out"`, "Bento", 10),
-    ("Stall", `"minimum": 0, "delivery_fee": 0, "behavior": "goes_quiet"`, "Taco", 5),
-  ]
-    .map(
-      ((
-        name,
-        terms,
-        dish,
-        price,
-      )) => "\{\"name\": \"{name}\", {terms}, \"menu\": [\{\"dish\": \"{dish}\", \"price\": {price}}]}"
-    )
-    .join(", ")
+    restaurant_json("Deli", deli_terms, "Wrap", 10),
+    restaurant_json("Sushi", "{free}, \"behavior\": \"backs_out\"", "Bento", 10),
+    restaurant_json("Stall", "{free}, \"behavior\": \"goes_quiet\"", "Taco", 5),
+  ].join(", ")
 
-  entries = people
-    .map(
-      ((
-        name,
-        limit,
-        choices,
-      )) => "\{\"name\": \"{name}\", \"limit\": {limit}, \"choices\": [{choices}]}"
-    )
-    .join(", ")
-
+  entries = people.map(((name, limit, choices)) => person_json(name, limit, choices)).join(", ")
   run_command("- {options}", input: "\{\"restaurants\": [{restaurants}], \"people\": [{entries}]}")
 }
 
