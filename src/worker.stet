@@ -28,13 +28,14 @@ const changed = tasks.Notify.new()
 
 // Returns how things ended. A cancel has the same effect as an early cutoff.
 pub fn order_lunch(lunch: Lunch, timing: Timing) -> Dispatcher {
+  start = Clock.monotonic()  // Making the first plan can take a while, and that time counts too.
   with Desk = Dispatcher.new(lunch) {
     announce_moves()
     tasks.limit_waits(
-      timing.cutoff,
+      time_until(start + timing.cutoff),
       () => tasks.cancel_when(
         () => talk_to_kitchens(lunch, timing.patience),
-        () => call_last_orders_after(timing.cutoff / 2),
+        () => call_last_orders_at(start + timing.cutoff / 2),
       ),
     )
 
@@ -44,9 +45,11 @@ pub fn order_lunch(lunch: Lunch, timing: Timing) -> Dispatcher {
   }
 }
 
+fn time_until(time: MonotonicTime) -> Duration { max(time - Clock.monotonic(), 0s) }
+
 // Runs until it's canceled.
-fn call_last_orders_after(delay: Duration) {
-  if tasks.sleep(delay) is not :woke { return }
+fn call_last_orders_at(time: MonotonicTime) {
+  if tasks.sleep(time_until(time)) is not :woke { return }
   Desk.call_last_orders()
   changed.wake_all()
   _ = tasks.sleep(forever)

@@ -152,6 +152,33 @@ test "a worker that stalls past the cutoff confirms nothing"
   expect ending.book.orders.map(order => order.status) == [:void]
 }
 
+// Takes this long over each move, so that the first plan is slow, as it is for a large office.
+data SlowStart { ms: Size }
+
+SlowStart is Progress {
+  fn heard(self, _restaurant: RestaurantId, _request: Request, _answer: Answer) {}
+  fn moved(self, _move: dispatcher.Move) { Sim.delay(@ms) }
+}
+
+test "a first plan that takes until after the cutoff isn't ordered"
+    with Kitchens = WatchedKitchens {}, Progress = SlowStart { ms: 21_000 } {
+  Kitchens.open(Map())
+  ending = order_lunch(lunch_for([(20, [curry, taco])]), usual)
+  expect Kitchens.hold never called and Kitchens.confirm never called
+  expect ending.stopped.people.size == 1
+}
+
+test "a slow first plan doesn't put off the last call" with Progress = SlowStart { ms: 14_000 } {
+  sim.set_max_delay(0ms)
+  setups = [Setup {}, Setup { behavior: :silent }, Setup { delay: 1s }]
+  lunch = lunch_for([(20, [curry, taco]), (20, [wrap]), (20, [wrap])])
+  ending = with Counter = Street.new(setups), Kitchens = StandIns {} {
+    order_lunch(lunch, Timing { cutoff: 20s, patience: 30s })
+  }
+
+  expect fed_count(ending) == 1
+}
+
 test "an order that the cutoff interrupts is found to have been confirmed" {
   (ending, _) = timed(List.filled(3, Setup { delay: 600ms }), Timing { ..usual, cutoff: 1s })
   expect fed_count(ending) == 6
