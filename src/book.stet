@@ -34,6 +34,7 @@ pub type Book { pub readonly lunch: Lunch, pub readonly orders: List<Order> = []
     }
   }
   claim every order in @orders { is_fair(@lunch, order.restaurant, order.lines) }
+  claim every order in @orders { is_even(order.lines) }
 
 spec fn is_fair(lunch: Lunch, id: RestaurantId, lines: [Line]) -> Bool {
   restaurant = lunch.restaurants.get(Int(id)) else return false
@@ -43,6 +44,13 @@ spec fn is_fair(lunch: Lunch, id: RestaurantId, lines: [Line]) -> Bool {
     and every i, a in lines {
       every j, b in lines { i == j or a.person != b.person }
     }
+}
+
+// Nobody's share of the fee is more than a cent above anyone else's.
+spec fn is_even(lines: [Line]) -> Bool {
+  every a in lines {
+    every b in lines { a.fee_share.units - b.fee_share.units <= 1 }
+  }
 }
 
 spec fn is_fair_line(lunch: Lunch, restaurant: RestaurantId, line: Line) -> Bool {
@@ -114,6 +122,7 @@ pub fn Book.settle(edit self, number: Size, status: Status) {
 
 fn bill(lunch: Lunch, proposed: Cart) -> List<Line> {
   claim if succeeds { is_fair(lunch, proposed.restaurant, result) }
+  claim if succeeds { is_even(result) }
   claim if succeeds {
     result.size == proposed.picks.size and every at, pick in proposed.picks {
       result[at].person == pick.person and result[at].meal == pick.meal
