@@ -62,16 +62,34 @@ spec fn is_fair_line(lunch: Lunch, restaurant: RestaurantId, line: Line) -> Bool
     and line.price + line.fee_share <= person.limit
 }
 
+// Whether this person is in no order that is confirmed, or could be.
+pub spec fn is_free(orders: [Order], person: PersonId) -> Bool {
+  every order in orders {
+    order.status == :void or every line in order.lines { line.person != person }
+  }
+}
+
+// Whether the lines are for these people and these meals, in this order.
+pub spec fn has_picks(lines: [Line], picks: [Pick]) -> Bool {
+  lines.size == picks.size and every at, pick in picks {
+    lines[at].person == pick.person and lines[at].meal == pick.meal
+  }
+}
+
 pub type Refusal = empty | unlisted_meal | double_booked | unfit(cart.Problem)
 
 pub fn Book.new(take lunch: Lunch) -> Book { Book { lunch } }
 
 pub fn Order.picks(self) -> List<Pick> {
+  claim has_picks(@lines, result)
+
   @lines.map(line => Pick { person: line.person, meal: line.meal })
 }
 
 // Whether this person is in an order that is confirmed, or could be.
 pub fn Book.is_booked(self, person: PersonId) -> Bool {
+  claim result == not is_free(@orders, person)
+
   @orders.any(order => order.status != :void and order.lines.any(line => line.person == person))
 }
 
@@ -98,6 +116,18 @@ pub fn Book.place(edit self, proposed: Cart) -> Order {
     @orders == old @orders
   }
 
+  // Every fit cart is accepted, unless someone in it is booked already.
+  claim succeeds
+    == (cart.is_fit(@lunch, proposed)
+      and every pick in proposed.picks { is_free(old @orders, pick.person) })
+
+  // The order is for just what was proposed.
+  claim if succeeds {
+    result.restaurant == proposed.restaurant and has_picks(result.lines, proposed.picks)
+  }
+
+  claim if succeeds { result.number == old @orders.size }
+
   if proposed.picks.any(pick => @is_booked(pick.person)) { fail Refusal.double_booked }
   order = Order {
     number: @orders.size,
@@ -123,11 +153,8 @@ pub fn Book.settle(edit self, number: Size, status: Status) {
 fn bill(lunch: Lunch, proposed: Cart) -> List<Line> {
   claim if succeeds { is_fair(lunch, proposed.restaurant, result) }
   claim if succeeds { is_even(result) }
-  claim if succeeds {
-    result.size == proposed.picks.size and every at, pick in proposed.picks {
-      result[at].person == pick.person and result[at].meal == pick.meal
-    }
-  }
+  claim if succeeds { has_picks(result, proposed.picks) }
+  claim succeeds == cart.is_fit(lunch, proposed)
 
   picks = proposed.picks
   if picks.is_empty() { fail Refusal.empty }

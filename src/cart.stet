@@ -17,8 +17,48 @@ pub fn Cart.subtotal(self, lunch: Lunch) -> Usd { @picks.sum(pick => pick.meal.p
 
 // Why this cart can't stay as it is. An empty one can, since it's never ordered.
 pub fn Cart.problem(self, lunch: Lunch) -> Problem? {
+  claim (result is none) == (@picks.is_empty() or meets_terms(lunch, self))
+
   if @picks.is_empty() { return none }
   if @subtotal(lunch) < @restaurant.minimum { return :under_minimum }
   if not money.can_share(@restaurant.delivery_fee, @rooms(lunch)) { return :over_limit }
   none
+}
+
+// The rest is for claims.
+
+// Whether the food reaches the minimum, and everyone can pay an even share of the fee.
+pub spec fn meets_terms(lunch: Lunch, cart: Cart) -> Bool {
+  restaurant = lunch.restaurants.get(Int(cart.restaurant)) else return false
+  if cart.picks.is_empty() { return false }
+
+  base = restaurant.delivery_fee.units / cart.picks.size
+  odd_cents = restaurant.delivery_fee.units % cart.picks.size
+  cart.picks.sum(pick => price_in_cents(lunch, pick)) >= restaurant.minimum.units
+    and cart.picks.all(pick => room_in_cents(lunch, pick) >= base)
+    and cart.picks.count(pick => room_in_cents(lunch, pick) > base) >= odd_cents
+}
+
+// Whether the meal is from this restaurant, and on the person's list.
+pub spec fn is_listed(lunch: Lunch, restaurant: RestaurantId, pick: Pick) -> Bool {
+  person = lunch.people.get(Int(pick.person)) else return false
+  meal = lunch.meals.get(Int(pick.meal)) else return false
+  person.choices.has(pick.meal) and meal.restaurant == restaurant
+}
+
+// Whether the cart could be ordered, if none of its people had another lunch.
+pub spec fn is_fit(lunch: Lunch, cart: Cart) -> Bool {
+  meets_terms(lunch, cart)
+    and every pick in cart.picks { is_listed(lunch, cart.restaurant, pick) }
+    and cart.picks.all_distinct(pick => pick.person)
+}
+
+pub spec fn price_in_cents(lunch: Lunch, pick: Pick) -> Int {
+  meal = lunch.meals.get(Int(pick.meal)) else return 0
+  meal.price.units
+}
+
+pub spec fn room_in_cents(lunch: Lunch, pick: Pick) -> Int {
+  person = lunch.people.get(Int(pick.person)) else return 0
+  person.limit.units - price_in_cents(lunch, pick)
 }

@@ -18,6 +18,35 @@ pub fn can_share(fee: Amount, rooms: [Room]) -> Bool {
   rooms.all(room => room.units >= base) and rooms.count(room => room.units > base) >= odd_cents
 }
 
+// A fee is only refused if there's no way to share it evenly within everyone's room.
+pub proof fn any_even_split_is_found(fee: Amount, rooms: [Room], cents: [Int]) {
+  require rooms.size > 0 and cents.size == rooms.size
+  require cents.sum() == fee.units
+  require every at, share in cents { share <= rooms[at].units }
+  require every a in cents {
+    every b in cents { a - b <= 1 }
+  }
+
+  claim can_share(fee, rooms)
+
+  // Everyone pays the lowest share, and some but not all pay a cent more.
+  low = cents.min() else return
+  odd_cents = cents.count(share => share > low)
+  prove every share in cents { low <= share <= low + 1 }
+  prove odd_cents < cents.size
+  shares_add_up(rooms, cents, low)
+  prove fee.units / rooms.size == low and fee.units % rooms.size == odd_cents
+}
+
+proof fn shares_add_up(rooms: [Room], cents: [Int], low: Int) {
+  require cents.size == rooms.size
+  require every at, share in cents { low <= share <= low + 1 and share <= rooms[at].units }
+  claim cents.sum() == low * cents.size + cents.count(share => share > low)
+  claim cents.count(share => share > low) <= rooms.count(room => room.units > low)
+
+  if cents.size > 0 { shares_add_up(rooms[1..], cents[1..], low) }
+}
+
 // Returns each person's share of the fee. The odd cents go to the first who have room for one.
 pub fn share_fee(fee: Amount, rooms: [Room]) -> List<Amount> {
   require rooms.size > 0
