@@ -31,7 +31,12 @@ type Standing =
   | holding(Ticket, Cart)
   | confirming(Ticket, Order)
 
-data Contact { standing: Standing = :idle, silences: Size = 0, dropout: Dropout? = none }
+data Contact {
+  standing: Standing = :idle,
+  silences: Size = 0,
+  dropout: Dropout? = none,
+  asked: ProofOnly<Request?> = proof_only(none),  // the request that `hear` will get the answer to
+}
 
 // Who was in the carts that the cutoff stopped, and where those carts were from.
 pub data Stopped { people: Set<PersonId> = Set(), restaurants: Set<RestaurantId> = Set() }
@@ -46,6 +51,49 @@ pub type Dispatcher {
   last_ticket: Ticket = 0,
   announced: SideTable<PersonId, MealId?>,  // each person's meal, as of the last `take_moves`
 }
+  // Each restaurant's cart is for that restaurant.
+  claim every at, planned in @plan.items { Int(planned.restaurant) == at }
+
+  // The order that a kitchen is confirming is one of its own, and is pending in the book.
+  claim every at, contact in @contacts.items {
+    if contact.standing is :confirming(_, order) {
+      Int(order.restaurant) == at
+        and order.status == :pending
+        and @book.orders.get(order.number) == order
+    }
+  }
+
+  // An answer is never taken for the answer to something else, whatever happens while it's awaited.
+  claim every contact in @contacts.items {
+    if contact.asked is some(request) { is_about(request, contact.standing) }
+  }
+
+  // A pending order is never forgotten.
+  claim every at, order in @book.orders {
+    if order.status == :pending {
+      @contacts.items.get(Int(order.restaurant)) is some(contact)
+        and contact.standing is :confirming(_, open)
+        and open.number == at
+    }
+  }
+
+  // Only a kitchen's answer can change an order.
+  claim every pub method except [hear] { (old @book.orders).is_prefix_of(@book.orders) }
+  claim every pub method except [next_request, hear] {
+    are_kept(old @contacts.items, @contacts.items, none)
+  }
+
+  // Every order starts out pending.
+  claim every method {
+    every at in old @book.orders.size..@book.orders.size { @book.orders[at].status == :pending }
+  }
+
+  // The cutoff is final, and no order is entered after it.
+  claim every method {
+    if old @stage == :closed {
+      @stage == :closed and @book.orders.size == old @book.orders.size
+    }
+  }
 
 pub fn Dispatcher.new(take lunch: Lunch) -> Dispatcher {
   contacts = SideTable<RestaurantId, Contact>.filled(lunch.restaurants, Contact {})
@@ -59,6 +107,10 @@ pub fn Dispatcher.new(take lunch: Lunch) -> Dispatcher {
 pub fn Dispatcher.snapshot(self) -> Dispatcher { self }
 
 pub fn Dispatcher.is_finished(self) -> Bool {
+  claim if result {
+    every order in @book.orders { order.status != :pending }
+  }
+
   @contacts.items.all(contact => contact.standing is :idle)
     and not @plan.items.any(cart => @wants(cart.restaurant))
 }
@@ -77,6 +129,29 @@ pub fn Dispatcher.portions_left(self, meal: MealId) -> Size? {
 pub fn Dispatcher.next_request(edit self, restaurant: RestaurantId) -> Request? {
   // After the cutoff, nothing is held or confirmed.
   claim if old @stage == :closed { result is none or result is some(:release(_)) }
+
+  // A kitchen is only asked to confirm an order of its own that's pending in the book.
+  claim if result is some(:confirm(ticket, order)) {
+    order.restaurant == restaurant
+      and order.status == :pending
+      and @book.orders.get(order.number) == order
+      and @contacts[restaurant].standing == :confirming(ticket, order)
+  }
+
+  claim @contacts[restaurant].asked == result
+  claim are_kept(old @contacts.items, @contacts.items, restaurant)
+  claim if old @contacts[restaurant].standing is :confirming(_, _) {
+    @contacts[restaurant].standing == old @contacts[restaurant].standing and result is not none
+  }
+
+  @contacts[restaurant].asked = proof_only(none)
+  request = @choose_request(restaurant)
+  @contacts[restaurant].asked = proof_only(request)
+  request
+}
+
+fn Dispatcher.choose_request(edit self, restaurant: RestaurantId) -> Request? {
+  proved require has_no_request(@contacts.items, restaurant)
 
   match @contacts[restaurant].standing {
     :confirming(ticket, order) => {
@@ -98,6 +173,25 @@ pub fn Dispatcher.next_request(edit self, restaurant: RestaurantId) -> Request? 
 }
 
 pub fn Dispatcher.hear(edit self, restaurant: RestaurantId, answer: Answer) {
+  // An order is only void once its own kitchen has declined it, or released its ticket.
+  claim if old @contacts[restaurant].asked is some(request) and is_answer_to(request, answer) {
+    every at, order in old @book.orders {
+      @book.orders[at].status == fate_of(order, old @contacts[restaurant], answer)
+    }
+  }
+
+  claim @book.orders.size >= old @book.orders.size and every at, order in old @book.orders {
+    @book.orders[at].restaurant == order.restaurant and @book.orders[at].lines == order.lines
+  }
+
+  // Silence leaves an order under the same ticket.
+  claim if answer is :silence and old @contacts[restaurant].standing is :confirming(_, _) {
+    @contacts[restaurant].standing == old @contacts[restaurant].standing
+  }
+
+  claim are_kept(old @contacts.items, @contacts.items, restaurant)
+
+  @contacts[restaurant].asked = proof_only(none)
   if answer is not :silence { @contacts[restaurant].silences = 0 }
 
   match answer {
@@ -131,6 +225,8 @@ pub fn Dispatcher.call_last_orders(edit self) {
 
 // Stops every cart that's still planned. A pending order is only stopped if it turns out void.
 pub fn Dispatcher.close(edit self) {
+  claim @stage == :closed
+
   @stage = :closed
   for cart in @plan.items { @stopped.add(cart.restaurant, cart.picks) }
 }
@@ -158,6 +254,9 @@ fn Dispatcher.ticket_for_plan(self, restaurant: RestaurantId) -> Ticket? {
 }
 
 fn Dispatcher.place_ready_carts(edit self) {
+  claim (old @book.orders).is_prefix_of(@book.orders)
+  claim are_kept(old @contacts.items, @contacts.items, none)
+
   wanted = @plan.items.map(cart => cart.restaurant).filter(restaurant => @wants(restaurant))
   if @stage is :gathering and wanted.any(restaurant => @ticket_for_plan(restaurant) is none) {
     return
@@ -176,6 +275,8 @@ fn Dispatcher.place_ready_carts(edit self) {
 
 // The kitchen has said its last word on its ticket. If that was for an order, this is its fate.
 fn Dispatcher.end_ticket(edit self, restaurant: RestaurantId, fate: book.Status) {
+  proved require has_no_request(@contacts.items, restaurant) and fate != :pending
+
   :confirming(_, order) = replace(edit @contacts[restaurant].standing, :idle) else return
   @book.settle(order.number, fate)
   if fate is not :void { return }
@@ -189,6 +290,8 @@ fn Stopped.add(edit self, restaurant: RestaurantId, picks: [Pick]) {
 }
 
 fn Dispatcher.count_silence(edit self, restaurant: RestaurantId) {
+  proved require has_no_request(@contacts.items, restaurant)
+
   edit contact = @contacts[restaurant]
   contact.silences += 1
 
@@ -221,4 +324,47 @@ fn Dispatcher.replan(edit self) {
   }
 
   @plan = planner.plan(lunch, @book.unbooked_people(), portions)
+}
+
+// The rest is for claims.
+
+// Whether every kitchen but this one has the same request open, and the same order and ticket.
+spec fn are_kept(before: [Contact], after: [Contact], but: RestaurantId?) -> Bool {
+  after.size == before.size and every at, was in before {
+    (but is some(restaurant) and Int(restaurant) == at)
+      or (after[at].asked == was.asked
+        and (was.standing is not :confirming(_, _) or after[at].standing == was.standing))
+  }
+}
+
+spec fn has_no_request(contacts: [Contact], restaurant: RestaurantId) -> Bool {
+  contact = contacts.get(Int(restaurant)) else return true
+  contact.asked is none
+}
+
+// Whether a kitchen could give this answer to this request.
+pub spec fn is_answer_to(request: Request, answer: Answer) -> Bool {
+  match request {
+    :hold(_, _) => answer is :held | :short(_) | :declined | :silence
+    :confirm(_, _) => answer is :confirmed | :declined | :silence
+    :release(_) => answer is :released | :confirmed | :silence
+  }
+}
+
+// What becomes of this order when this kitchen answers the request that it has open.
+spec fn fate_of(order: Order, contact: Contact, answer: Answer) -> book.Status {
+  :confirming(ticket, open) = contact.standing else return order.status
+  if open != order { return order.status }
+  if contact.asked == :release(ticket) and answer is :released { return :void }
+  if contact.asked == :confirm(ticket, order) and answer is :declined { return :void }
+  if answer is :confirmed { :confirmed } else { :pending }
+}
+
+// Whether this request could be the open one, for a kitchen with this standing.
+spec fn is_about(request: Request, standing: Standing) -> Bool {
+  match standing {
+    :idle | :holding(_, _) => false
+    :unsure(ticket, cart) => request == :hold(ticket, cart) or request == :release(ticket)
+    :confirming(ticket, order) => request == :confirm(ticket, order) or request == :release(ticket)
+  }
 }

@@ -9,6 +9,7 @@ pub type Portions = Map<MealId, Size>
 pub type Plan = SideTable<RestaurantId, Cart>
 
 type Draft { carts: Plan, meals: SideTable<PersonId, MealId?>, portions: Portions }
+  claim every at, planned in @carts.items { Int(planned.restaurant) == at }
 
 // People who have to leave a cart, and whether they've run out of choices.
 data Departure { picks: List<Pick>, goes_hungry: Bool }
@@ -17,6 +18,8 @@ data Departure { picks: List<Pick>, goes_hungry: Bool }
 // Then it moves them back up wherever that has become possible. Scarce portions are offered in the
 // order of `hungry`.
 pub fn plan(lunch: Lunch, hungry: [PersonId], portions: Portions) -> Plan {
+  claim every at, planned in result.items { Int(planned.restaurant) == at }
+
   var draft = Draft.new(lunch, portions)
   for person in hungry { draft.seat(lunch, person, draft.next_choice(lunch, person)) }
 

@@ -28,6 +28,11 @@ const changed = tasks.Notify.new()
 
 // Returns how things ended. A cancel has the same effect as an early cutoff.
 pub fn order_lunch(lunch: Lunch, timing: Timing) -> Dispatcher {
+  claim never uses Kitchens except [ask]
+  claim never uses ask except [talk_to]
+  claim never uses Desk.next_request except [talk_to]
+  claim never uses Desk.hear except [talk_to]
+
   start = Clock.monotonic()  // Making the first plan can take a while, and that time counts too.
   with Desk = Dispatcher.new(lunch) {
     announce_moves()
@@ -60,6 +65,23 @@ fn talk_to_kitchens(lunch: Lunch, patience: Duration) {
 }
 
 fn talk_to(restaurant: RestaurantId, patience: Duration) {
+  // The kitchen is only asked what the dispatcher last said to, and the dispatcher only hears its
+  // answer to that.
+  claim before ask(asked, request) {
+    asked == restaurant
+      and last Desk.next_request(of) returned some(next)
+      and of == restaurant
+      and next == request
+  }
+
+  claim before Desk.hear(from, answer) {
+    from == restaurant
+      and last Desk.next_request(_) returned some(request)
+      and last ask(_, asked) returned given
+      and asked == request
+      and given == answer
+  }
+
   while not tasks.is_canceled() and not Desk.is_finished() {
     request = Desk.next_request(restaurant) else {
       _ = changed.wait()
@@ -95,6 +117,12 @@ fn ask(restaurant: RestaurantId, request: Request) -> Answer {
   claim if result is :declined {
     Kitchens.hold returned :declined or Kitchens.confirm returned :declined
   }
+
+  // That word is about this request, since the kitchen is asked nothing else.
+  claim before Kitchens.hold(ticket, cart) { request == :hold(ticket, cart) }
+  claim before Kitchens.confirm(ticket, order) { request == :confirm(ticket, order) }
+  claim before Kitchens.release(ticket, from) { request == :release(ticket) and from == restaurant }
+  claim dispatcher.is_answer_to(request, result)
 
   match request {
     :hold(ticket, cart) => match Kitchens.hold(ticket, cart) {
