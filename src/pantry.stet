@@ -9,6 +9,22 @@ pub type Pantry {
   held: List<Pick>? = none,  // under the latest ticket
   pub readonly confirmed: Map<Ticket, List<Pick>> = Map(),
 }
+  // What's confirmed stays confirmed, and what's released is never confirmed.
+  claim every method {
+    every ticket, picks in old @confirmed { @confirmed.get(ticket) == picks }
+  }
+  claim every method {
+    every ticket: Ticket {
+      if (old self).is_dead(ticket) { @is_dead(ticket) }
+    }
+  }
+
+  // Nothing is cooked unless the kitchen is asked to confirm it.
+  claim every method except [confirm] { @confirmed == old @confirmed }
+
+spec fn Pantry.is_dead(self, ticket: Ticket) -> Bool {
+  not @confirmed.has(ticket) and (ticket < @latest or (ticket == @latest and @held is none))
+}
 
 pub fn Pantry.new(take stock: Portions) -> Pantry { Pantry { stock } }
 
@@ -28,6 +44,11 @@ pub fn Pantry.hold(edit self, ticket: Ticket, picks: [Pick]) -> Kitchens.hold {
 }
 
 pub fn Pantry.confirm(edit self, ticket: Ticket, picks: List<Pick>) -> Kitchens.confirm {
+  claim (result is :confirmed) == @confirmed.has(ticket)
+  claim every other, cooking in @confirmed {
+    (old @confirmed).has(other) or (other == ticket and cooking == picks)
+  }
+
   if @confirmed.has(ticket) { return :confirmed }
   if ticket != @latest or @held != picks { return :declined }
 
@@ -41,6 +62,9 @@ pub fn Pantry.confirm(edit self, ticket: Ticket, picks: List<Pick>) -> Kitchens.
 }
 
 pub fn Pantry.release(edit self, ticket: Ticket) -> Kitchens.release {
+  claim if result is :released { @is_dead(ticket) }
+  claim (result is :already_confirmed) == @confirmed.has(ticket)
+
   if @confirmed.has(ticket) { return :already_confirmed }
   if ticket >= @latest {
     @latest = ticket
