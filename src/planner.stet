@@ -19,24 +19,58 @@ data Departure { picks: List<Pick>, goes_hungry: Bool }
 // order of `hungry`.
 pub fn plan(lunch: Lunch, hungry: [PersonId], portions: Portions) -> Plan {
   claim every at, planned in result.items { Int(planned.restaurant) == at }
+  claim every planned in result.items { planned.picks.is_empty() or cart.is_fit(lunch, planned) }
+  claim every planned in result.items {
+    every pick in planned.picks { hungry.has(pick.person) }
+  }
+
+  claim has_nobody_twice(result.items)
 
   var draft = Draft.new(lunch, portions)
-  for person in hungry { draft.seat(lunch, person, draft.next_choice(lunch, person)) }
+  for person in hungry {
+    invariant is_sound(draft, lunch, hungry)
+
+    draft.seat(lunch, person, draft.next_choice(lunch, person))
+  }
 
   while draft.next_departure(lunch) is some(departure) {
+    invariant is_sound(draft, lunch, hungry)
+
     for pick in departure.picks {
+      invariant is_sound(draft, lunch, hungry)
+
       draft.seat(lunch, pick.person, draft.next_choice(lunch, pick.person))
     }
   }
 
-  while draft.move_people_up(lunch, hungry) {}
+  while draft.move_people_up(lunch, hungry) {
+    invariant is_sound(draft, lunch, hungry) and are_fit(draft.carts.items, lunch)
+  }
 
   // The same people with the same meals then make equal carts, however they got there.
-  for edit planned in draft.carts.items { planned.picks.sort_by(pick => pick.person) }
-  draft.carts
+  spec unsorted = draft.carts.items
+  var carts = take draft.carts
+  for at, edit planned in carts.items {
+    invariant carts.items.size == unsorted.size
+    invariant every i, now in carts.items { is_reordering(now, unsorted[i]) }
+
+    planned.picks.sort_by(pick => pick.person)
+  }
+
+  prove every at, planned in carts.items {
+    (planned.picks.is_empty() or cart.is_fit(lunch, planned))
+      and every pick in planned.picks { unsorted[at].picks.has(pick) }
+  } by {
+    order_is_ignored(lunch, planned, unsorted[at])
+  }
+
+  carts
 }
 
 fn Draft.new(lunch: Lunch, portions: Portions) -> Draft {
+  claim every planned in result.carts.items { planned.picks.is_empty() }
+  claim every meal in result.meals.items { meal is none }
+
   var carts = SideTable<RestaurantId, Cart>.new()
   for restaurant: RestaurantId, _ in lunch.restaurants { carts.push(Cart { restaurant }) }
   Draft { carts, meals: SideTable<PersonId, MealId?>.filled(lunch.people, none), portions }
@@ -44,6 +78,24 @@ fn Draft.new(lunch: Lunch, portions: Portions) -> Draft {
 
 // Gives the person this meal, or no meal, in place of the one that they had.
 fn Draft.seat(edit self, lunch: Lunch, person: PersonId, choice: MealId?) {
+  proved require is_consistent(self, lunch)
+  proved require if choice is some(meal) {
+    lunch.people.get(Int(person)) is some(p) and p.choices.has(meal)
+  }
+
+  claim is_consistent(self, lunch)
+  claim @meals.items == (old @meals.items).with_item_at(Int(person), choice)
+  claim @carts.items.size == old @carts.items.size
+  claim every at, was in old @carts.items {
+    others = was.picks.filter(pick => pick.person != person)
+    @carts.items[at].picks
+      == if choice is some(meal) and Int(lunch.meals[meal].restaurant) == at {
+        others + [Pick { person, meal }]
+      } else {
+        others
+      }
+  }
+
   if replace(edit @meals[person], choice) is some(had) {
     @carts[had.restaurant].picks.retain(pick => pick.person != person)
     if edit @portions.get(had) is some(left) { left += 1 }
@@ -61,6 +113,8 @@ fn Draft.is_available(self, lunch: Lunch, pick: Pick) -> Bool {
 
 // The best available meal below the one that this person has, or the best of all if they have none.
 fn Draft.next_choice(self, lunch: Lunch, person: PersonId) -> MealId? {
+  claim if result is some(meal) { lunch.people[person].choices.has(meal) }
+
   from = if @meals[person] is some(meal) { person.rank(lunch, meal) + 1 } else { 0 }
   person.choices[from..].first_where(meal => @is_available(lunch, Pick { person, meal }))
 }
@@ -68,11 +122,23 @@ fn Draft.next_choice(self, lunch: Lunch, person: PersonId) -> MealId? {
 // Carts are broken up one at a time, since those who leave one may rescue another. The first to go
 // is the one that disturbs the fewest people, but leaving anyone hungry is put off until last.
 fn Draft.next_departure(self, lunch: Lunch) -> Departure? {
+  claim if result is none { are_fit(@carts.items, lunch) }
+  claim if result is some(departure) {
+    every pick in departure.picks {
+      any planned in @carts.items { planned.picks.has(pick) }
+    }
+  }
+
   departures = @carts.items.filter_map(planned => @departure_from(lunch, planned))
   departures.min_by(departure => (departure.goes_hungry, departure.picks.size))
 }
 
 fn Draft.departure_from(self, lunch: Lunch, planned: Cart) -> Departure? {
+  claim if result is none { can_stay(lunch, planned) }
+  claim if result is some(departure) {
+    every pick in departure.picks { planned.picks.has(pick) }
+  }
+
   leaving: List<Pick> = match try planned.problem(lunch) {
     :under_minimum => planned.picks
     :over_limit => [
@@ -88,8 +154,13 @@ fn Draft.departure_from(self, lunch: Lunch, planned: Cart) -> Departure? {
 // Someone who left a cart early may fit in it now that others have joined, and people who tried a
 // restaurant one at a time may reach its minimum together. Returns whether anyone moved.
 fn Draft.move_people_up(edit self, lunch: Lunch, hungry: [PersonId]) -> Bool {
+  proved require is_sound(self, lunch, hungry) and are_fit(@carts.items, lunch)
+  claim is_sound(self, lunch, hungry) and are_fit(@carts.items, lunch)
+
   var has_moved = false
   for restaurant: RestaurantId, _ in lunch.restaurants {
+    invariant is_sound(self, lunch, hungry) and are_fit(@carts.items, lunch)
+
     if @improved_at(lunch, hungry, restaurant) is some(better) {
       self = better
       has_moved = true
@@ -102,8 +173,17 @@ fn Draft.move_people_up(edit self, lunch: Lunch, hungry: [PersonId]) -> Bool {
 // A draft in which some people have a better meal from this restaurant, and nobody has a worse one.
 // It tries all who'd like one, and drops their wishes one by one until the cart is fit.
 fn Draft.improved_at(self, lunch: Lunch, hungry: [PersonId], restaurant: RestaurantId) -> Draft? {
+  proved require is_sound(self, lunch, hungry) and are_fit(@carts.items, lunch)
+  claim if result is some(better) {
+    is_sound(better, lunch, hungry) and are_fit(better.carts.items, lunch)
+  }
+
   var wishes = hungry.flat_map(person => @wishes(lunch, person, restaurant))
   while not wishes.is_empty() {
+    invariant every wish in wishes {
+      cart.is_listed(lunch, restaurant, wish) and hungry.has(wish.person)
+    }
+
     var trial = copy self
     granted = trial.grant(lunch, wishes)
     if granted.is_empty() { return none }
@@ -128,6 +208,10 @@ fn has_pricier_wish(lunch: Lunch, wishes: [Pick], pick: Pick) -> Bool {
 
 // The meals from this restaurant that the person would rather have, best first.
 fn Draft.wishes(self, lunch: Lunch, person: PersonId, restaurant: RestaurantId) -> List<Pick> {
+  claim every wish in result {
+    wish.person == person and cart.is_listed(lunch, restaurant, wish)
+  }
+
   rank = if @meals[person] is some(meal) { person.rank(lunch, meal) } else { person.choices.size }
   person.choices[..rank]
     .filter(meal => meal.restaurant == restaurant)
@@ -136,18 +220,108 @@ fn Draft.wishes(self, lunch: Lunch, person: PersonId, restaurant: RestaurantId) 
 
 // Grants each person's first available wish, unless the cart that they'd leave depends on them.
 fn Draft.grant(edit self, lunch: Lunch, wishes: [Pick]) -> List<Pick> {
+  proved require is_consistent(self, lunch)
+  proved require every wish in wishes {
+    lunch.people.get(Int(wish.person)) is some(p) and p.choices.has(wish.meal)
+  }
+
+  claim is_consistent(self, lunch)
+  claim is_granted(old self, self, lunch, wishes)
+
   var granted = List<Pick>()
   for wish in wishes {
+    invariant is_consistent(self, lunch)
+    invariant is_granted(old self, self, lunch, wishes)
+
     if granted.last()?.person == wish.person or not @is_available(lunch, wish) { continue }
 
+    spec before = self
     previous = @meals[wish.person]
     @seat(lunch, wish.person, wish.meal)
     if previous is some(meal) and @carts[meal.restaurant].problem(lunch) is not none {
       @seat(lunch, wish.person, previous)
+      spec left = lunch.meals[meal].restaurant
+      proof moving_to_end_reorders(before.carts[left].picks, Pick { person: wish.person, meal })
+      proof order_is_ignored(lunch, @carts[left], before.carts[left])
     } else {
       granted.push(wish)
     }
   }
 
   granted
+}
+
+// The rest is for claims.
+
+pub spec fn has_nobody_twice(carts: [Cart]) -> Bool {
+  every i, first in carts {
+    every j, second in carts {
+      i == j or every a in first.picks {
+        every b in second.picks { a.person != b.person }
+      }
+    }
+  }
+}
+
+// Whether the carts hold just the meals that people have, once each, and those are on their lists.
+spec fn is_consistent(draft: Draft, lunch: Lunch) -> Bool {
+  every planned in draft.carts.items {
+    planned.picks.all_distinct(pick => pick.person) and every pick in planned.picks {
+      cart.is_listed(lunch, planned.restaurant, pick) and has_meal(draft, pick)
+    }
+  }
+    and every at, choice in draft.meals.items {
+      if choice is some(id) {
+        lunch.meals.get(Int(id)) is some(meal)
+          and draft.carts.items.get(Int(meal.restaurant)) is some(planned)
+          and any pick in planned.picks { Int(pick.person) == at }
+      }
+    }
+}
+
+spec fn has_meal(draft: Draft, pick: Pick) -> Bool {
+  Int(pick.person) < draft.meals.items.size and draft.meals.items[Int(pick.person)] == pick.meal
+}
+
+// Whether it's consistent, and only hungry people have meals.
+spec fn is_sound(draft: Draft, lunch: Lunch, hungry: [PersonId]) -> Bool {
+  is_consistent(draft, lunch) and every planned in draft.carts.items {
+    every pick in planned.picks { hungry.has(pick.person) }
+  }
+}
+
+spec fn can_stay(lunch: Lunch, planned: Cart) -> Bool {
+  planned.picks.is_empty() or cart.meets_terms(lunch, planned)
+}
+
+spec fn are_fit(carts: [Cart], lunch: Lunch) -> Bool {
+  every planned in carts { can_stay(lunch, planned) }
+}
+
+// Whether carts have gained nothing but wishes, and any that's no longer fit is one that was wished
+// for.
+spec fn is_granted(before: Draft, after: Draft, lunch: Lunch, wishes: [Pick]) -> Bool {
+  after.carts.items.size == before.carts.items.size and every at, now in after.carts.items {
+    was = before.carts.items[at]
+    (every pick in now.picks { was.picks.has(pick) or wishes.has(pick) })
+      and (can_stay(lunch, now)
+        or not can_stay(lunch, was)
+        or any wish in wishes { cart.is_listed(lunch, now.restaurant, wish) })
+  }
+}
+
+spec fn is_reordering(a: Cart, b: Cart) -> Bool {
+  a.restaurant == b.restaurant and is_permutation(a.picks, b.picks)
+}
+
+proof fn order_is_ignored(lunch: Lunch, a: Cart, b: Cart) {
+  require is_reordering(a, b)
+  claim can_stay(lunch, a) == can_stay(lunch, b)
+  claim a.picks.all_distinct(pick => pick.person) == b.picks.all_distinct(pick => pick.person)
+  claim every pick in a.picks { b.picks.has(pick) }
+}
+
+proof fn moving_to_end_reorders(picks: [Pick], moved: Pick) {
+  require picks.all_distinct(pick => pick.person) and picks.has(moved)
+  claim is_permutation(picks.filter(pick => pick.person != moved.person) + [moved], picks)
 }
