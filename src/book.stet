@@ -94,6 +94,8 @@ pub fn Book.is_booked(self, person: PersonId) -> Bool {
 }
 
 pub fn Book.unbooked_people(self) -> List<PersonId> {
+  claim every person in result { is_free(@orders, person) }
+
   @lunch.everyone().filter(person => not @is_booked(person))
 }
 

@@ -54,6 +54,19 @@ pub type Dispatcher {
   // Each restaurant's cart is for that restaurant.
   claim every at, planned in @plan.items { Int(planned.restaurant) == at }
 
+  // The book would accept every planned cart, so no order is ever refused.
+  claim every planned in @plan.items {
+    planned.picks.is_empty() or cart.is_fit(@book.lunch, planned)
+  }
+  claim every planned in @plan.items {
+    every pick in planned.picks { book.is_free(@book.orders, pick.person) }
+  }
+  claim planner.has_nobody_twice(@plan.items)
+  claim every contact in @contacts.items {
+    if contact.standing is :unsure(_, held) | :holding(_, held) { not held.picks.is_empty() }
+  }
+  claim every method { Book.place never failed }
+
   // The order that a kitchen is confirming is one of its own, and is pending in the book.
   claim every at, contact in @contacts.items {
     if contact.standing is :confirming(_, order) {
