@@ -69,6 +69,16 @@ pub spec fn is_free(orders: [Order], person: PersonId) -> Bool {
   }
 }
 
+pub spec fn portions_in(orders: [Order], meal: MealId) -> Int {
+  claim result >= 0
+
+  orders.sum(order => if order.status == :void {
+    0
+  } else {
+    order.lines.count(line => line.meal == meal)
+  })
+}
+
 // Whether the lines are for these people and these meals, in this order.
 pub spec fn has_picks(lines: [Line], picks: [Pick]) -> Bool {
   lines.size == picks.size and every at, pick in picks {
@@ -101,6 +111,8 @@ pub fn Book.unbooked_people(self) -> List<PersonId> {
 
 // How many of this meal are in orders that are confirmed, or could be.
 pub fn Book.portions_booked(self, meal: MealId) -> Int {
+  claim result == portions_in(@orders, meal)
+
   @orders.sum(order => if order.status is :void {
     0
   } else {
@@ -129,6 +141,12 @@ pub fn Book.place(edit self, proposed: Cart) -> Order {
   }
 
   claim if succeeds { result.number == old @orders.size }
+  claim if succeeds {
+    every meal: MealId {
+      portions_in(@orders, meal)
+        == portions_in(old @orders, meal) + proposed.picks.count(pick => pick.meal == meal)
+    }
+  }
 
   if proposed.picks.any(pick => @is_booked(pick.person)) { fail Refusal.double_booked }
   order = Order {
@@ -148,6 +166,8 @@ pub fn Book.settle(edit self, number: Size, status: Status) {
   claim every at, order in old @orders {
     @orders[at] == if at == number { Order { ..order, status } } else { order }
   }
+
+  claim every meal: MealId { portions_in(@orders, meal) <= portions_in(old @orders, meal) }
 
   @orders[number].status = status
 }

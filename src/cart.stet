@@ -62,3 +62,11 @@ pub spec fn room_in_cents(lunch: Lunch, pick: Pick) -> Int {
   person = lunch.people.get(Int(pick.person)) else return 0
   person.limit.units - price_in_cents(lunch, pick)
 }
+
+pub proof fn has_only_own_meals(lunch: Lunch, cart: Cart) {
+  require every pick in cart.picks { is_listed(lunch, cart.restaurant, pick) }
+  claim every id: MealId {
+    cart.picks.count(pick => pick.meal == id) == 0
+      or (lunch.meals.get(Int(id)) is some(meal) and meal.restaurant == cart.restaurant)
+  }
+}

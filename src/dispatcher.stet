@@ -38,6 +38,8 @@ data Contact {
   asked: ProofOnly<Request?> = proof_only(none),  // the request that `hear` will get the answer to
 }
 
+type Contacts = SideTable<RestaurantId, Contact>
+
 // Who was in the carts that the cutoff stopped, and where those carts were from.
 pub data Stopped { people: Set<PersonId> = Set(), restaurants: Set<RestaurantId> = Set() }
 
@@ -45,7 +47,7 @@ pub type Dispatcher {
   pub readonly book: Book,
   pub readonly plan: Plan,  // for those who aren't booked
   pub readonly stopped: Stopped = Stopped {},
-  contacts: SideTable<RestaurantId, Contact>,
+  contacts: Contacts,
   stock: Portions = Map(),  // as far as it's known, and including what's booked
   stage: Stage = :gathering,
   last_ticket: Ticket = 0,
@@ -66,6 +68,10 @@ pub type Dispatcher {
     if contact.standing is :unsure(_, held) | :holding(_, held) { not held.picks.is_empty() }
   }
   claim every method { Book.place never failed }
+
+  // No more of a meal is booked or planned than its kitchen last said that it had.
+  claim every meal, total in @stock { book.portions_in(@book.orders, meal) <= total }
+  claim @stage == :closed or is_in_stock(@plan, @book.orders, @stock)
 
   // The order that a kitchen is confirming is one of its own, and is pending in the book.
   claim every at, contact in @contacts.items {
@@ -109,11 +115,11 @@ pub type Dispatcher {
   }
 
 pub fn Dispatcher.new(take lunch: Lunch) -> Dispatcher {
-  contacts = SideTable<RestaurantId, Contact>.filled(lunch.restaurants, Contact {})
+  contacts = Contacts.filled(lunch.restaurants, Contact {})
   announced = SideTable<PersonId, MealId?>.filled_by(lunch.people, person => person.choices.first())
-  var dispatcher = Dispatcher { book: Book.new(lunch), plan: SideTable.new(), contacts, announced }
-  dispatcher.replan()
-  dispatcher
+  empty_book = Book.new(lunch)
+  plan = make_plan(empty_book, contacts, Map())
+  Dispatcher { book: empty_book, plan, contacts, announced }
 }
 
 // A port owns its value, so this is how to get one back out.
@@ -216,7 +222,7 @@ pub fn Dispatcher.hear(edit self, restaurant: RestaurantId, answer: Answer) {
     :short(portions) => {
       @end_ticket(restaurant, :void)
       for meal, left in portions { @stock[meal] = left + @book.portions_booked(meal) }
-      @replan()
+      if @stage is not :closed { @plan = make_plan(@book, @contacts, @stock) }
     }
     :declined => {
       @drop_kitchen(restaurant, :declined)
@@ -277,8 +283,19 @@ fn Dispatcher.place_ready_carts(edit self) {
 
   for restaurant in wanted {
     ticket = @ticket_for_plan(restaurant) else continue
-    cart = replace(edit @plan[restaurant], Cart { restaurant })
-    order = @book.place(cart) catch _ {
+    prove every planned in @plan.items {
+      every meal: MealId {
+        planned.restaurant == restaurant
+          or planned.picks.count(pick => pick.meal == meal) == 0
+          or @plan[restaurant].picks.count(pick => pick.meal == meal) == 0
+      }
+    } by {
+      cart.has_only_own_meals(@book.lunch, planned)
+      cart.has_only_own_meals(@book.lunch, @plan[restaurant])
+    }
+
+    ready = replace(edit @plan[restaurant], Cart { restaurant })
+    order = @book.place(ready) catch _ {
       panic("a plan has only fit carts, of people who aren't booked")
     }
 
@@ -324,19 +341,30 @@ fn Dispatcher.drop_kitchen(edit self, restaurant: RestaurantId, dropout: Dropout
 }
 
 fn Dispatcher.replan(edit self) {
-  if @stage is :closed { return }
+  if @stage is not :closed { @plan = make_plan(@book, @contacts, @stock) }
+}
 
-  lunch = @book.lunch
+// This takes fields, since the dispatcher's claims don't hold while its plan is out of date.
+fn make_plan(booked: Book, contacts: Contacts, stock: Portions) -> Plan {
+  claim is_in_stock(result, booked.orders, stock)
+
+  lunch = booked.lunch
   var portions: Portions = Map()
   for id: MealId, meal in lunch.meals {
-    if @dropout(meal.restaurant) is not none {
+    invariant every other, total in stock {
+      Int(other) >= Int(id)
+        or (portions.get(other) is some(left)
+          and (left == 0 or left + book.portions_in(booked.orders, other) <= total))
+    }
+
+    if contacts[meal.restaurant].dropout is not none {
       portions[id] = 0
-    } else if @portions_left(id) is some(left) {
-      portions[id] = left
+    } else if stock.get(id) is some(total) {
+      portions[id] = total - booked.portions_booked(id)
     }
   }
 
-  @plan = planner.plan(lunch, @book.unbooked_people(), portions)
+  planner.plan(lunch, booked.unbooked_people(), portions)
 }
 
 // The rest is for claims.
@@ -379,5 +407,15 @@ spec fn is_about(request: Request, standing: Standing) -> Bool {
     :idle | :holding(_, _) => false
     :unsure(ticket, cart) => request == :hold(ticket, cart) or request == :release(ticket)
     :confirming(ticket, order) => request == :confirm(ticket, order) or request == :release(ticket)
+  }
+}
+
+// Whether there's enough of each planned meal, on top of what's booked.
+spec fn is_in_stock(plan: Plan, orders: [Order], stock: Portions) -> Bool {
+  every planned in plan.items {
+    every meal, total in stock {
+      wanted = planned.picks.count(pick => pick.meal == meal)
+      wanted == 0 or book.portions_in(orders, meal) + wanted <= total
+    }
   }
 }

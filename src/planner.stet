@@ -8,7 +8,13 @@ pub type Portions = Map<MealId, Size>
 // A cart for each restaurant, which is empty if nothing is wanted from it.
 pub type Plan = SideTable<RestaurantId, Cart>
 
-type Draft { carts: Plan, meals: SideTable<PersonId, MealId?>, portions: Portions }
+type Draft {
+  carts: Plan,
+  meals: SideTable<PersonId, MealId?>,
+  portions: Portions,
+  supply: ProofOnly<Portions>,  // the portions before anyone was seated
+}
+  claim every method { identical(@supply, old @supply) }
   claim every at, planned in @carts.items { Int(planned.restaurant) == at }
 
 // People who have to leave a cart, and whether they've run out of choices.
@@ -25,6 +31,9 @@ pub fn plan(lunch: Lunch, hungry: [PersonId], portions: Portions) -> Plan {
   }
 
   claim has_nobody_twice(result.items)
+  claim every planned in result.items {
+    every meal, left in portions { planned.picks.count(pick => pick.meal == meal) <= left }
+  }
 
   var draft = Draft.new(lunch, portions)
   for person in hungry {
@@ -49,6 +58,13 @@ pub fn plan(lunch: Lunch, hungry: [PersonId], portions: Portions) -> Plan {
 
   // The same people with the same meals then make equal carts, however they got there.
   spec unsorted = draft.carts.items
+  prove identical(draft.supply, portions)
+  prove every planned in unsorted {
+    every meal, left in portions { planned.picks.count(pick => pick.meal == meal) <= left }
+  } by {
+    cart.has_only_own_meals(lunch, planned)
+  }
+
   var carts = take draft.carts
   for at, edit planned in carts.items {
     invariant carts.items.size == unsorted.size
@@ -60,6 +76,7 @@ pub fn plan(lunch: Lunch, hungry: [PersonId], portions: Portions) -> Plan {
   prove every at, planned in carts.items {
     (planned.picks.is_empty() or cart.is_fit(lunch, planned))
       and every pick in planned.picks { unsorted[at].picks.has(pick) }
+      and every meal, left in portions { planned.picks.count(pick => pick.meal == meal) <= left }
   } by {
     order_is_ignored(lunch, planned, unsorted[at])
   }
@@ -69,11 +86,17 @@ pub fn plan(lunch: Lunch, hungry: [PersonId], portions: Portions) -> Plan {
 
 fn Draft.new(lunch: Lunch, portions: Portions) -> Draft {
   claim every planned in result.carts.items { planned.picks.is_empty() }
+  claim identical(result.portions, portions) and identical(result.supply, portions)
   claim every meal in result.meals.items { meal is none }
 
   var carts = SideTable<RestaurantId, Cart>.new()
   for restaurant: RestaurantId, _ in lunch.restaurants { carts.push(Cart { restaurant }) }
-  Draft { carts, meals: SideTable<PersonId, MealId?>.filled(lunch.people, none), portions }
+  Draft {
+    carts,
+    meals: SideTable<PersonId, MealId?>.filled(lunch.people, none),
+    portions,
+    supply: proof_only(portions),
+  }
 }
 
 // Gives the person this meal, or no meal, in place of the one that they had.
@@ -97,6 +120,11 @@ fn Draft.seat(edit self, lunch: Lunch, person: PersonId, choice: MealId?) {
   }
 
   if replace(edit @meals[person], choice) is some(had) {
+    proof moving_to_end_reorders(@carts[lunch.meals[had].restaurant].picks, Pick {
+      person,
+      meal: had,
+    })
+
     @carts[had.restaurant].picks.retain(pick => pick.person != person)
     if edit @portions.get(had) is some(left) { left += 1 }
   }
@@ -174,6 +202,7 @@ fn Draft.move_people_up(edit self, lunch: Lunch, hungry: [PersonId]) -> Bool {
 // It tries all who'd like one, and drops their wishes one by one until the cart is fit.
 fn Draft.improved_at(self, lunch: Lunch, hungry: [PersonId], restaurant: RestaurantId) -> Draft? {
   proved require is_sound(self, lunch, hungry) and are_fit(@carts.items, lunch)
+  claim if result is some(better) { identical(better.supply, @supply) }
   claim if result is some(better) {
     is_sound(better, lunch, hungry) and are_fit(better.carts.items, lunch)
   }
@@ -265,11 +294,12 @@ pub spec fn has_nobody_twice(carts: [Cart]) -> Bool {
 
 // Whether the carts hold just the meals that people have, once each, and those are on their lists.
 spec fn is_consistent(draft: Draft, lunch: Lunch) -> Bool {
-  every planned in draft.carts.items {
-    planned.picks.all_distinct(pick => pick.person) and every pick in planned.picks {
-      cart.is_listed(lunch, planned.restaurant, pick) and has_meal(draft, pick)
+  has_every_portion(draft, lunch)
+    and every planned in draft.carts.items {
+      planned.picks.all_distinct(pick => pick.person) and every pick in planned.picks {
+        cart.is_listed(lunch, planned.restaurant, pick) and has_meal(draft, pick)
+      }
     }
-  }
     and every at, choice in draft.meals.items {
       if choice is some(id) {
         lunch.meals.get(Int(id)) is some(meal)
@@ -277,6 +307,17 @@ spec fn is_consistent(draft: Draft, lunch: Lunch) -> Bool {
           and any pick in planned.picks { Int(pick.person) == at }
       }
     }
+}
+
+// Whether each scarce portion is in a cart or still left.
+spec fn has_every_portion(draft: Draft, lunch: Lunch) -> Bool {
+  every id, total in draft.supply {
+    if lunch.meals.get(Int(id)) is some(meal)
+        and draft.carts.items.get(Int(meal.restaurant)) is some(planned) {
+      draft.portions.get(id) is some(left)
+        and left + planned.picks.count(pick => pick.meal == id) == total
+    }
+  }
 }
 
 spec fn has_meal(draft: Draft, pick: Pick) -> Bool {
@@ -319,6 +360,9 @@ proof fn order_is_ignored(lunch: Lunch, a: Cart, b: Cart) {
   claim can_stay(lunch, a) == can_stay(lunch, b)
   claim a.picks.all_distinct(pick => pick.person) == b.picks.all_distinct(pick => pick.person)
   claim every pick in a.picks { b.picks.has(pick) }
+  claim every meal: MealId {
+    a.picks.count(pick => pick.meal == meal) == b.picks.count(pick => pick.meal == meal)
+  }
 }
 
 proof fn moving_to_end_reorders(picks: [Pick], moved: Pick) {
