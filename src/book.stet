@@ -23,6 +23,8 @@ pub type Order {
 }
 
 pub type Book { pub readonly lunch: Lunch, pub readonly orders: List<Order> = [] }
+  claim @lunch.is_complete()
+
   // Nobody is in two orders that could both be confirmed.
   claim every i, first in @orders {
     every j, second in @orders {
@@ -88,7 +90,11 @@ pub spec fn has_picks(lines: [Line], picks: [Pick]) -> Bool {
 
 pub type Refusal = empty | unlisted_meal | double_booked | unfit(cart.Problem)
 
-pub fn Book.new(take lunch: Lunch) -> Book { Book { lunch } }
+pub fn Book.new(take lunch: Lunch) -> Book {
+  proved require lunch.is_complete()
+
+  Book { lunch }
+}
 
 pub fn Order.picks(self) -> List<Pick> {
   claim has_picks(@lines, result)

@@ -53,7 +53,12 @@ pub type Dispatcher {
   last_ticket: Ticket = 0,
   announced: SideTable<PersonId, MealId?>,  // each person's meal, as of the last `take_moves`
 }
-  // Each restaurant's cart is for that restaurant.
+  // The menus, lists and limits never change.
+  claim every method { identical(@book.lunch, old @book.lunch) }
+
+  // Each restaurant has a contact, and a cart of its own.
+  claim @contacts.items.size == @book.lunch.restaurants.size
+  claim @plan.items.size == @book.lunch.restaurants.size
   claim every at, planned in @plan.items { Int(planned.restaurant) == at }
 
   // The book would accept every planned cart, so no order is ever refused.
@@ -115,6 +120,9 @@ pub type Dispatcher {
   }
 
 pub fn Dispatcher.new(take lunch: Lunch) -> Dispatcher {
+  proved require lunch.is_complete()
+  claim identical(result.book.lunch, lunch)
+
   contacts = Contacts.filled(lunch.restaurants, Contact {})
   announced = SideTable<PersonId, MealId?>.filled_by(lunch.people, person => person.choices.first())
   empty_book = Book.new(lunch)

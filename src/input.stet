@@ -35,10 +35,15 @@ fn is_name(text: Str) -> Bool {
 }
 
 pub fn parse(source: [u8]) -> Day {
+  claim if succeeds { result.lunch.is_complete() }
+
   file = json.decode_strict<DayFile>(source) catch e { fail Invalid { message: "{e}" } }
   var day = Day { lunch: Lunch { restaurants: [], meals: [], people: [] }, setups: [] }
   var menus = Map<Text, Map<Text, MealId>>()
   for entry in file.restaurants {
+    invariant day.lunch.is_complete() and day.lunch.people.is_empty()
+    invariant are_meals(menus, day.lunch.meals.size)
+
     if menus.has(name_key(entry.name)) {
       fail Invalid { message: "two restaurants are named {entry.name}" }
     }
@@ -48,6 +53,9 @@ pub fn parse(source: [u8]) -> Day {
 
   var names = Set<Text>()
   for entry in file.people {
+    invariant day.lunch.is_complete() and day.lunch.people.size == names.size
+    invariant are_meals(menus, day.lunch.meals.size)
+
     if not names.add(name_key(entry.name)) {
       fail Invalid { message: "two people are named {entry.name}" }
     }
@@ -64,6 +72,13 @@ pub fn parse(source: [u8]) -> Day {
 
 // Returns the restaurant's meals, by the keys of their names.
 fn add_restaurant(edit day: Day, entry: RestaurantEntry) -> Map<Text, MealId> {
+  proved require day.lunch.is_complete()
+  claim day.lunch.is_complete() and day.lunch.meals.size >= old day.lunch.meals.size
+  claim identical(day.lunch.people, old day.lunch.people)
+  claim if succeeds {
+    every _, meal in result { Int(meal) < day.lunch.meals.size }
+  }
+
   restaurant = RestaurantId(day.lunch.restaurants.size)
   day.lunch.restaurants.push(Restaurant {
     name: entry.name,
@@ -89,8 +104,14 @@ fn add_restaurant(edit day: Day, entry: RestaurantEntry) -> Map<Text, MealId> {
 }
 
 fn find_choices(menus: Map<Text, Map<Text, MealId>>, person: PersonEntry) -> List<MealId> {
+  claim if succeeds {
+    every meal in result { is_on_a_menu(menus, meal) }
+  }
+
   var choices = Set<MealId>()
   for (restaurant, dish) in person.choices {
+    invariant every meal in choices { is_on_a_menu(menus, meal) }
+
     menu = menus.get(name_key(restaurant)) else fail Invalid {
       message: "{person.name} lists {restaurant}, which isn't one of the restaurants",
     }
@@ -105,4 +126,16 @@ fn find_choices(menus: Map<Text, Map<Text, MealId>>, person: PersonEntry) -> Lis
   }
 
   choices.keys()
+}
+
+spec fn are_meals(menus: Map<Text, Map<Text, MealId>>, meal_count: Int) -> Bool {
+  every _, menu in menus {
+    every _, meal in menu { Int(meal) < meal_count }
+  }
+}
+
+spec fn is_on_a_menu(menus: Map<Text, Map<Text, MealId>>, meal: MealId) -> Bool {
+  any _, menu in menus {
+    any _, item in menu { item == meal }
+  }
 }

@@ -23,3 +23,12 @@ pub fn Lunch.describe(self, meal: MealId) -> Text { "{meal.dish} from {meal.rest
 pub fn PersonId.rank(self, lunch: Lunch, meal: MealId) -> Size {
   lunch.people[self].choices.find(meal) else panic("people are only given meals that they listed")
 }
+
+// Whether every id in it stands for something, and everyone can have an id.
+pub spec fn Lunch.is_complete(self) -> Bool {
+  @people.size < 1 << 32
+    and every meal in @meals { Int(meal.restaurant) < @restaurants.size }
+    and every person in @people {
+      every meal in person.choices { Int(meal) < @meals.size }
+    }
+}

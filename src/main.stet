@@ -44,6 +44,8 @@ fn main() -> u8 {
 }
 
 fn run(day: Day, timing: Timing) -> u8 {
+  proved require day.lunch.is_complete()
+
   commentary = Commentary { lunch: day.lunch, start: Clock.monotonic() }
   ending = with Counter = Street.new(day.setups), Kitchens = StandIns {}, Progress = commentary {
     worker.order_lunch(day.lunch, timing)

@@ -24,6 +24,7 @@ data Departure { picks: List<Pick>, goes_hungry: Bool }
 // Then it moves them back up wherever that has become possible. Scarce portions are offered in the
 // order of `hungry`.
 pub fn plan(lunch: Lunch, hungry: [PersonId], portions: Portions) -> Plan {
+  claim result.items.size == lunch.restaurants.size
   claim every at, planned in result.items { Int(planned.restaurant) == at }
   claim every planned in result.items { planned.picks.is_empty() or cart.is_fit(lunch, planned) }
   claim every planned in result.items {

@@ -28,6 +28,7 @@ const changed = tasks.Notify.new()
 
 // Returns how things ended. A cancel has the same effect as an early cutoff.
 pub fn order_lunch(lunch: Lunch, timing: Timing) -> Dispatcher {
+  proved require lunch.is_complete()
   claim never uses Kitchens except [ask]
   claim never uses ask except [talk_to]
   claim never uses Desk.next_request except [talk_to]
