@@ -38,7 +38,7 @@ pub type Book { pub readonly lunch: Lunch, pub readonly orders: List<Order> = []
   claim every order in @orders { is_fair(@lunch, order.restaurant, order.lines) }
   claim every order in @orders { is_even(order.lines) }
 
-spec fn is_fair(lunch: Lunch, id: RestaurantId, lines: [Line]) -> Bool {
+pub spec fn is_fair(lunch: Lunch, id: RestaurantId, lines: [Line]) -> Bool {
   restaurant = lunch.restaurants.get(Int(id)) else return false
   lines.sum(line => line.fee_share.units) == restaurant.delivery_fee.units
     and lines.sum(line => line.price) >= restaurant.minimum
@@ -110,7 +110,16 @@ pub fn Book.is_booked(self, person: PersonId) -> Bool {
 }
 
 pub fn Book.unbooked_people(self) -> List<PersonId> {
-  claim every person in result { is_free(@orders, person) }
+  // Everyone who isn't booked is listed once, and nobody else is.
+  claim every person in result {
+    Int(person) < @lunch.people.size and is_free(@orders, person)
+  }
+
+  claim every person: PersonId {
+    if Int(person) < @lunch.people.size and is_free(@orders, person) { result.has(person) }
+  }
+
+  claim result.all_distinct(person => person)
 
   @lunch.everyone().filter(person => not @is_booked(person))
 }

@@ -11,12 +11,13 @@ pub type Problem = under_minimum | over_limit
 // How much of the fee this person could pay on top of this meal.
 pub fn Pick.room(self, lunch: Lunch) -> Room { @person.limit - @meal.price }
 
-pub fn Cart.rooms(self, lunch: Lunch) -> List<Room> { @picks.map(pick => pick.room(lunch)) }
+// These three are inline so that a caller can prove that their lookups don't panic.
+pub inline fn Cart.rooms(self, lunch: Lunch) -> List<Room> { @picks.map(pick => pick.room(lunch)) }
 
-pub fn Cart.subtotal(self, lunch: Lunch) -> Usd { @picks.sum(pick => pick.meal.price) }
+pub inline fn Cart.subtotal(self, lunch: Lunch) -> Usd { @picks.sum(pick => pick.meal.price) }
 
 // Why this cart can't stay as it is. An empty one can, since it's never ordered.
-pub fn Cart.problem(self, lunch: Lunch) -> Problem? {
+pub inline fn Cart.problem(self, lunch: Lunch) -> Problem? {
   claim (result is none) == (@picks.is_empty() or meets_terms(lunch, self))
 
   if @picks.is_empty() { return none }

@@ -148,6 +148,8 @@ pub fn Dispatcher.dropout(self, restaurant: RestaurantId) -> Dropout? {
 
 // This is none unless the kitchen has said that the meal is scarce.
 pub fn Dispatcher.portions_left(self, meal: MealId) -> Size? {
+  claim (result == 0) == @is_sold_out(meal)
+
   stock = try @stock.get(meal)
   stock - @book.portions_booked(meal)
 }
@@ -376,6 +378,10 @@ fn make_plan(booked: Book, contacts: Contacts, stock: Portions) -> Plan {
 }
 
 // The rest is for claims.
+
+pub spec fn Dispatcher.is_sold_out(self, meal: MealId) -> Bool {
+  @stock.get(meal) is some(total) and total == book.portions_in(@book.orders, meal)
+}
 
 // Whether every kitchen but this one has the same request open, and the same order and ticket.
 spec fn are_kept(before: [Contact], after: [Contact], but: RestaurantId?) -> Bool {

@@ -17,7 +17,9 @@ pub data Person { name: Text, limit: Amount, choices: List<MealId> }
 
 pub fn Lunch.everyone(self) -> List<PersonId> { List.filled_by(@people.size, at => PersonId(at)) }
 
-pub fn Lunch.describe(self, meal: MealId) -> Text { "{meal.dish} from {meal.restaurant.name}" }
+pub inline fn Lunch.describe(self, meal: MealId) -> Text {
+  "{meal.dish} from {meal.restaurant.name}"
+}
 
 // Where this meal is in the person's list, counting from 0.
 pub fn PersonId.rank(self, lunch: Lunch, meal: MealId) -> Size {

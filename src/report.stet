@@ -8,6 +8,10 @@ import ./obstacle
 import ./money
 
 pub fn write(ending: Dispatcher) -> Text {
+  // Orders are confirmed by now, so the report has to come out. Only a total could overflow, and
+  // that takes tens of millions of people.
+  claim never panics except [prelude.Slice.sum, obstacle.Group.add]
+
   var sections = ending.book.orders.filter_map(order => order_section(ending.book.lunch, order))
   hungry = ending.book.unbooked_people()
   if not hungry.is_empty() {
@@ -21,6 +25,9 @@ pub fn write(ending: Dispatcher) -> Text {
 }
 
 fn order_section(lunch: Lunch, order: Order) -> Text? {
+  proved require book.is_fair(lunch, order.restaurant, order.lines)
+  claim never panics except [prelude.Slice.sum]
+
   name = order.restaurant.name
   heading = match order.status {
     :confirmed => "Confirmed: {name}"
@@ -42,7 +49,7 @@ fn bills(lunch: Lunch, order: Order) -> Text {
 
   food = order.lines.sum(line => line.price)
   fee = order.lines.sum(line => line.fee_share)
-  rows.push(row("Total", "", [food, fee, food + fee]))
+  rows.push(row("Total", "", [food, fee, order.lines.sum(line => line.total())]))
   unicode.format_table(rows, [:left, :left, :left, :right, :right, :right, :right])
 }
 
@@ -52,6 +59,9 @@ fn row(name: Str, dish: Str, amounts: [money.Usd]) -> List<Text> {
 }
 
 fn explanation(ending: Dispatcher, groups: obstacle.Groups, id: PersonId) -> Text {
+  proved require obstacle.is_counted(ending, groups, id)
+  claim never panics except [prelude.Slice.sum]
+
   lunch = ending.book.lunch
   person = lunch.people[id]
   if person.choices.is_empty() { return "  {person.name} listed no meals\n" }
@@ -59,6 +69,7 @@ fn explanation(ending: Dispatcher, groups: obstacle.Groups, id: PersonId) -> Tex
   var text = "  {person.name}, with a limit of {person.limit}\n"
   for meal in person.choices {
     reason = obstacle.find(ending, groups, Pick { person: id, meal })
+    prove lunch.is_complete() and Int(meal) < lunch.meals.size
     text.add("    {lunch.describe(meal)}: {reason.words}\n")
   }
 
