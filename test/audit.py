@@ -5,13 +5,19 @@ import os
 import random
 import re
 import subprocess
-from collections import Counter
+from collections import Counter, namedtuple
 from concurrent.futures import ThreadPoolExecutor
 
 BEHAVIORS = ["reliable"] * 7 + ["closed", "backs_out", "flaky", "silent"]
+QUIET_BEHAVIORS = BEHAVIORS + ["goes_quiet"] * 3
+
+IN_DOUBT = r"IN DOUBT: (\w+) may be cooking this\. Ask them before you order anything else\."
+
+# The picks give each person's dish.
+Order = namedtuple("Order", "place is_confirmed picks")
 
 
-def make_day(rng, people, restaurants):
+def make_day(rng, people, restaurants, behaviors=BEHAVIORS, max_delay_ms=3):
     def dish(number):
         stock = {"stock": rng.randint(0, people // restaurants // 4)} if rng.random() < 0.4 else {}
         return {"dish": f"D{number}", "price": rng.randint(700, 1600) / 100, **stock}
@@ -23,8 +29,8 @@ def make_day(rng, people, restaurants):
                 "name": f"R{number}",
                 "minimum": rng.randint(0, 12 * people // restaurants),
                 "delivery_fee": rng.randint(0, 200 * people // restaurants) / 100,
-                "delay_ms": rng.randint(0, 3),
-                "behavior": rng.choice(BEHAVIORS),
+                "delay_ms": rng.randint(0, max_delay_ms),
+                "behavior": rng.choice(behaviors),
                 "menu": [dish(d) for d in range(5)],
             }
             for number in range(restaurants)
@@ -40,54 +46,146 @@ def cents(amount):
     return round(float(amount) * 100)
 
 
-def audit(day, report):
-    """Returns how many people were fed."""
-    people = {person["name"]: person for person in day["people"]}
-    restaurants = {restaurant["name"]: restaurant for restaurant in day["restaurants"]}
-    fed, hungry, sold = [], [], Counter()
+class Day:
+    """A day's file, to look things up in by name. Amounts come out in cents."""
+
+    def __init__(self, file):
+        self.people = {person["name"]: person for person in file["people"]}
+        self.places = {place["name"]: place for place in file["restaurants"]}
+        self.dishes = {
+            (name, item["dish"]): item for name, place in self.places.items() for item in place["menu"]
+        }
+
+    def limit(self, name):
+        return cents(self.people[name]["limit"])
+
+    def price(self, place, dish):
+        return cents(self.dishes[place, dish]["price"])
+
+    def stock(self, place, dish):
+        return self.dishes[place, dish].get("stock", float("inf"))
+
+    def fee(self, place):
+        return cents(self.places[place]["delivery_fee"])
+
+    def minimum(self, place):
+        return cents(self.places[place]["minimum"])
+
+
+def read_order(day, section):
+    """Checks an order's bills, and returns it."""
+    heading, _, *lines, totals = section.split("\n")
+    doubt = re.fullmatch(IN_DOUBT, heading)
+    place = (doubt or re.fullmatch(r"Confirmed: (\w+)", heading))[1]
+    picks, prices, shares = {}, [], []
+    for line in lines:
+        name, dish, *amounts = line.split()
+        price, share, bill, limit = map(cents, amounts)
+        assert name not in picks and [place, dish] in day.people[name]["choices"], line
+        assert price == day.price(place, dish), line
+        assert price + share == bill <= limit == day.limit(name), line
+        picks[name] = dish
+        prices.append(price)
+        shares.append(share)
+
+    food, fee = sum(prices), day.fee(place)
+    assert sum(shares) == fee and max(shares) - min(shares) <= 1, section
+    assert food >= day.minimum(place), section
+    assert [cents(total) for total in totals.split()[1:]] == [food, fee, food + fee], section
+    return Order(place, not doubt, picks)
+
+
+def count_sold(orders):
+    return Counter((order.place, dish) for order in orders for dish in order.picks.values())
+
+
+def check_against_kitchens(day, orders, log):
+    """An order is only confirmed if its kitchen said so, and every one that it confirmed is there."""
+    said = re.findall(r"s (R\d+) (?:confirms|had already confirmed)", log)
+    assert Counter(said) == Counter(order.place for order in orders if order.is_confirmed), log
+    for order in orders:
+        behavior = day.places[order.place]["behavior"]
+        assert behavior not in ("closed", "silent"), order
+        assert not order.is_confirmed or behavior in ("reliable", "flaky"), order
+
+    for meal, count in count_sold(orders).items():
+        assert count <= day.stock(*meal), meal
+
+
+def audit(file, report, log):
+    """Returns how many people were fed, and how many are in doubt."""
+    day = Day(file)
     *sections, summary = report.split("\n\n")
-    for section in sections:
-        heading, *lines = section.split("\n")
-        if heading == "Without lunch":
-            hungry = re.findall(r"^  (P\d+)", section, re.MULTILINE)
-            continue
+    without = sections.pop() if sections and sections[-1].startswith("Without lunch\n") else ""
+    orders = [read_order(day, section) for section in sections]
+    check_against_kitchens(day, orders, log)
 
-        place = heading.removeprefix("Confirmed: ")
-        menu = {item["dish"]: item for item in restaurants[place]["menu"]}
-        prices, shares = [], []
-        for line in lines[1:-1]:
-            name, dish, *amounts = line.split()
-            price, share, bill, _ = map(cents, amounts)
-            assert [place, dish] in people[name]["choices"], line
-            assert price == cents(menu[dish]["price"]), line
-            assert price + share == bill <= cents(people[name]["limit"]), line
-            sold[place, dish] += 1
-            assert sold[place, dish] <= menu[dish].get("stock", len(people)), line
-            fed.append(name)
-            prices.append(price)
-            shares.append(share)
+    fed = [name for order in orders if order.is_confirmed for name in order.picks]
+    in_doubt = [name for order in orders if not order.is_confirmed for name in order.picks]
+    hungry = re.findall(r"^  (P\d+)", without, re.MULTILINE)
+    assert sorted(fed + in_doubt + hungry) == sorted(day.people), report
 
-        food, fee = sum(prices), cents(restaurants[place]["delivery_fee"])
-        assert sum(shares) == fee and max(shares) - min(shares) <= 1, section
-        assert food >= cents(restaurants[place]["minimum"]), section
-        assert [cents(total) for total in lines[-1].split()[1:]] == [food, fee, food + fee], section
-
-    assert sorted(fed + hungry) == sorted(people), report
-    assert summary == f"Lunch is confirmed for {len(fed)} of {len(people)}.\n", summary
-    return len(fed)
+    doubts = f", and in doubt for {len(in_doubt)}" if in_doubt else ""
+    assert summary == f"Lunch is confirmed for {len(fed)} of {len(day.people)}{doubts}.\n", summary
+    return Counter(fed=len(fed), in_doubt=len(in_doubt))
 
 
-def order(seed, people, restaurants):
-    day = make_day(random.Random(seed), people, restaurants)
-    command = [os.environ["PROGRAM"], "-", "--cutoff", "60s", "--patience", "300ms"]
-    run = subprocess.run(command, input=json.dumps(day), capture_output=True, text=True)
-    assert run.returncode == 0, f"seed {seed}: {run.stderr[-2000:]}"
-    return audit(day, run.stdout)
+def command(cutoff_ms):
+    return [os.environ["PROGRAM"], "-", "--cutoff", f"{cutoff_ms}ms", "--patience", "300ms"]
+
+
+def order(file, cutoff_ms):
+    run = subprocess.run(command(cutoff_ms), input=json.dumps(file), capture_output=True, text=True)
+    assert run.returncode in (0, 1), run.stderr[-2000:]
+    tally = audit(file, run.stdout, run.stderr)
+    assert run.returncode == (1 if tally["in_doubt"] else 0), run.stdout
+    return tally
+
+
+def unhurried(seed, people=30, restaurants=5):
+    tally = order(make_day(random.Random(seed), people, restaurants), 60_000)
+    assert not tally["in_doubt"]
+    return tally
+
+
+def with_quiet_kitchens(seed):
+    return order(make_day(random.Random(seed), 30, 5, QUIET_BEHAVIORS), 3000)
+
+
+def hurried(seed):
+    rng = random.Random(seed)
+    file = make_day(rng, 30, 5, QUIET_BEHAVIORS, max_delay_ms=120)
+    return order(file, rng.choice([30, 100, 200, 350, 600]))
+
+
+def on_many_days(trial, seeds):
+    def run(seed):
+        try:
+            return trial(seed)
+        except AssertionError as error:
+            raise AssertionError(f"{trial.__name__}, with seed {seed}") from error
+
+    with ThreadPoolExecutor(20) as pool:
+        return sum(pool.map(run, seeds), Counter())
+
+
+def check_slow_first_plan():
+    """Planning for this many people takes many times as long as the cutoff allows."""
+    file = make_day(random.Random(0), 5000, 20, ["reliable"], max_delay_ms=0)
+    for item in Day(file).dishes.values():
+        item.pop("stock", None)
+
+    tally = order(file, 30)
+    assert not tally["fed"] and not tally["in_doubt"]
 
 
 if __name__ == "__main__":
     # A program that fed nobody would pass the audit, so most people have to eat too.
-    with ThreadPoolExecutor(20) as pool:
-        counts = pool.map(lambda seed: order(seed, people=30, restaurants=5), range(60))
-    assert sum(counts) > 60 * 30 * 0.6
-    assert order(0, people=1000, restaurants=20) > 1000 * 0.6
+    assert on_many_days(unhurried, range(60))["fed"] > 60 * 30 * 0.6
+    assert unhurried(0, people=1000, restaurants=20)["fed"] > 1000 * 0.6
+
+    for trial, seeds in (with_quiet_kitchens, range(100, 140)), (hurried, range(200, 300)):
+        tally = on_many_days(trial, seeds)
+        assert tally["fed"] and tally["in_doubt"], tally
+
+    check_slow_first_plan()
