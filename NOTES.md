@@ -37,5 +37,7 @@ None.
   sent in time may turn out then to have been confirmed.
 - The cutoff stopped a cart if it was still planned then, or if it was an order that the kitchen
   released afterward. An order that ends confirmed or in doubt wasn't stopped.
+- A reason for going without judges the meal against one cart from its restaurant: the one that was
+  still planned at the end, or else the last that was ordered, even if it was then released.
 - Names match whatever their case. A repeated name or choice, an unknown dish or an unknown field
   refuses the whole file. Amounts are whole cents, from 0 to a billion.

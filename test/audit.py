@@ -5,8 +5,11 @@ import os
 import random
 import re
 import subprocess
+import time
 from collections import Counter, namedtuple
 from concurrent.futures import ThreadPoolExecutor
+
+import reasons
 
 BEHAVIORS = ["reliable"] * 7 + ["closed", "backs_out", "flaky", "silent"]
 QUIET_BEHAVIORS = BEHAVIORS + ["goes_quiet"] * 3
@@ -112,8 +115,30 @@ def check_against_kitchens(day, orders, log):
         assert count <= day.stock(*meal), meal
 
 
+def check_reasons(day, orders, hungry, section, log):
+    """Checks the reason for each meal of each person without lunch, and counts each kind."""
+    ending = reasons.Ending(day, orders, count_sold(orders), hungry, log)
+    lines, tally = iter(section.split("\n")[1:]), Counter()
+    for name in hungry:
+        assert next(lines) == f"  {name}, with a limit of {day.limit(name) / 100:.2f}", name
+        for place, dish in day.people[name]["choices"]:
+            meal, reason = next(lines).split(": ")
+            expected = ending.reasons(name, place, dish)
+            assert meal == f"    {dish} from {place}" and reason in expected, (name, meal, expected)
+            tally[reason] += 1
+
+            # These don't rest on the commentary.
+            if reason == reasons.ALREADY_PLACED:
+                assert any(order.place == place for order in orders), (name, meal)
+            if reason == reasons.DECLINED:
+                assert day.places[place]["behavior"] in ("closed", "backs_out"), (name, meal)
+
+    assert next(lines, None) is None, section
+    return tally
+
+
 def audit(file, report, log):
-    """Returns how many people were fed, and how many are in doubt."""
+    """Counts the people who were fed, those who are in doubt, and each reason."""
     day = Day(file)
     *sections, summary = report.split("\n\n")
     without = sections.pop() if sections and sections[-1].startswith("Without lunch\n") else ""
@@ -127,7 +152,8 @@ def audit(file, report, log):
 
     doubts = f", and in doubt for {len(in_doubt)}" if in_doubt else ""
     assert summary == f"Lunch is confirmed for {len(fed)} of {len(day.people)}{doubts}.\n", summary
-    return Counter(fed=len(fed), in_doubt=len(in_doubt))
+    tally = check_reasons(day, orders, hungry, without, log)
+    return tally + Counter(fed=len(fed), in_doubt=len(in_doubt))
 
 
 def command(cutoff_ms):
@@ -135,10 +161,13 @@ def command(cutoff_ms):
 
 
 def order(file, cutoff_ms):
+    start = time.monotonic()
     run = subprocess.run(command(cutoff_ms), input=json.dumps(file), capture_output=True, text=True)
+    has_time_left = time.monotonic() - start < cutoff_ms / 1000
     assert run.returncode in (0, 1), run.stderr[-2000:]
     tally = audit(file, run.stdout, run.stderr)
     assert run.returncode == (1 if tally["in_doubt"] else 0), run.stdout
+    assert not (has_time_left and (tally[reasons.TOO_LATE] or tally["in_doubt"])), run.stdout
     return tally
 
 
@@ -175,17 +204,20 @@ def check_slow_first_plan():
     for item in Day(file).dishes.values():
         item.pop("stock", None)
 
-    tally = order(file, 30)
-    assert not tally["fed"] and not tally["in_doubt"]
+    run = subprocess.run(command(30), input=json.dumps(file), capture_output=True, text=True)
+    assert run.returncode == 0 and run.stdout.endswith("\nLunch is confirmed for 0 of 5000.\n")
 
 
 if __name__ == "__main__":
     # A program that fed nobody would pass the audit, so most people have to eat too.
-    assert on_many_days(unhurried, range(60))["fed"] > 60 * 30 * 0.6
+    seen = on_many_days(unhurried, range(60))
+    assert seen["fed"] > 60 * 30 * 0.6
     assert unhurried(0, people=1000, restaurants=20)["fed"] > 1000 * 0.6
 
     for trial, seeds in (with_quiet_kitchens, range(100, 140)), (hurried, range(200, 300)):
         tally = on_many_days(trial, seeds)
         assert tally["fed"] and tally["in_doubt"], tally
+        seen += tally
 
+    assert all(seen[reason] for reason in reasons.ALL), seen
     check_slow_first_plan()
