@@ -4,6 +4,7 @@ import json
 import os
 import random
 import re
+import signal
 import subprocess
 import time
 from collections import Counter, namedtuple
@@ -13,6 +14,8 @@ import reasons
 
 BEHAVIORS = ["reliable"] * 7 + ["closed", "backs_out", "flaky", "silent"]
 QUIET_BEHAVIORS = BEHAVIORS + ["goes_quiet"] * 3
+
+SIGNALS = [signal.SIGINT, signal.SIGTERM, signal.SIGHUP]
 
 IN_DOUBT = r"IN DOUBT: (\w+) may be cooking this\. Ask them before you order anything else\."
 
@@ -187,6 +190,33 @@ def hurried(seed):
     return order(file, rng.choice([30, 100, 200, 350, 600]))
 
 
+def interrupted(seed):
+    """A signal gets a true report, and then ends the program."""
+    rng = random.Random(seed)
+    file = make_day(rng, 30, 5, QUIET_BEHAVIORS, max_delay_ms=120)
+
+    # This order stays in doubt, so the program can't finish before the signal comes.
+    menu = [{"dish": "D0", "price": 1}]
+    file["restaurants"].append(
+        {"name": "R5", "minimum": 0, "delivery_fee": 0, "behavior": "goes_quiet", "menu": menu}
+    )
+    file["people"].append({"name": "P30", "limit": 1, "choices": [["R5", "D0"]]})
+
+    pipes = dict.fromkeys(["stdin", "stdout", "stderr"], subprocess.PIPE)
+    with subprocess.Popen(command(60_000), text=True, **pipes) as run:
+        run.stdin.write(json.dumps(file))
+        run.stdin.close()
+        log = run.stderr.readline()  # By now it's listening for signals.
+        time.sleep(rng.choice([0, 0.1, 0.3, 1.5]))
+        sent, start = rng.choice(SIGNALS), time.monotonic()
+        run.send_signal(sent)
+        log += run.stderr.read()
+        report = run.stdout.read()
+
+    assert run.returncode == -sent and time.monotonic() - start < 30, log
+    return audit(file, report, log)
+
+
 def on_many_days(trial, seeds):
     def run(seed):
         try:
@@ -214,7 +244,15 @@ if __name__ == "__main__":
     assert seen["fed"] > 60 * 30 * 0.6
     assert unhurried(0, people=1000, restaurants=20)["fed"] > 1000 * 0.6
 
-    for trial, seeds in (with_quiet_kitchens, range(100, 140)), (hurried, range(200, 300)):
+    # The program would inherit a signal that's being ignored, as under nohup.
+    for kind in SIGNALS:
+        signal.signal(kind, signal.SIG_DFL)
+
+    for trial, seeds in [
+        (with_quiet_kitchens, range(100, 140)),
+        (hurried, range(200, 300)),
+        (interrupted, range(300, 340)),
+    ]:
         tally = on_many_days(trial, seeds)
         assert tally["fed"] and tally["in_doubt"], tally
         seen += tally
