@@ -20,7 +20,7 @@ doubt, 2 for a bad file or option, and 3 if the report had to go to standard err
 After Ctrl-C it uses none of those codes. It prints the report and then ends by the signal, which a
 shell shows as 130, so only the report says whether an order is in doubt. SIGTERM (143) and SIGHUP
 (129) do the same. A second Ctrl-C ends it at once with no report, and so does taking more than
-three times the patience plus five seconds to finish after the signal.
+three times the patience plus ten seconds to finish after the signal.
 
 ## Why someone went without
 

@@ -2,6 +2,7 @@ import cli
 import io
 import sockets
 import system
+import tasks
 import ./input { Day }
 import ./kitchens { Kitchens }
 import ./progress { Commentary, Progress }
@@ -13,6 +14,7 @@ const exit_in_doubt = 1
 const exit_bad_input = 2
 const exit_bad_output = 3
 
+// After a signal, standard output gets this long to take the report, and then standard error does.
 const time_to_report = 5s
 
 // Turns coworkers' ranked meal choices into confirmed orders, and prints each person's bill.
@@ -37,7 +39,7 @@ fn main() -> u8 {
 
   // A signal brings the cutoff forward. Dying at once would leave orders that nobody knows about.
   timing = Timing { cutoff: options.cutoff, patience: options.patience }
-  grace = timing.wind_down() + time_to_report
+  grace = timing.wind_down() + time_to_report * 2
   (exit_code, received) = sockets.until_signal([:int, :term, :hup], grace, () => run(day, timing))
   if received is some(signal) { Signals.exit_with_signal(signal) }
   exit_code
@@ -52,12 +54,21 @@ fn run(day: Day, timing: Timing) -> u8 {
   }
 
   text = report.write(ending)
-  as_cleanup(() => io.write_stdout(text)) catch e {
+  print_report(text) catch e {
     io.print_error(text)  // The orders stand, so the bills have to go somewhere.
     return complain(exit_bad_output, "couldn't write the report: {e}")
   }
 
   if ending.book.orders.any(order => order.status is :pending) { exit_in_doubt } else { 0 }
+}
+
+fn print_report(text: Str) {
+  // A cleanup only works for 5 s after a signal, and the wind-down may have taken longer than that.
+  if tasks.is_canceled() {
+    tasks.uncanceled(time_to_report, () => io.write_stdout(text))
+  } else {
+    as_cleanup(() => io.write_stdout(text))
+  }
 }
 
 fn complain(exit_code: u8, message: Str) -> u8 {

@@ -1,5 +1,6 @@
 // These tests run the real main on a simulated machine.
 import sim
+import unix
 import server/scenarios { CommandResult, run_command, start_command, wait, write_file }
 
 const day: [u8] = embed "../test/small.json"
@@ -93,6 +94,27 @@ test "Ctrl-C releases what's held, and still reports what was confirmed" with sc
     expect process.stderr().ends_with("{last_answer}\n")
     expect process.stdout().ends_with("Lunch is confirmed for {fed} of 5.\n")
     expect process.stdout().contains("it was too late to order") == (fed == 0)
+  })
+}
+
+test "after a signal, the report waits for the whole wind-down" with scenarios {
+  (signal, exit_code) = each((unix.SignalKind.int, 130), (:term, 143), (:hup, 129))
+  with_tool(() => {
+    write_file("day.json", day.utf8_lossy().replace("reliable", "goes_quiet"))
+    process = start_command("day.json --patience 10s")
+    wait(2s)
+    process.signal(signal)
+    expect process.wait_for_exit(1m) == exit_code
+    expect process.stdout().ends_with("Lunch is confirmed for 0 of 5, and in doubt for 3.\n")
+  })
+}
+
+test "by default, a quiet kitchen gets ten seconds and then three more" with scenarios {
+  sim.set_max_delay(0ms)
+  with_tool(() => {
+    start = Clock.monotonic()
+    expect order("", "goes_quiet").exit_code == 1
+    expect Clock.monotonic() - start == 13s
   })
 }
 
