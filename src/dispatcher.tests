@@ -93,6 +93,29 @@ test "people leave an unanswered hold, which can't be confirmed" {
   expect desk.ask(thai) == "nothing"
 }
 
+test "only silences in a row get a kitchen dropped" {
+  var desk = two_pairs()
+  for _ in 0..2 { desk.exchange(thai, "hold Ann Bo", :silence) }
+  desk.exchange(thai, "hold Ann Bo", :held)
+  desk.call_last_orders()
+  for _ in 0..2 { desk.exchange(thai, "confirm Ann Bo", :silence) }
+  expect desk.dropout(thai) is none
+  desk.exchange(thai, "confirm Ann Bo", :silence)
+  expect desk.dropout(thai) == :silent
+}
+
+test "what a kitchen has left for a second order is on top of the first" {
+  var desk = Dispatcher.new(lunch_for([(20, [taco]), (20, [curry, taco]), (20, [curry, taco])]))
+  desk.exchange(stall, "hold Ann", :held)
+  desk.call_last_orders()
+  desk.exchange(stall, "confirm Ann", :confirmed)
+  desk.exchange(thai, "hold Bo Cy", :declined)
+  desk.exchange(stall, "hold Bo Cy", :short(Map.of_pairs([(taco, Size(1))])))
+  expect desk.portions_left(taco) == 1
+  desk.exchange(stall, "hold Bo", :held)
+  expect desk.portions_left(taco) == 0
+}
+
 test "after the cutoff, what's open is released and nobody moves" {
   var desk = one_order_to_go()
   desk.close()

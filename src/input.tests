@@ -45,6 +45,11 @@ test "an amount has to be a whole number of cents, and in range" {
   expect complaint(deli, ann.replace("12", limit)).contains("people[0].limit")
 }
 
+test "an amount can be anything from nothing to a billion" {
+  limit = each("0", "0.01", "1000000000")
+  expect complaint(deli, ann.replace("12", limit)) == "accepted"
+}
+
 test "a name can't be blank or take over the terminal" {
   name = each("", " ", `A\nB`, `A\tB`, `\u001b[2J`)
   expect complaint(deli, ann.replace("Ann", name)).contains("people[0].name")
@@ -52,6 +57,7 @@ test "a name can't be blank or take over the terminal" {
 
 test "a misspelled field is refused" {
   expect complaint(deli.replace("delivery_fee", "delivery"), ann).contains("delivery")
+  expect complaint(deli.replace(`"price":9`, `"price":9,"stok":2`), ann).contains("stok")
 }
 
 test "a damaged file never gives a choice that isn't a meal" (position: u16, new_byte: u8?) {

@@ -59,6 +59,17 @@ test "someone with another choice moves before someone with none" {
   expect dishes(lunch_for([(20, [soup]), (20, [soup, wrap])])) == "Soup Wrap"
 }
 
+test "someone with no other choice stays in a cart while the others try theirs" {
+  lunch = lunch_for([(20, [soup]), (20, [soup, wrap, curry]), (20, [curry])])
+  expect dishes(lunch) == "Soup Wrap -"
+}
+
+test "the person with the least room leaves first, whoever has the lowest limit" {
+  lunch =
+    lunch_for([(11.60, [noodles, taco]), (13.40, [curry, taco]), (20, [curry]), (20, [curry])])
+  expect dishes(lunch, [(taco, 1)]) == "- Taco Curry Curry"
+}
+
 test "someone who couldn't pay their share comes back once the cart has grown" {
   lunch = lunch_for([(13.50, [curry, taco]), (20, [curry]), (20, [curry]), (20, [wrap, curry])])
   expect dishes(lunch) == "Curry Curry Curry Curry"

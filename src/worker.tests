@@ -133,6 +133,39 @@ test "a slow kitchen doesn't make the others miss the cutoff, and gets no order 
   expect fed_count(ending) == 3 and ending.book.orders.size == 2
 }
 
+// Ann would like a taco, and Bo and Cy wait on Deli.
+fn taco_and_two_wraps() -> Lunch { lunch_for([(20, [taco]), (20, [wrap]), (20, [wrap])]) }
+
+// Notes when each answer was heard, and what it was.
+shared type Minutes { start: MonotonicTime, answers: List<(Duration, Answer)> = [] }
+
+Minutes is Progress {
+  fn heard(edit self, _restaurant: RestaurantId, _request: Request, answer: Answer) {
+    @answers.push((Clock.monotonic() - @start, answer))
+  }
+
+  fn moved(self, _move: dispatcher.Move) {}
+}
+
+test "the last call is at half time, and the cutoff isn't held against a kitchen"
+    with Progress = Minutes { start: Clock.monotonic() } {
+  sim.set_max_delay(0ms)
+  with Counter = Street.new([Setup {}, Setup { delay: 25s }, Setup {}]), Kitchens = StandIns {} {
+    _ = order_lunch(taco_and_two_wraps(), Timing { cutoff: 20s, patience: 30s })
+  }
+
+  expect Progress.answers == [(0s, :held), (10s, :confirmed), (45s, :released)]
+}
+
+test "a call that breaks at once is only tried again after a pause"
+    with Kitchens = WatchedKitchens {}, Progress = Minutes { start: Clock.monotonic() } {
+  sim.set_max_delay(0ms)
+  Kitchens.open(Map())
+  Kitchens.hold.answer_next(:malformed)
+  _ = order_lunch(lunch_for([(20, [taco])]), usual)
+  expect Progress.answers == [(0s, :silence), (100ms, :held), (100ms, :confirmed)]
+}
+
 // Holds up every task for a minute, as a log that nobody is reading would.
 data StuckProgress {}
 
