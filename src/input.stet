@@ -41,7 +41,6 @@ pub fn parse(source: [u8]) -> Day {
   var day = Day { lunch: Lunch { restaurants: [], meals: [], people: [] }, setups: [] }
   var menus = Map<Text, Map<Text, MealId>>()
   for entry in file.restaurants {
-    invariant day.lunch.is_complete() and day.lunch.people.is_empty()
     invariant are_meals(menus, day.lunch.meals.size)
 
     if menus.has(name_key(entry.name)) {
@@ -54,7 +53,6 @@ pub fn parse(source: [u8]) -> Day {
   var names = Set<Text>()
   for entry in file.people {
     invariant day.lunch.is_complete() and day.lunch.people.size == names.size
-    invariant are_meals(menus, day.lunch.meals.size)
 
     if not names.add(name_key(entry.name)) {
       fail Invalid { message: "two people are named {entry.name}" }

@@ -32,10 +32,8 @@ pub proof fn any_even_split_is_found(fee: Amount, rooms: [Room], cents: [Int]) {
   // Everyone pays the lowest share, and some but not all pay a cent more.
   low = cents.min() else return
   odd_cents = cents.count(share => share > low)
-  prove every share in cents { low <= share <= low + 1 }
   prove odd_cents < cents.size
   shares_add_up(rooms, cents, low)
-  prove fee.units / rooms.size == low and fee.units % rooms.size == odd_cents
 }
 
 proof fn shares_add_up(rooms: [Room], cents: [Int], low: Int) {

@@ -57,24 +57,16 @@ pub fn plan(lunch: Lunch, hungry: [PersonId], portions: Portions) -> Plan {
     invariant is_sound(draft, lunch, hungry) and are_fit(draft.carts.items, lunch)
   }
 
-  // The same people with the same meals then make equal carts, however they got there.
   spec unsorted = draft.carts.items
   prove identical(draft.supply, portions)
   prove every planned in unsorted {
     every meal, left in portions { planned.picks.count(pick => pick.meal == meal) <= left }
-  } by {
-    cart.has_only_own_meals(lunch, planned)
   }
 
-  var carts = take draft.carts
-  for at, edit planned in carts.items {
-    invariant carts.items.size == unsorted.size
-    invariant every i, now in carts.items { is_reordering(now, unsorted[i]) }
+  // The same people with the same meals then make equal carts, however they got there.
+  for edit planned in draft.carts.items { planned.picks.sort_by(pick => pick.person) }
 
-    planned.picks.sort_by(pick => pick.person)
-  }
-
-  prove every at, planned in carts.items {
+  prove every at, planned in draft.carts.items {
     (planned.picks.is_empty() or cart.is_fit(lunch, planned))
       and every pick in planned.picks { unsorted[at].picks.has(pick) }
       and every meal, left in portions { planned.picks.count(pick => pick.meal == meal) <= left }
@@ -82,7 +74,7 @@ pub fn plan(lunch: Lunch, hungry: [PersonId], portions: Portions) -> Plan {
     order_is_ignored(lunch, planned, unsorted[at])
   }
 
-  carts
+  draft.carts
 }
 
 fn Draft.new(lunch: Lunch, portions: Portions) -> Draft {

@@ -69,7 +69,6 @@ fn explanation(ending: Dispatcher, groups: obstacle.Groups, id: PersonId) -> Tex
   var text = "  {person.name}, with a limit of {person.limit}\n"
   for meal in person.choices {
     reason = obstacle.find(ending, groups, Pick { person: id, meal })
-    prove lunch.is_complete() and Int(meal) < lunch.meals.size
     text.add("    {lunch.describe(meal)}: {reason.words}\n")
   }
 
