@@ -25,7 +25,7 @@ test "someone counts toward the minimum with the dish in question, and not their
 }
 
 test "someone whose only dish is sold out doesn't count toward the minimum" {
-  var desk = Dispatcher.new(lunch_for([(13, [noodles]), (20, [curry])]))
+  var desk = Dispatcher.new(lunch_for([(11, [noodles]), (20, [curry]), (20, [curry])]))
   desk.answer(thai, :short(Map.of_pairs([(curry, Size(0))])))
   expect reason(desk, 0, noodles) == :under_minimum and reason(desk, 1, curry) == :sold_out
 }
