@@ -77,6 +77,7 @@ pub type Dispatcher {
   // No more of a meal is booked or planned than its kitchen last said that it had.
   claim every meal, total in @stock { book.portions_in(@book.orders, meal) <= total }
   claim @stage == :closed or is_in_stock(@plan, @book.orders, @stock)
+  claim every method except [hear] { identical(@stock, old @stock) }
 
   // The order that a kitchen is confirming is one of its own, and is pending in the book.
   claim every at, contact in @contacts.items {
@@ -211,6 +212,17 @@ pub fn Dispatcher.hear(edit self, restaurant: RestaurantId, answer: Answer) {
 
   claim @book.orders.size >= old @book.orders.size and every at, order in old @book.orders {
     @book.orders[at].restaurant == order.restaurant and @book.orders[at].lines == order.lines
+  }
+
+  // A meal's stock is what its kitchen last said was left, on top of what was booked then.
+  claim if answer is :short(portions) and old @contacts[restaurant].asked is some(:hold(_, _)) {
+    every meal, left in portions {
+      @stock.get(meal) is some(total) and total == left + book.portions_in(old @book.orders, meal)
+    }
+  }
+
+  claim every meal, total in old @stock {
+    @stock.get(meal) == total or (answer is :short(portions) and portions.has(meal))
   }
 
   // Silence leaves an order under the same ticket.
