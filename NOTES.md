@@ -25,6 +25,7 @@ None.
   minimum, those who have another choice leave first.
 - Nobody gives up a choice that works to rescue another cart, even if that would feed more people.
 - People move back up their lists when there's room, unless the cart that they'd leave needs them.
+- The time until the cutoff starts once the file has been read, so planning uses some of it.
 - For the first half of the time, nothing is confirmed until every cart is held. After that, a cart
   is confirmed as soon as it's held.
 - A confirmed order is final. People who come to that restaurant later make a second order, with its

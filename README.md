@@ -74,23 +74,45 @@ stand-in kitchen sees them.
 
 ## What's proved and what's tested
 
-Proved:
-- The shares of a fee add up to it exactly, and differ by at most a cent.
-- The order book never has anyone in two orders that are confirmed or awaiting confirmation, over
-  their limit with their share of the fee, or with a meal that they didn't list, and it has no order
-  below its minimum. These rules are checked on every cart that's entered, and the proof is that no
-  bad one gets past the check. The program would stop if the planner proposed one.
+Proved, for any day and whatever the kitchens answer:
+- **Bills.** Nobody in the order book is over their limit with their share of the fee, or has a meal
+  that they didn't list. An order's shares add up to its fee exactly, and differ by at most a cent.
+  No order is below its minimum.
+- **One lunch each.** Nobody is in two orders that are confirmed or awaiting confirmation. A kitchen
+  is only asked to confirm an order of its own that's awaiting it. An order only frees its people
+  once that kitchen has declined or released it, and only counts as confirmed on that kitchen's word.
+- **No cart is refused.** The book accepts every cart that keeps those rules, with just the people
+  and meals that were proposed, and the planner never proposes any other kind. A fee is only too much
+  for a cart if no even split of it would fit.
+- **Stock.** Once a kitchen has said how many of a dish it has left, no more than that are booked.
+- **The cutoff.** Once the dispatcher is told of it, no order is entered, and kitchens are only asked
+  to release what's open.
+- **The report.** Writing it can't panic, unless a total overflows, which takes tens of millions of
+  people. The list of people without lunch that it works from has just those in no order, once each.
+
+Where those proofs stop:
+- They follow an answer from the kitchen to the book as long as each kitchen has one task talking to
+  it. That the worker starts just one is only tested.
+- They take a kitchen at its word. A stand-in's pantry is proved never to confirm a ticket that it
+  has released, or to go back on one that it has confirmed. That a refusal is final, that a ticket is
+  never reused, and that the stand-ins pass requests on to the right pantry are only tested.
+- They don't say that anyone is fed, since a program that ordered nothing would keep them too.
+- They don't say that ordering ends, or that it can't panic in some other way. Lookups and
+  arithmetic there are checked at run time.
 
 Only tested:
-- The planner proposes only good carts, and leaves nobody who could move up their list on their own.
-  It doesn't always feed as many people as possible.
+- The planner leaves nobody who could move up their list on their own, and follows NOTES.md on who
+  moves first. It doesn't always feed as many people as possible.
 - The book agrees with what the kitchens are cooking, and no two kitchens cook for the same person,
   under simulated lost, late and reordered calls.
-- Nothing is ordered after the cutoff.
-- Nobody is told that it was too late unless time ran out on a cart, and the choice between
-  "too few others" and the fee follows the rule above.
-- The file is read correctly, and the printed bills are right. test/audit.py checks the built
-  program's reports against its input, for up to 1,000 people.
+- The cutoff, the last call and a signal take effect when they should.
+- Each reason for going without is right. Nobody is told that it was too late unless time ran out on
+  a cart, and the choice between "too few others" and the fee follows the rule above.
+- The file is read correctly, and the printed report and the exit code say what the book does.
+
+test/audit.py checks the built program's reports against its input, for up to 1,000 people, with
+faulty and quiet kitchens, tight cutoffs and real signals. It works out each reason for itself, but
+takes the kitchens' answers and the stopped carts from the program's own standard error.
 
 ## The code
 
