@@ -1,3 +1,5 @@
+import ./lunch { Meal }
+import ./money { Amount }
 import ./samples {
   Digit, MealNumber, PersonSketch, RestaurantSketch, Sketch, curry, lunch_for, noodles, soup, taco,
   wrap,
@@ -88,6 +90,17 @@ test "nobody is switched to a cheaper dish to reach a minimum" {
   var lunch = lunch_for([(20, [curry, noodles]), (20, [noodles, curry])])
   lunch.restaurants[samples.thai].minimum = 24
   expect dishes(lunch) == "Curry Curry"
+}
+
+test "a dish that someone can't have doesn't cost two people the order that they could make" {
+  steak = MealId(5)
+  var lunch = lunch_for([(15, [wrap, soup, steak]), (15, [soup, wrap])])
+  lunch.restaurants[samples.deli].minimum = 16
+
+  // It's over Ann's limit, or sold out, or leaves her no room for the fee.
+  (price, left) = each((Amount(18), Size(9)), (12, 0), (15, 9))
+  lunch.meals.push(Meal { restaurant: samples.deli, dish: "Steak", price })
+  expect dishes(lunch, [(steak, left)]) == "Wrap Wrap"
 }
 
 test "someone who can't order alone doesn't block someone who can" {
