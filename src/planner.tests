@@ -1,5 +1,5 @@
-import ./lunch { Meal }
-import ./money { Amount }
+import ./lunch { Meal, Person, Restaurant }
+import ./money { Amount, Usd }
 import ./samples {
   Digit, MealNumber, PersonSketch, RestaurantSketch, Sketch, curry, lunch_for, noodles, soup, taco,
   wrap,
@@ -164,5 +164,75 @@ test "nobody could have a better meal while everyone else keeps theirs" (
       changed[at] = better
       expect not is_allowed(lunch, portions, changed)
     }
+  }
+}
+
+// A few people with choices from one menu, so that every way to seat them can be tried.
+data Party {
+  minimum: Digit,
+  fee: Digit,
+  menu: [(Digit, Digit); 4],  // each dish's price and portions
+  people: [(Digit, [DishNumber; 3]); 4],
+}
+
+type DishNumber = Int where 0 <= it < 4
+
+fn Party.lunch(self) -> Lunch {
+  Lunch {
+    restaurants: [
+      Restaurant { name: "R", minimum: Usd.units(@minimum * 3), delivery_fee: Usd.units(@fee) },
+    ],
+    meals: @menu.map(((price, _)) => Meal {
+      restaurant: RestaurantId(0),
+      dish: "M",
+      price: Usd.units(price),
+    }),
+    people: @people.map(((limit, numbers)) => Person {
+      name: "P",
+      limit: Usd.units(limit + 3),
+      choices: Set.of(numbers.map(number => MealId(number))).keys(),
+    }),
+  }
+}
+
+fn Party.portions(self) -> Portions {
+  Map.of_pairs(List.filled_by(4, at => (MealId(at), Size(@menu[at].1 / 2))))
+}
+
+// Every way to give meals to some of those who have none, while everyone else keeps theirs.
+fn ways_to_feed_more(lunch: Lunch, meals: List<MealId?>) -> List<List<MealId?>> {
+  var ways: List<List<MealId?>> = [meals]
+  for at, person in lunch.people {
+    if meals[at] is not none { continue }
+    ways += ways.flat_map(way => person.choices.map(meal => {
+      var changed = copy way
+      changed[at] = meal
+      changed
+    }))
+  }
+
+  ways.filter(way => way != meals)
+}
+
+// Whether nobody's seat depends on others paying the odd cents.
+fn can_all_round_up(lunch: Lunch, meals: [MealId?]) -> Bool {
+  share = lunch.restaurants[RestaurantId(0)].delivery_fee.units.ceil_div(
+    meals.count(meal => meal is not none)
+  )
+
+  for at, person in lunch.people {
+    if meals[at] is some(meal) and meal.price.units + share > person.limit.units { return false }
+  }
+
+  true
+}
+
+test "people who could order together aren't left without lunch" (party: Party) {
+  lunch = party.lunch()
+  portions = party.portions()
+  meals = planned_meals(lunch, portions)
+  expect is_allowed(lunch, portions, meals)
+  for way in ways_to_feed_more(lunch, meals) {
+    expect not (is_allowed(lunch, portions, way) and can_all_round_up(lunch, way))
   }
 }
