@@ -25,6 +25,8 @@ None.
   minimum, those who have another choice leave first.
 - Nobody gives up a choice that works to rescue another cart, even if that would feed more people.
 - People move back up their lists when there's room, unless the cart that they'd leave needs them.
+- People who are still without a meal are then seated together wherever some mix of their choices
+  makes a cart fit. That starts from their priciest dishes, and they move up from there.
 - The time until the cutoff starts once the file has been read, so planning uses some of it.
 - For the first half of the time, nothing is confirmed until every cart is held. After that, a cart
   is confirmed as soon as it's held.

@@ -102,7 +102,9 @@ Where those proofs stop:
 
 Only tested:
 - The planner leaves nobody who could move up their list on their own, and follows NOTES.md on who
-  moves first. It doesn't always feed as many people as possible.
+  moves first.
+- It leaves out no group who could order together or join a cart, each with room for their share of
+  the fee rounded up to the cent. It may still feed fewer people than it could by moving others.
 - The book agrees with what the kitchens are cooking, and no two kitchens cook for the same person,
   under simulated lost, late and reordered calls.
 - The cutoff, the last call and a signal take effect when they should.
@@ -116,6 +118,6 @@ takes the kitchens' answers and the stopped carts from the program's own standar
 
 ## The code
 
-In src/, `planner` proposes carts, and `book` admits them as orders. `dispatcher` decides what to ask
-each kitchen next, and `worker` runs a task for each kitchen. `kitchens` is their protocol, which
-`stand_ins` provides. NOTES.md has the finer rules.
+In src/, `planner` proposes carts, with help from `joiners` for those left over, and `book` admits
+them as orders. `dispatcher` decides what to ask each kitchen next, and `worker` runs a task for each
+kitchen. `kitchens` is their protocol, which `stand_ins` provides. NOTES.md has the finer rules.

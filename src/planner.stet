@@ -1,5 +1,6 @@
 // Groups people into carts that are fit to order. It looks for a good plan, not the best one.
 import ./cart { Cart, Pick }
+import ./joiners
 import ./lunch { Lunch, MealId, PersonId, RestaurantId }
 
 // How many portions are left of each meal that's known to be scarce.
@@ -21,8 +22,8 @@ type Draft {
 data Departure { picks: List<Pick>, goes_hungry: Bool }
 
 // Starts everyone at their first choice, and moves people down their lists until every cart is fit.
-// Then it moves them back up wherever that has become possible. Scarce portions are offered in the
-// order of `hungry`.
+// Then it moves them back up wherever that has become possible, and seats any who are left over but
+// could order together. Scarce portions are offered in the order of `hungry`.
 pub fn plan(lunch: Lunch, hungry: [PersonId], portions: Portions) -> Plan {
   claim result.items.size == lunch.restaurants.size
   claim every at, planned in result.items { Int(planned.restaurant) == at }
@@ -53,8 +54,9 @@ pub fn plan(lunch: Lunch, hungry: [PersonId], portions: Portions) -> Plan {
     }
   }
 
-  while draft.move_people_up(lunch, hungry) {
+  while draft.move_people_up(lunch, hungry) or draft.seat_leftovers(lunch, hungry) {
     invariant is_sound(draft, lunch, hungry) and are_fit(draft.carts.items, lunch)
+    invariant draft.carts.items.size == lunch.restaurants.size
   }
 
   spec unsorted = draft.carts.items
@@ -78,6 +80,7 @@ pub fn plan(lunch: Lunch, hungry: [PersonId], portions: Portions) -> Plan {
 }
 
 fn Draft.new(lunch: Lunch, portions: Portions) -> Draft {
+  claim result.carts.items.size == lunch.restaurants.size
   claim every planned in result.carts.items { planned.picks.is_empty() }
   claim identical(result.portions, portions) and identical(result.supply, portions)
   claim every meal in result.meals.items { meal is none }
@@ -177,6 +180,7 @@ fn Draft.departure_from(self, lunch: Lunch, planned: Cart) -> Departure? {
 fn Draft.move_people_up(edit self, lunch: Lunch, hungry: [PersonId]) -> Bool {
   proved require is_sound(self, lunch, hungry) and are_fit(@carts.items, lunch)
   claim is_sound(self, lunch, hungry) and are_fit(@carts.items, lunch)
+  claim @carts.items.size == old @carts.items.size
 
   var has_moved = false
   for restaurant: RestaurantId, _ in lunch.restaurants {
@@ -196,6 +200,7 @@ fn Draft.move_people_up(edit self, lunch: Lunch, hungry: [PersonId]) -> Bool {
 fn Draft.improved_at(self, lunch: Lunch, hungry: [PersonId], restaurant: RestaurantId) -> Draft? {
   proved require is_sound(self, lunch, hungry) and are_fit(@carts.items, lunch)
   claim if result is some(better) { identical(better.supply, @supply) }
+  claim if result is some(better) { better.carts.items.size == @carts.items.size }
   claim if result is some(better) {
     is_sound(better, lunch, hungry) and are_fit(better.carts.items, lunch)
   }
@@ -226,6 +231,31 @@ fn Draft.improved_at(self, lunch: Lunch, hungry: [PersonId], restaurant: Restaur
 
 fn has_pricier_wish(lunch: Lunch, wishes: [Pick], pick: Pick) -> Bool {
   wishes.any(wish => wish.person == pick.person and wish.meal.price > pick.meal.price)
+}
+
+// Moving up follows people's rankings, so it can miss the one mix of dishes that makes a cart fit.
+// This finds such a mix for some who have no meal, and returns whether there was one.
+fn Draft.seat_leftovers(edit self, lunch: Lunch, hungry: [PersonId]) -> Bool {
+  proved require is_sound(self, lunch, hungry) and are_fit(@carts.items, lunch)
+  claim is_sound(self, lunch, hungry) and are_fit(@carts.items, lunch)
+  claim @carts.items.size == old @carts.items.size
+
+  leftovers = hungry.filter(person => @meals[person] is none)
+  for restaurant: RestaurantId, _ in lunch.restaurants {
+    invariant identical(self, old self)
+
+    wishes = leftovers.flat_map(person => @wishes(lunch, person, restaurant))
+    picks = joiners.find(lunch, @carts[restaurant], wishes, @portions)
+    if picks.is_empty() { continue }
+
+    var trial = copy self
+    if not trial.grant(lunch, picks).is_empty() and trial.carts[restaurant].problem(lunch) is none {
+      self = trial
+      return true
+    }
+  }
+
+  false
 }
 
 // The meals from this restaurant that the person would rather have, best first.
