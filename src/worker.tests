@@ -1,4 +1,5 @@
 import sim
+import sockets
 import ./book { Order, Status }
 import ./cart { Cart, Pick }
 import ./kitchens { Ticket }
@@ -221,4 +222,58 @@ test "a kitchen that goes quiet leaves its order pending, and its people where t
   (ending, time) = timed([Setup { behavior: :goes_quiet }, Setup {}, Setup {}], usual)
   expect ending.book.orders.map(order => order.status) == [:pending, :confirmed, :confirmed]
   expect time == 23s
+}
+
+// Holds up every task for a while after each answer, as a long replan or a paused terminal would.
+data SlowAnswers { ms: Size }
+
+SlowAnswers is Progress {
+  fn heard(self, _restaurant: RestaurantId, _request: Request, _answer: Answer) { Sim.delay(@ms) }
+  fn moved(self, _move: dispatcher.Move) {}
+}
+
+// Stand-ins that note when they were last asked to hold or confirm anything.
+shared port Latest = LatestAsk { note, time }
+type LatestAsk { at: MonotonicTime? = none }
+fn LatestAsk.note(edit self, now: MonotonicTime) { @at = now }
+fn LatestAsk.time(self) -> MonotonicTime? { @at }
+
+data TimedStandIns {}
+
+TimedStandIns is Kitchens {
+  fn hold(self, ticket: Ticket, cart: Cart) -> Kitchens.hold {
+    Latest.note(Clock.monotonic())
+    with Kitchens = StandIns {} { Kitchens.hold(ticket, cart) }
+  }
+
+  fn confirm(self, ticket: Ticket, order: Order) -> Kitchens.confirm {
+    Latest.note(Clock.monotonic())
+    with Kitchens = StandIns {} { Kitchens.confirm(ticket, order) }
+  }
+
+  fn release(self, ticket: Ticket, restaurant: RestaurantId) -> Kitchens.release {
+    with Kitchens = StandIns {} { Kitchens.release(ticket, restaurant) }
+  }
+}
+
+test "nothing is held or confirmed after a signal, whatever was holding up the worker" (
+  sketch: Sketch,
+  kitchens: [(stand_ins.Behavior, Digit); 3],
+  stall: Digit,
+  signal_at: u8,
+) with Signals = sockets.FakeSignals.new(), Latest = LatestAsk {} {
+  sim.set_max_delay(0ms)
+  setups = kitchens.map(((behavior, delay)) => Setup { delay: 10ms * delay, behavior })
+
+  // It falls between two steps, since those all take multiples of 10 ms.
+  delay = 10ms * Int(signal_at) + 5ms
+  signal_time = Clock.monotonic() + delay
+  Signals.after(delay, each(:int, :term, :hup))
+  with Counter = Street.new(setups), Kitchens = TimedStandIns {} {
+    with Progress = SlowAnswers { ms: stall * 100 } {
+      _ = sockets.until_signal([:int, :term, :hup], 1h, () => order_lunch(sketch.lunch(), usual))
+    }
+  }
+
+  if Latest.time() is some(time) { expect time < signal_time }
 }
