@@ -107,7 +107,8 @@ Only tested:
   the fee rounded up to the cent. It may still feed fewer people than it could by moving others.
 - The book agrees with what the kitchens are cooking, and no two kitchens cook for the same person,
   under simulated lost, late and reordered calls.
-- The cutoff, the last call and a signal take effect when they should.
+- The cutoff, the last call and a signal take effect when they should, even if they come during a
+  long replan or while standard error is blocked.
 - Each reason for going without is right. Nobody is told that it was too late unless time ran out on
   a cart, and the choice between "too few others" and the fee follows the rule above.
 - The file is read correctly, and the printed report and the exit code say what the book does.

@@ -4,6 +4,7 @@ import sockets
 import system
 import tasks
 import ./input { Day }
+import ./interrupt { Interrupt }
 import ./kitchens { Kitchens }
 import ./progress { Commentary, Progress }
 import ./report
@@ -40,17 +41,17 @@ fn main() -> u8 {
   // A signal brings the cutoff forward. Dying at once would leave orders that nobody knows about.
   timing = Timing { cutoff: options.cutoff, patience: options.patience }
   grace = timing.wind_down() + time_to_report * 2
-  (exit_code, received) = sockets.until_signal([:int, :term, :hup], grace, () => run(day, timing))
+  (exit_code, received) = interrupt.watch(grace, stop => run(day, timing, stop))
   if received is some(signal) { Signals.exit_with_signal(signal) }
   exit_code
 }
 
-fn run(day: Day, timing: Timing) -> u8 {
+fn run(day: Day, timing: Timing, stop: Interrupt) -> u8 {
   proved require day.lunch.is_complete()
 
   commentary = Commentary { lunch: day.lunch, start: Clock.monotonic() }
   ending = with Counter = Street.new(day.setups), Kitchens = StandIns {}, Progress = commentary {
-    worker.order_lunch(day.lunch, timing)
+    worker.order_lunch(day.lunch, timing, stop)
   }
 
   text = report.write(ending)

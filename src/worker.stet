@@ -1,6 +1,7 @@
 // Talks to all the kitchens at once, with a task for each, until lunch is settled or time runs out.
 import tasks
 import ./dispatcher { Answer, Dispatcher, Request }
+import ./interrupt { Interrupt }
 import ./kitchens { Kitchens }
 import ./lunch { Lunch, RestaurantId }
 import ./progress { Progress }
@@ -26,8 +27,12 @@ shared port Desk = Dispatcher {
 // One kitchen's answer can give any other's task something to do.
 const changed = tasks.Notify.new()
 
-// Returns how things ended. A cancel has the same effect as an early cutoff.
-pub fn order_lunch(lunch: Lunch, timing: Timing) -> Dispatcher {
+// Returns how things ended. A cancel or an interrupt has the same effect as an early cutoff.
+pub fn order_lunch(
+  lunch: Lunch,
+  timing: Timing,
+  stop: Interrupt = Interrupt.never_comes(),
+) -> Dispatcher {
   proved require lunch.is_complete()
   claim never uses Kitchens except [ask]
   claim never uses ask except [talk_to]
@@ -40,13 +45,13 @@ pub fn order_lunch(lunch: Lunch, timing: Timing) -> Dispatcher {
     tasks.limit_waits(
       time_until(start + timing.cutoff),
       () => tasks.cancel_when(
-        () => talk_to_kitchens(lunch, timing.patience),
+        () => talk_to_kitchens(lunch, timing.patience, stop),
         () => call_last_orders_at(start + timing.cutoff / 2),
       ),
     )
 
     Desk.close()
-    tasks.uncanceled(timing.wind_down(), () => talk_to_kitchens(lunch, timing.patience))
+    tasks.uncanceled(timing.wind_down(), () => talk_to_kitchens(lunch, timing.patience, stop))
     Desk.snapshot()
   }
 }
@@ -61,11 +66,11 @@ fn call_last_orders_at(time: MonotonicTime) {
   _ = tasks.sleep(forever)
 }
 
-fn talk_to_kitchens(lunch: Lunch, patience: Duration) {
-  tasks.each_index(lunch.restaurants.size, at => talk_to(RestaurantId(at), patience))
+fn talk_to_kitchens(lunch: Lunch, patience: Duration, stop: Interrupt) {
+  tasks.each_index(lunch.restaurants.size, at => talk_to(RestaurantId(at), patience, stop))
 }
 
-fn talk_to(restaurant: RestaurantId, patience: Duration) {
+fn talk_to(restaurant: RestaurantId, patience: Duration, stop: Interrupt) {
   // The kitchen is only asked what the dispatcher last said to, and the dispatcher only hears its
   // answer to that.
   claim before ask(asked, request) {
@@ -83,7 +88,16 @@ fn talk_to(restaurant: RestaurantId, patience: Duration) {
       and given == answer
   }
 
-  while not tasks.is_canceled() and not Desk.is_finished() {
+  // Once a signal has been seen, the dispatcher knows of it before it's asked for anything.
+  claim before Desk.next_request(_) {
+    last Interrupt.has_come(_) returned false or Desk.close called
+  }
+
+  loop {
+    // A replan or a full log may have held up every task, with no chance for a cancel to arrive.
+    if stop.has_come() { Desk.close() }
+    if tasks.is_canceled() or Desk.is_finished() { return }
+
     request = Desk.next_request(restaurant) else {
       _ = changed.wait()
       continue

@@ -271,7 +271,7 @@ test "nothing is held or confirmed after a signal, whatever was holding up the w
   Signals.after(delay, each(:int, :term, :hup))
   with Counter = Street.new(setups), Kitchens = TimedStandIns {} {
     with Progress = SlowAnswers { ms: stall * 100 } {
-      _ = sockets.until_signal([:int, :term, :hup], 1h, () => order_lunch(sketch.lunch(), usual))
+      _ = interrupt.watch(1h, stop => order_lunch(sketch.lunch(), usual, stop))
     }
   }
 
