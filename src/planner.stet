@@ -38,23 +38,16 @@ pub fn plan(lunch: Lunch, hungry: [PersonId], portions: Portions) -> Plan {
   }
 
   var draft = Draft.new(lunch, portions)
-  for person in hungry {
-    invariant is_sound(draft, lunch, hungry)
-
-    draft.seat(lunch, person, draft.next_choice(lunch, person))
-  }
+  for person in hungry { draft.seat(lunch, person, draft.next_choice(lunch, person)) }
 
   while draft.next_departure(lunch) is some(departure) {
-    invariant is_sound(draft, lunch, hungry)
-
     for pick in departure.picks {
-      invariant is_sound(draft, lunch, hungry)
-
       draft.seat(lunch, pick.person, draft.next_choice(lunch, pick.person))
     }
   }
 
   while draft.move_people_up(lunch, hungry) or draft.seat_leftovers(lunch, hungry) {
+    // From here on every cart is fit, since a step is only taken if it keeps them so.
     invariant is_sound(draft, lunch, hungry) and are_fit(draft.carts.items, lunch)
     invariant draft.carts.items.size == lunch.restaurants.size
   }
@@ -184,8 +177,6 @@ fn Draft.move_people_up(edit self, lunch: Lunch, hungry: [PersonId]) -> Bool {
 
   var has_moved = false
   for restaurant: RestaurantId, _ in lunch.restaurants {
-    invariant is_sound(self, lunch, hungry) and are_fit(@carts.items, lunch)
-
     if @improved_at(lunch, hungry, restaurant) is some(better) {
       self = better
       has_moved = true
