@@ -1,14 +1,23 @@
 # Notes
 
 ## Open questions
-None.
+1. **Who gets a scarce portion?** Today it goes by the file's order alone, so someone's second choice
+   can take the last portion of a later person's only choice, and leave them without lunch. It could
+   go first to those who ranked it highest.
+2. **Should a second Ctrl-C still print the report?** Today it ends the program at once. An order
+   may be confirmed or in doubt by then, and standard error doesn't give its bills.
+3. **How large a day has to work?** The spec has thirty people, and 3,000 usually take a tenth of a
+   second. But if they all list a restaurant whose minimum they can't reach, one plan takes about a
+   second for 1,000 people and half a minute for 3,000. The report waits for it, even past the
+   cutoff, and after Ctrl-C the program can be killed first, with confirmed orders unreported.
+   Planning could be made interruptible, or such a file could be refused.
 
 ## Rules that must always hold
 1. Nobody is in two carts that could both be confirmed.
 2. Nobody pays more than their limit, including their share of the fee.
 3. The shares of an order's fee add up to that fee, to the cent.
 4. Nobody is given a meal that they didn't list.
-5. No order is placed below its restaurant's minimum, or after the cutoff.
+5. No order is placed below its restaurant's minimum, or after the cutoff or a signal to stop.
 6. The report tells the truth: everyone is in it once, and nobody is told that they have lunch, or
    that they have none, unless that's so.
 7. Nobody is told that it was too late unless time really ran out on a cart.
@@ -20,7 +29,8 @@ None.
 - A minimum counts the food alone, without the fee.
 - A fee's odd cents go to the first people in the file who have room for one. Beyond that cent,
   nobody covers for someone who can't afford their share.
-- Scarce portions are offered in the file's order, first choices first.
+- Scarce portions are offered in the file's order. Each person takes the best that's left on their
+  list, even if someone later ranked it higher.
 - When a cart can't bear its fee, the person with the least room leaves first. When it's below its
   minimum, those who have another choice leave first.
 - Nobody gives up a choice that works to rescue another cart, even if that would feed more people.

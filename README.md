@@ -96,6 +96,8 @@ Where those proofs stop:
 - They take a kitchen at its word. A stand-in's pantry is proved never to confirm a ticket that it
   has released, or to go back on one that it has confirmed. That a refusal is final, that a ticket is
   never reused, and that the stand-ins pass requests on to the right pantry are only tested.
+- They don't say that the dispatcher is told of the cutoff in time. The worker is proved to look for
+  a signal before each request, but that it then finds one is only tested.
 - They don't say that anyone is fed, since a program that ordered nothing would keep them too.
 - They don't say that ordering ends, or that it can't panic in some other way. Lookups and
   arithmetic there are checked at run time.
