@@ -37,11 +37,20 @@ pub fn plan(lunch: Lunch, hungry: [PersonId], portions: Portions) -> Plan {
     every meal, left in portions { planned.picks.count(pick => pick.meal == meal) <= left }
   }
 
+  // The prover can find these loops' invariants for itself, but only by a long search.
   var draft = Draft.new(lunch, portions)
-  for person in hungry { draft.seat(lunch, person, draft.next_choice(lunch, person)) }
+  for person in hungry {
+    invariant is_sound(draft, lunch, hungry)
+
+    draft.seat(lunch, person, draft.next_choice(lunch, person))
+  }
 
   while draft.next_departure(lunch) is some(departure) {
+    invariant is_sound(draft, lunch, hungry)
+
     for pick in departure.picks {
+      invariant is_sound(draft, lunch, hungry)
+
       draft.seat(lunch, pick.person, draft.next_choice(lunch, pick.person))
     }
   }
@@ -177,6 +186,8 @@ fn Draft.move_people_up(edit self, lunch: Lunch, hungry: [PersonId]) -> Bool {
 
   var has_moved = false
   for restaurant: RestaurantId, _ in lunch.restaurants {
+    invariant is_sound(self, lunch, hungry) and are_fit(@carts.items, lunch)
+
     if @improved_at(lunch, hungry, restaurant) is some(better) {
       self = better
       has_moved = true
