@@ -1,7 +1,7 @@
 // These tests run the real main on a simulated machine.
 import sim
 import unix
-import server/scenarios { CommandResult, run_command, start_command, wait, write_file }
+import server/scenarios { CommandResult, HostProcess, run_command, start_command, wait, write_file }
 
 const day: [u8] = embed "../test/small.json"
 
@@ -138,9 +138,9 @@ fn person_json(name: Str, limit: Str, choices: Str) -> Text {
   "\{\"name\": \"{name}\", \"limit\": {limit}, \"choices\": [{choices}]}"
 }
 
-// Runs the command on a day with these people, who each have a name, a limit and choices. Deli has
-// the given terms and a Wrap at 10, Sushi backs out, and Stall goes quiet.
-fn order_for(deli_terms: Str, people: [(Str, Str, Str)], options: Str = "") -> CommandResult {
+// A day with these people, who each have a name, a limit and choices. Deli has the given terms and
+// a Wrap at 10, Sushi backs out, and Stall goes quiet.
+fn day_for(deli_terms: Str, people: [(Str, Str, Str)]) -> Text {
   free = `"minimum": 0, "delivery_fee": 0`
   restaurants = [
     restaurant_json("Deli", deli_terms, "Wrap", 10),
@@ -149,7 +149,11 @@ fn order_for(deli_terms: Str, people: [(Str, Str, Str)], options: Str = "") -> C
   ].join(", ")
 
   entries = people.map(((name, limit, choices)) => person_json(name, limit, choices)).join(", ")
-  run_command("- {options}", input: "\{\"restaurants\": [{restaurants}], \"people\": [{entries}]}")
+  "\{\"restaurants\": [{restaurants}], \"people\": [{entries}]}"
+}
+
+fn order_for(deli_terms: Str, people: [(Str, Str, Str)], options: Str = "") -> CommandResult {
+  run_command("- {options}", input: day_for(deli_terms, people))
 }
 
 test "someone who missed an order with an hour to go isn't told that it was too late"
@@ -315,6 +319,38 @@ test "the fee is the reason only for those who are short of an even share" with 
           Wrap from Deli: over their limit with the delivery fee
 
       Lunch is confirmed for 0 of 3.
+
+      """
+  })
+}
+
+// Ann's Wrap is confirmed at once, and Bo's Taco stays in doubt.
+fn start_wrap_and_taco() -> HostProcess {
+  people = [("Ann", "15", wrap), ("Bo", "15", `["Stall", "Taco"]`)]
+  write_file("day.json", day_for(`"minimum": 0, "delivery_fee": 0`, people))
+  start_command("day.json")
+}
+
+test "a second Ctrl-C doesn't lose the bills" with scenarios {
+  with_tool(() => {
+    process = start_wrap_and_taco()
+    wait(1500ms)
+    process.signal(:int)
+    wait(1s)
+    process.signal(:int)
+    expect process.wait_for_exit(1m) == 130
+    expect process.stdout() == """
+      Confirmed: Deli
+        Name   Meal  Price   Fee   Bill  Limit
+        Ann    Wrap  10.00  0.00  10.00  15.00
+        Total        10.00  0.00  10.00
+
+      IN DOUBT: Stall may be cooking this. Ask them before you order anything else.
+        Name   Meal  Price   Fee  Bill  Limit
+        Bo     Taco   5.00  0.00  5.00  15.00
+        Total         5.00  0.00  5.00
+
+      Lunch is confirmed for 1 of 2, and in doubt for 1.
 
       """
   })
