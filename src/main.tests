@@ -2,6 +2,7 @@
 import sim
 import unix
 import server/scenarios { CommandResult, HostProcess, run_command, start_command, wait, write_file }
+import ./samples
 
 const day: [u8] = embed "../test/small.json"
 
@@ -353,5 +354,43 @@ test "a second Ctrl-C doesn't lose the bills" with scenarios {
       Lunch is confirmed for 1 of 2, and in doubt for 1.
 
       """
+  })
+}
+
+// Signals the small day's run after a while, and then presses Ctrl-C after each of the gaps, for as
+// long as it's running. Returns how it ended, and how long that took.
+fn interrupted(
+  thai: Str,
+  first: unix.SignalKind,
+  after: Duration,
+  gaps: [Duration],
+) -> (CommandResult, Duration) {
+  write_file("day.json", day.utf8_lossy().replace("reliable", thai))
+  start = Clock.monotonic()
+  process = start_command("day.json")
+  wait(after)
+  process.signal(first)
+  for gap in gaps {
+    if process.wait_for_exit(gap) is none { process.signal(:int) }
+  }
+
+  exit_code = process.wait_for_exit(1m) else panic("it should have ended")
+  result = CommandResult { exit_code, stdout: process.stdout(), stderr: process.stderr() }
+  (result, Clock.monotonic() - start)
+}
+
+test "once it's stopping, no number of Ctrl-Cs changes anything" (
+  thai: stand_ins.Behavior,
+  first: samples.Digit,
+  after: samples.Digit,
+  gaps: [samples.Digit; 4],
+) with scenarios {
+  sim.set_max_delay(0ms)
+  signal: unix.SignalKind = [unix.SignalKind.int, :term, :hup][first % 3]
+  time = 60ms * after + 5ms
+  with_tool(() => {
+    once = interrupted(thai.name, signal, time, [])
+    expect once.0.stdout.contains("Lunch is confirmed for")
+    expect interrupted(thai.name, signal, time, gaps.map(gap => 110ms * gap)) == once
   })
 }
