@@ -4,9 +4,7 @@
 1. **Who gets a scarce portion?** Today it goes by the file's order alone, so someone's second choice
    can take the last portion of a later person's only choice, and leave them without lunch. It could
    go first to those who ranked it highest.
-2. **Should a second Ctrl-C still print the report?** Today it ends the program at once. An order
-   may be confirmed or in doubt by then, and standard error doesn't give its bills.
-3. **How large a day has to work?** The spec has thirty people, and 3,000 usually take a tenth of a
+2. **How large a day has to work?** The spec has thirty people, and 3,000 usually take a tenth of a
    second. But if they all list a restaurant whose minimum they can't reach, one plan takes about a
    second for 1,000 people and half a minute for 3,000. The report waits for it, even past the
    cutoff, and after Ctrl-C the program can be killed first, with confirmed orders unreported.
@@ -23,6 +21,7 @@
 7. Nobody is told that it was too late unless time really ran out on a cart.
 8. Nobody is told to find more people when there were enough, by README.md's rule, and their own
    limit was in the way.
+9. Pressing Ctrl-C again while the program is stopping never costs the report.
 
 ## Other rules
 - Each order has one flat fee, split evenly. Prices include tax and tip.
@@ -48,6 +47,7 @@
   they aren't moved: they may go hungry, but they never pay for two lunches.
 - After the cutoff, up to three times the patience is spent releasing what's open. An order that was
   sent in time may turn out then to have been confirmed.
+- The program ends by the first signal that it got, unless a SIGTERM followed.
 - The cutoff stopped a cart if it was still planned then, or if it was an order that the kitchen
   released afterward. An order that ends confirmed or in doubt wasn't stopped.
 - A reason for going without judges the meal against one cart from its restaurant: the one that was

@@ -19,8 +19,17 @@ doubt, 2 for a bad file or option, and 3 if the report had to go to standard err
 
 After Ctrl-C it uses none of those codes. It prints the report and then ends by the signal, which a
 shell shows as 130, so only the report says whether an order is in doubt. SIGTERM (143) and SIGHUP
-(129) do the same. A second Ctrl-C ends it at once with no report, and so does taking more than
-three times the patience plus ten seconds to finish after the signal.
+(129) do the same. Pressing Ctrl-C again changes nothing, and a signal that was ignored when the
+program started stays ignored.
+
+A signal can still end the program without its report in these ways:
+- It comes before the file has been read and checked. Nothing has been ordered by then.
+- The program is still running three times the patience plus ten seconds after the first signal.
+  That can happen if nothing is reading its output, if it's left suspended by Ctrl-Z, or if it's
+  planning for far more than 1,000 people.
+- It's any other signal that ends a program, such as SIGKILL or SIGQUIT (Ctrl-\\).
+- It also ends whatever was reading both standard output and standard error, as closing the terminal
+  does, or Ctrl-C in `2>&1 | tee`. The report then has nowhere to go.
 
 ## Why someone went without
 
@@ -111,6 +120,8 @@ Only tested:
   under simulated lost, late and reordered calls.
 - The cutoff, the last call and a signal take effect when they should, even if they come during a
   long replan or while standard error is blocked.
+- Further Ctrl-Cs change nothing, and a stuck program ends at its time limit. test/signals.py tries
+  both with real signals.
 - Each reason for going without is right. Nobody is told that it was too late unless time ran out on
   a cart, and the choice between "too few others" and the fee follows the rule above.
 - The file is read correctly, and the printed report and the exit code say what the book does.

@@ -394,3 +394,16 @@ test "once it's stopping, no number of Ctrl-Cs changes anything" (
     expect interrupted(thai.name, signal, time, gaps.map(gap => 110ms * gap)) == once
   })
 }
+
+test "a SIGTERM after Ctrl-C still gets the report, and is what the program ends by"
+    with scenarios {
+  with_tool(() => {
+    process = start_wrap_and_taco()
+    wait(1500ms)
+    process.signal(:int)
+    wait(1s)
+    process.signal(:term)
+    expect process.wait_for_exit(1m) == 143
+    expect process.stdout().ends_with("Lunch is confirmed for 1 of 2, and in doubt for 1.\n")
+  })
+}
