@@ -12,7 +12,8 @@ next choices. Once every cart is held, the orders are confirmed.
 The kitchens' answers and the moves go to standard error as they happen. The report goes to standard
 output: each order, each person's bill, and why anyone is without lunch. `--cutoff` (10s) is how long
 there is to order, and `--patience` (1s) is how long to wait for each answer. Ctrl-C is an early
-cutoff, and still prints the report.
+cutoff. A line on standard error then says "Stopping:" and how long the kitchens may take, and the
+report follows.
 
 It exits with 0 when every order's fate is known, even if some people go without, 1 if an order is in
 doubt, 2 for a bad file or option, and 3 if the report had to go to standard error instead.
@@ -120,8 +121,8 @@ Only tested:
   under simulated lost, late and reordered calls.
 - The cutoff, the last call and a signal take effect when they should, even if they come during a
   long replan or while standard error is blocked.
-- Further Ctrl-Cs change nothing, and a stuck program ends at its time limit. test/signals.py tries
-  both with real signals.
+- A signal gets one "Stopping:" line, further Ctrl-Cs change nothing, and a stuck program ends at
+  its time limit. test/signals.py tries those with real signals.
 - Each reason for going without is right. Nobody is told that it was too late unless time ran out on
   a cart, and the choice between "too few others" and the fee follows the rule above.
 - The file is read correctly, and the printed report and the exit code say what the book does.

@@ -8,6 +8,11 @@ import sockets { SignalQueue, Signals }
 import tasks
 import unix { SignalKind }
 
+// Tells the user, once, that the program is stopping.
+pub port Notice {
+  stopping()
+}
+
 // A signal leaves the queue when it's read, so this is where both threads find the first one.
 type Alarm { first: (SignalKind, MonotonicTime)? = none, is_work_done: Bool = false }
 
@@ -18,10 +23,12 @@ locked port Timekeepers = cores.Crew<Duration>
 
 const changed = tasks.Notify.new()
 
-fn Alarm.raise(edit self, signal: SignalKind) {
-  if @first is not none { return }
+// Returns whether this is the first signal.
+fn Alarm.raise(edit self, signal: SignalKind) -> Bool {
+  if @first is not none { return false }
   @first = (signal, Clock.monotonic())
   changed.wake_all()
+  true
 }
 
 fn Alarm.raised(self) -> (SignalKind, MonotonicTime)? { @first }
@@ -33,6 +40,13 @@ fn Alarm.end_work(edit self) {
 
 fn Alarm.has_work_ended(self) -> Bool { @is_work_done }
 
+fn begin_stopping(signal: SignalKind) {
+  // Holding the lock puts the notice ahead of anything that the other thread does about the signal.
+  atomic Alarms {
+    if Alarms.raise(signal) { Notice.stopping() }
+  }
+}
+
 // A cancel only arrives after a wait, and other tasks may run first. This knows at once.
 pub type Interrupt { queue: read SignalQueue? }
 
@@ -41,7 +55,7 @@ pub fn Interrupt.never_comes() -> Interrupt { Interrupt { queue: none } }
 
 pub fn Interrupt.has_come(self) -> Bool {
   queue = @queue else return false
-  if queue.next(wait: 0s) is some(signal) { Alarms.raise(signal) }
+  if queue.next(wait: 0s) is some(signal) { begin_stopping(signal) }
   Alarms.raised() is not none
 }
 
@@ -88,7 +102,7 @@ fn work_until_signal<R: Copy + Owned>(
 fn listen(queue: SignalQueue) {
   tasks.cancel_when(
     () => {
-      if queue.next() is some(signal) { Alarms.raise(signal) }
+      if queue.next() is some(signal) { begin_stopping(signal) }
     },
     () => {
       _ = changed.wait_until(forever, () => Alarms.raised() is not none or Alarms.has_work_ended())

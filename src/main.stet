@@ -4,7 +4,7 @@ import sockets
 import system
 import tasks
 import ./input { Day }
-import ./interrupt { Interrupt }
+import ./interrupt { Interrupt, Notice }
 import ./kitchens { Kitchens }
 import ./progress { Commentary, Progress }
 import ./report
@@ -41,7 +41,16 @@ fn main() -> u8 {
   // A signal brings the cutoff forward. Dying at once would leave orders that nobody knows about.
   timing = Timing { cutoff: options.cutoff, patience: options.patience }
   grace = timing.wind_down() + time_to_report * 2
-  (exit_code, received) = interrupt.watch(grace, stop => run(day, timing, stop))
+  commentary = Commentary {
+    lunch: day.lunch,
+    start: Clock.monotonic(),
+    wind_down: timing.wind_down(),
+  }
+
+  (exit_code, received) = with Progress, Notice = commentary {
+    interrupt.watch(grace, stop => run(day, timing, stop))
+  }
+
   if received is some(signal) { Signals.exit_with_signal(signal) }
   exit_code
 }
@@ -49,8 +58,7 @@ fn main() -> u8 {
 fn run(day: Day, timing: Timing, stop: Interrupt) -> u8 {
   proved require day.lunch.is_complete()
 
-  commentary = Commentary { lunch: day.lunch, start: Clock.monotonic() }
-  ending = with Counter = Street.new(day.setups), Kitchens = StandIns {}, Progress = commentary {
+  ending = with Counter = Street.new(day.setups), Kitchens = StandIns {} {
     worker.order_lunch(day.lunch, timing, stop)
   }
 

@@ -391,6 +391,7 @@ test "once it's stopping, no number of Ctrl-Cs changes anything" (
   with_tool(() => {
     once = interrupted(thai.name, signal, time, [])
     expect once.0.stdout.contains("Lunch is confirmed for")
+    expect once.0.stderr.count("Stopping:") == if once.0.exit_code > 128 { 1 } else { 0 }
     expect interrupted(thai.name, signal, time, gaps.map(gap => 110ms * gap)) == once
   })
 }
@@ -405,5 +406,27 @@ test "a SIGTERM after Ctrl-C still gets the report, and is what the program ends
     process.signal(:term)
     expect process.wait_for_exit(1m) == 143
     expect process.stdout().ends_with("Lunch is confirmed for 1 of 2, and in doubt for 1.\n")
+  })
+}
+
+test "a signal is answered at once, with how long the kitchens may take" with scenarios {
+  sim.set_max_delay(0ms)
+  with_tool(() => {
+    (result, _) = interrupted("reliable", each(:int, :term, :hup), 500ms, [])
+    expect result.stderr.ends_with("""
+       0.40s Thai holds 3 meals
+       0.50s Stopping: waiting up to 3s for the kitchens. The report will follow.
+       0.70s Thai had already confirmed
+
+      """)
+  })
+}
+
+test "a signal after the cutoff is answered too, and doesn't prolong the wait" with scenarios {
+  sim.set_max_delay(0ms)
+  with_tool(() => {
+    (result, time) = interrupted("goes_quiet", :int, 11s, [1s])
+    expect result.exit_code == 130 and time < 13100ms
+    expect result.stderr.count("11.00s Stopping: ") == 1 and result.stdout.starts_with("IN DOUBT")
   })
 }

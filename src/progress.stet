@@ -1,6 +1,7 @@
 // A running commentary on standard error: what each kitchen said, and who moved because of it.
 import system
 import ./dispatcher { Answer, Move, Request }
+import ./interrupt { Notice }
 import ./lunch { Lunch, MealId, RestaurantId }
 
 pub port Progress {
@@ -8,7 +9,7 @@ pub port Progress {
   moved(move: Move)
 }
 
-pub data Commentary { lunch: Lunch, start: MonotonicTime }
+pub data Commentary { lunch: Lunch, start: MonotonicTime, wind_down: Duration }
 
 pub Commentary is Progress {
   fn heard(self, restaurant: RestaurantId, request: Request, answer: Answer) {
@@ -19,6 +20,12 @@ pub Commentary is Progress {
     @say(
       "  {move.person.name}: {describe_meal(@lunch, move.from)} -> {describe_meal(@lunch, move.to)}"
     )
+  }
+}
+
+pub Commentary is Notice {
+  fn stopping(self) {
+    @say("Stopping: waiting up to {@wind_down} for the kitchens. The report will follow.")
   }
 }
 

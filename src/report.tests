@@ -1,10 +1,13 @@
 // These tests order generated lunches from stand-in kitchens, and read the printed reasons back.
 import sim
+import ./interrupt { Notice }
 import ./kitchens { Kitchens }
 import ./lunch { RestaurantId }
 import ./samples { Digit, MealNumber, Sketch }
 import ./stand_ins { Behavior, Counter, Setup, StandIns, Street }
 import ./worker { Timing }
+
+with Notice = samples.NoNotice {}
 
 const too_late = "it was too late to order"
 const already_placed = "its order was already placed, and a second one couldn't be made"

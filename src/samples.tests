@@ -1,5 +1,6 @@
 // Lunches for the other tests to use.
 import ./cart { Cart, Pick }
+import ./interrupt { Notice }
 import ./lunch { Lunch, Meal, MealId, Person, PersonId, Restaurant, RestaurantId }
 import ./money { Amount, Usd }
 import ./planner { Portions }
@@ -82,4 +83,11 @@ pub fn Sketch.lunch(self) -> Lunch {
 
 pub fn portions_of(scarce: [(MealNumber, Digit)]) -> Portions {
   Map.of(scarce, ((meal, left)) => (MealId(meal), Size(left)))
+}
+
+// For tests that run the worker with no commentary.
+pub data NoNotice {}
+
+pub NoNotice is Notice {
+  fn stopping(self) {}
 }

@@ -11,6 +11,8 @@ import ./stand_ins { Counter, Setup, StandIns, Street }
 
 const usual = Timing { cutoff: 20s, patience: 1s }
 
+with interrupt.Notice = samples.NoNotice {}
+
 // Kitchens as they are on a good day. The simulator loses and delays their calls.
 shared type WatchedKitchens { pantries: List<Pantry> = [] }
 

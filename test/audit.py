@@ -168,6 +168,7 @@ def order(file, cutoff_ms):
     run = subprocess.run(command(cutoff_ms), input=json.dumps(file), capture_output=True, text=True)
     has_time_left = time.monotonic() - start < cutoff_ms / 1000
     assert run.returncode in (0, 1), run.stderr[-2000:]
+    assert "Stopping" not in run.stderr, run.stderr
     tally = audit(file, run.stdout, run.stderr)
     assert run.returncode == (1 if tally["in_doubt"] else 0), run.stdout
     assert not (has_time_left and (tally[reasons.TOO_LATE] or tally["in_doubt"])), run.stdout
@@ -214,6 +215,7 @@ def interrupted(seed):
         report = run.stdout.read()
 
     assert run.returncode == -sent and time.monotonic() - start < 30, log
+    assert len(re.findall(reasons.STOPPING, log)) == 1, log
     return audit(file, report, log)
 
 

@@ -15,6 +15,8 @@ TOO_LATE = "it was too late to order"
 ALREADY_PLACED = "its order was already placed, and a second one couldn't be made"
 ALL = [PRICE, SOLD_OUT, DECLINED, SILENT, TOO_FEW, FEE, TOO_LATE, ALREADY_PLACED]
 
+STOPPING = r" *[\d.]+s Stopping: "
+
 
 class Ending:
     def __init__(self, day, orders, sold, hungry, log):
@@ -37,6 +39,9 @@ class Ending:
     def read_commentary(self, log):
         silences, released = Counter(), None
         for line in log.splitlines():
+            if re.match(STOPPING, line):
+                continue
+
             move = re.fullmatch(r" *[\d.]+s   (\w+): .* -> (?:nothing|(\w+) from (\w+))", line)
             if move:
                 self.move(move[1], move[2] and (move[3], move[2]), released)

@@ -88,6 +88,7 @@ def while_waiting(first):
     expect_end(run, TIME_LIMIT)
     assert run.returncode == -first, run.returncode
     assert run.stdout.read().endswith(QUIET_SUMMARY)
+    assert run.stderr.read().count("s Stopping: waiting up to 1.5s") == 1
 
 
 def while_held_up(first):
@@ -114,6 +115,7 @@ def while_stuck(first, day, until):
     expect_end(run, TIME_LIMIT + 3)
     assert time.monotonic() - began > TIME_LIMIT - 0.1
     assert run.returncode == -first, run.returncode
+    return run
 
 
 def while_nobody_reads(first):
@@ -121,7 +123,8 @@ def while_nobody_reads(first):
 
 
 def while_planning(first):
-    while_stuck(first, HUGE_DAY, until="Deli holds")
+    run = while_stuck(first, HUGE_DAY, until="Deli holds")
+    assert run.stderr.read().count("s Stopping: ") == 1
 
 
 def while_ignored(kind):
@@ -132,6 +135,7 @@ def while_ignored(kind):
 
     assert run.stdout.read().endswith(QUIET_SUMMARY)
     assert run.wait() == 1, run.returncode
+    assert "Stopping" not in run.stderr.read()
 
 
 if __name__ == "__main__":
