@@ -2,6 +2,8 @@
 """Runs the built program on days for 1,000 people, which have to be planned in time."""
 import json
 import os
+import random
+import re
 import resource
 import subprocess
 
@@ -41,5 +43,47 @@ def check_minimum_out_of_reach():
     assert seconds < 1, seconds
 
 
+def awkward_place(rng, name):
+    """A restaurant whose minimum, fee or stock makes an order hard or impossible."""
+    prices = [rng.randint(700, 1400) / 100 for _ in range(rng.choice([1, 2, 5, 10]))]
+    most = max(prices) * PEOPLE
+    minimum = rng.choice([0, most / 2, sum(prices) / len(prices) * PEOPLE, most, most + 0.01, 5 * most])
+    fee = rng.choice([0, 5, 500, 2 * PEOPLE, 6 * PEOPLE, 20 * PEOPLE])
+    restaurant = place(name, round(minimum, 2), fee, sorted(prices, reverse=rng.random() < 0.3))
+    if rng.random() < 0.3:
+        for item in restaurant["menu"]:
+            item["stock"] = rng.randint(0, 2 * PEOPLE // len(prices))
+    return restaurant
+
+
+def awkward_day(rng):
+    """Returns a day, and how many of its people list Deli's dish, which they can always have."""
+    places = [awkward_place(rng, f"R{n}") for n in range(rng.choice([1, 1, 2, 4]))]
+    deli = place("Deli", 0, 0, [7])
+    limit = rng.choice([lambda: 15, lambda: rng.randint(700, 2000) / 100])
+    is_shuffled, keenness, deli_odds = rng.random() < 0.5, rng.choice([0.5, 1]), rng.choice([0.5, 1])
+
+    people = []
+    for n in range(PEOPLE):
+        choices = [meal for other in places for meal in meals(other) if rng.random() < keenness]
+        if is_shuffled:
+            rng.shuffle(choices)
+        if rng.random() < deli_odds:
+            choices += meals(deli)
+        people.append({"name": f"P{n}", "limit": limit(), "choices": choices})
+
+    certain = sum(meals(deli)[0] in person["choices"] for person in people)
+    return {"restaurants": [*places, deli], "people": people}, certain
+
+
+def check_awkward_day(seed):
+    file, certain = awkward_day(random.Random(seed))
+    report, seconds = order(file)
+    fed = int(re.search(r"Lunch is confirmed for (\d+)", report)[1])
+    assert fed >= certain and seconds < 3, f"seed {seed}: fed {fed} of {certain} in {seconds:.1f} s"
+
+
 if __name__ == "__main__":
     check_minimum_out_of_reach()
+    for seed in range(60):
+        check_awkward_day(seed)
