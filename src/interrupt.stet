@@ -89,6 +89,10 @@ fn work_until_signal<R: Copy + Owned>(
       Timekeepers,
       () => {
         if not Timekeepers.start(grace) { Log.line("lunch: Ctrl-C will have no time limit") }
+
+        // Starting a thread takes a while. Without this, that would change the order in which
+        // kitchens with no delay are heard.
+        _ = tasks.sleep(0s)
         result = tasks.cancel_when(() => work(Interrupt { queue }), () => listen(queue))
         Alarms.end_work()
         result
