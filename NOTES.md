@@ -4,11 +4,6 @@
 1. **Who gets a scarce portion?** Today it goes by the file's order alone, so someone's second choice
    can take the last portion of a later person's only choice, and leave them without lunch. It could
    go first to those who ranked it highest.
-2. **How large a day has to work?** The spec has thirty people, and 3,000 usually take a tenth of a
-   second. But if they all list a restaurant whose minimum they can't reach, one plan takes about a
-   second for 1,000 people and half a minute for 3,000. The report waits for it, even past the
-   cutoff, and after Ctrl-C the program can be killed first, with confirmed orders unreported.
-   Planning could be made interruptible, or such a file could be refused.
 
 ## Rules that must always hold
 1. Nobody is in two carts that could both be confirmed.
@@ -22,6 +17,8 @@
 8. Nobody is told to find more people when there were enough, by README.md's rule, and their own
    limit was in the way.
 9. Pressing Ctrl-C again while the program is stopping never costs the report.
+10. A day of up to 1,000 people is planned in time. A restaurant that people can't order from
+    doesn't hold up their lunch elsewhere.
 
 ## Other rules
 - Each order has one flat fee, split evenly. Prices include tax and tip.

@@ -73,6 +73,9 @@ apart because someone else couldn't.
 `-` reads it from standard input. `stock`, `delay_ms` and `behavior` are optional, and only the
 stand-in kitchen sees them.
 
+A day can have up to 1,000 people. Larger files are still accepted, but planning for them may overrun
+the cutoff.
+
 | `behavior` | The kitchen |
 |-|-|
 | `reliable` | answers everything (the default) |
@@ -117,6 +120,8 @@ Only tested:
   moves first.
 - It leaves out no group who could order together or join a cart, each with room for their share of
   the fee rounded up to the cent. It may still feed fewer people than it could by moving others.
+- A day of 1,000 people is planned in time, even if they list restaurants that they can't order from.
+  test/big_days.py times such days. The planner's shortcuts move the same people as a plain search.
 - The book agrees with what the kitchens are cooking, and no two kitchens cook for the same person,
   under simulated lost, late and reordered calls.
 - The cutoff, the last call and a signal take effect when they should, even if they come during a
@@ -133,6 +138,7 @@ takes the kitchens' answers and the stopped carts from the program's own standar
 
 ## The code
 
-In src/, `planner` proposes carts, with help from `joiners` for those left over, and `book` admits
-them as orders. `dispatcher` decides what to ask each kitchen next, and `worker` runs a task for each
-kitchen. `kitchens` is their protocol, which `stand_ins` provides. NOTES.md has the finer rules.
+In src/, `planner` proposes carts, with help from `movers` for those who could move up and `joiners`
+for those left over, and `book` admits them as orders. `dispatcher` decides what to ask each kitchen
+next, and `worker` runs a task for each kitchen. `kitchens` is their protocol, which `stand_ins`
+provides. `interrupt` handles signals. NOTES.md has the finer rules.

@@ -1,6 +1,6 @@
 // Finds the most people who could join a cart together, whichever of their choices that takes.
 import ./cart { Cart, Pick }
-import ./lunch { Lunch, MealId, PersonId }
+import ./lunch { Lunch, MealId, PersonId, RestaurantId }
 import ./planner { Portions }
 
 // Grants at most one wish to each person, and only if they have room for their share of the fee,
@@ -9,10 +9,35 @@ import ./planner { Portions }
 pub fn find(lunch: Lunch, planned: Cart, wishes: [Pick], portions: Portions) -> List<Pick> {
   claim every pick in result { wishes.has(pick) }
 
+  fee = planned.restaurant.delivery_fee.units
+  seat_most(lunch, wishes, portions, count => fee.ceil_div(planned.picks.size + count))
+}
+
+// Whether it's certain that none of these wishes could make an order from this restaurant between
+// them. It asks each person for no more than the smaller share of the fee, so it misses no order.
+pub fn is_hopeless(
+  lunch: Lunch,
+  restaurant: RestaurantId,
+  wishes: [Pick],
+  portions: Portions,
+) -> Bool {
+  picks = seat_most(lunch, wishes, portions, count => restaurant.delivery_fee.units / count)
+  picks.is_empty() or Cart { restaurant, picks }.subtotal(lunch) < restaurant.minimum
+}
+
+// `share_among` gives the cents that each has to have room for, if that many come.
+fn seat_most(
+  lunch: Lunch,
+  wishes: [Pick],
+  portions: Portions,
+  share_among: fn(Int) -> Int,
+) -> List<Pick> {
+  claim every pick in result { wishes.has(pick) }
+
   // It starts by hoping for everyone. Each time fewer can come, the shares go up.
   var hoped_for = wishes.size
   while hoped_for > 0 {
-    share = planned.restaurant.delivery_fee.units.ceil_div(planned.picks.size + hoped_for)
+    share = share_among(hoped_for)
     meals = serve(lunch, wishes.filter(wish => wish.room(lunch).units >= share), portions)
     if meals.size >= hoped_for {
       return wishes.filter(wish => meals.get(wish.person) == wish.meal)
@@ -32,7 +57,12 @@ fn serve(lunch: Lunch, wishes: [Pick], portions: Portions) -> Servings {
   for wish in wishes { takers.get_or_insert(wish.meal, []).push(wish.person) }
 
   for meal in takers.keys().sorted_by(meal => -meal.price) {
-    for _ in 0..(portions.get(meal) else takers[meal].size) {
+    left = portions.get(meal) else takers[meal].size
+    unserved = takers[meal].filter(person => not servings.has(person))
+    for person in unserved.first_items(left) { servings[person] = meal }
+
+    // Any that are over can only feed someone by way of a swap.
+    for _ in unserved.size..left {
       swaps = swaps_to_serve(meal, takers, servings) else break
       for swap in swaps { servings[swap.person] = swap.meal }
     }

@@ -2,6 +2,7 @@
 import ./cart { Cart, Pick }
 import ./joiners
 import ./lunch { Lunch, MealId, PersonId, RestaurantId }
+import ./movers
 
 // How many portions are left of each meal that's known to be scarce.
 pub type Portions = Map<MealId, Size>
@@ -198,7 +199,6 @@ fn Draft.move_people_up(edit self, lunch: Lunch, hungry: [PersonId]) -> Bool {
 }
 
 // A draft in which some people have a better meal from this restaurant, and nobody has a worse one.
-// It tries all who'd like one, and drops their wishes one by one until the cart is fit.
 fn Draft.improved_at(self, lunch: Lunch, hungry: [PersonId], restaurant: RestaurantId) -> Draft? {
   proved require is_sound(self, lunch, hungry) and are_fit(@carts.items, lunch)
   claim if result is some(better) { identical(better.supply, @supply) }
@@ -207,32 +207,23 @@ fn Draft.improved_at(self, lunch: Lunch, hungry: [PersonId], restaurant: Restaur
     is_sound(better, lunch, hungry) and are_fit(better.carts.items, lunch)
   }
 
-  var wishes = hungry.flat_map(person => @wishes(lunch, person, restaurant))
-  while not wishes.is_empty() {
-    invariant every wish in wishes {
-      cart.is_listed(lunch, restaurant, wish) and hungry.has(wish.person)
-    }
+  wishes = hungry.flat_map(person => @wishes(lunch, person, restaurant))
 
-    var trial = copy self
-    granted = trial.grant(lunch, wishes)
-    if granted.is_empty() { return none }
-
-    problem = trial.carts[restaurant].problem(lunch) else return trial
-    dropped = try match problem {
-      :over_limit => granted.min_by(pick => pick.room(lunch))
-      // Dropping a wish can let in a pricier one, whether that person's or someone else's.
-      :under_minimum => granted.first_where(pick => has_pricier_wish(lunch, wishes, pick))
-        else granted.min_by(pick => pick.meal.price)
-    }
-
-    wishes.retain(wish => wish != dropped)
+  // The search would drop every wish in turn before it gave up.
+  if @carts[restaurant].picks.is_empty()
+      and joiners.is_hopeless(lunch, restaurant, wishes, @portions) {
+    return none
   }
 
-  none
-}
+  picks = movers.find(lunch, @carts, @meals, @portions, wishes)
+  if picks.is_empty() { return none }
 
-fn has_pricier_wish(lunch: Lunch, wishes: [Pick], pick: Pick) -> Bool {
-  wishes.any(wish => wish.person == pick.person and wish.meal.price > pick.meal.price)
+  var trial = copy self
+  if trial.grant(lunch, picks).is_empty() or trial.carts[restaurant].problem(lunch) is not none {
+    return none
+  }
+
+  trial
 }
 
 // Moving up follows people's rankings, so it can miss the one mix of dishes that makes a cart fit.

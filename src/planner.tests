@@ -1,3 +1,4 @@
+import random
 import ./lunch { Meal, Person, Restaurant }
 import ./money { Amount, Usd }
 import ./samples {
@@ -234,5 +235,80 @@ test "people who could order together aren't left without lunch" (party: Party) 
   expect is_allowed(lunch, portions, meals)
   for way in ways_to_feed_more(lunch, meals) {
     expect not (is_allowed(lunch, portions, way) and can_all_round_up(lunch, way))
+  }
+}
+
+// The plain way to move people up, which starts from scratch after each wish that it drops.
+fn Draft.slowly_improved_at(self, lunch: Lunch, restaurant: RestaurantId) -> Draft? {
+  var wishes = lunch.everyone().flat_map(person => @wishes(lunch, person, restaurant))
+  loop {
+    var trial = copy self
+    granted = trial.grant(lunch, wishes)
+    if granted.is_empty() { return none }
+
+    problem = trial.carts[restaurant].problem(lunch) else return trial
+    dropped = try match problem {
+      :over_limit => granted.min_by(pick => pick.room(lunch))
+      :under_minimum => granted.first_where(pick => has_pricier_wish(lunch, wishes, pick))
+        else granted.min_by(pick => pick.meal.price)
+    }
+
+    wishes.retain(wish => wish != dropped)
+  }
+}
+
+fn has_pricier_wish(lunch: Lunch, wishes: [Pick], pick: Pick) -> Bool {
+  wishes.any(wish => wish.person == pick.person and wish.meal.price > pick.meal.price)
+}
+
+// A day with longer menus and lists than a Sketch has, so that people often move within a cart.
+fn crowded_lunch(edit rng: random.Rng) -> (Lunch, Portions) {
+  var lunch = Lunch { restaurants: [], meals: [], people: [] }, portions: Portions = Map()
+  for at in 0..3 {
+    lunch.restaurants.push(Restaurant {
+      name: "R",
+      minimum: Usd.units(rng.below(50)),
+      delivery_fee: Usd.units(rng.below(25)),
+    })
+
+    for _ in 0..4 {
+      if rng.below(3) == 0 { portions[MealId(lunch.meals.size)] = rng.below(4) }
+      price = Usd.units(2 + rng.below(6))
+      lunch.meals.push(Meal { restaurant: RestaurantId(at), dish: "M", price })
+    }
+  }
+
+  for _ in 0..rng.below(20) {
+    var choices = List.filled_by(lunch.meals.size, at => MealId(at))
+    rng.shuffle(edit choices)
+    choices.truncate(rng.below(8))
+    lunch.people.push(Person { name: "P", limit: Usd.units(5 + rng.below(8)), choices })
+  }
+
+  (lunch, portions)
+}
+
+test "people move up just as they would if every try started from scratch" (seed: u64) {
+  var rng = random.new(seed)
+  (lunch, portions) = crowded_lunch(edit rng)
+  everyone = lunch.everyone()
+
+  // People start anywhere on their lists, so that many of them have wishes.
+  var draft = Draft.new(lunch, portions)
+  for person in everyone {
+    for _ in 0..rng.below(4) { draft.seat(lunch, person, draft.next_choice(lunch, person)) }
+  }
+
+  while draft.next_departure(lunch) is some(departure) {
+    for pick in departure.picks {
+      draft.seat(lunch, pick.person, draft.next_choice(lunch, pick.person))
+    }
+  }
+
+  for turn in 0..9 {
+    restaurant = RestaurantId(turn % 3)
+    improved = draft.improved_at(lunch, everyone, restaurant)
+    expect improved?.meals == draft.slowly_improved_at(lunch, restaurant)?.meals
+    if improved is some(better) { draft = better }
   }
 }

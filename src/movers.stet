@@ -1,0 +1,119 @@
+// Finds people who could move up their lists together, to better meals from one restaurant.
+import ./cart { Pick, Problem }
+import ./lunch { Lunch, MealId, PersonId, RestaurantId }
+import ./money { Amount, Room }
+import ./planner { Plan, Portions }
+import ./tally { Seat, Tally }
+
+// A meal that someone has, or would like.
+data Option { meal: MealId, restaurant: RestaurantId, room: Room, seat: Seat }
+
+// Someone who would like to move. Their wishes are best first.
+data Mover { person: PersonId, has: Option?, wishes: List<Option> }
+
+// A mover, by their position, and the wish that they were granted.
+data Grant { mover: Size, wish: Option, has_pricier_wish: Bool }
+
+// The carts and portions as they'd be if these grants were made, which are in the movers' order.
+type Trial { carts: SideTable<RestaurantId, Tally>, portions: Portions, grants: List<Grant> = [] }
+
+// Tries all the wishes, and drops them one by one until the cart is fit and nobody has left a cart
+// that needs them. Returns those that are then granted. The wishes are for one restaurant, and come
+// a person at a time, best first. `meals` has what everyone has in `carts`.
+pub fn find(
+  lunch: Lunch,
+  carts: Plan,
+  meals: SideTable<PersonId, MealId?>,
+  portions: Portions,
+  wishes: [Pick],
+) -> List<Pick> {
+  claim every pick in result { wishes.has(pick) }
+
+  first = wishes.first() else return []
+  restaurant = first.meal.restaurant
+  var movers = wishes.chunks_by(wish => wish.person).map(own => Mover {
+    person: own[0].person,
+    has: meals[own[0].person].map(meal => option(lunch, Pick { person: own[0].person, meal })),
+    wishes: own.map(wish => option(lunch, wish)),
+  })
+
+  items = carts.items.map(planned => {
+    joining = if planned.restaurant == restaurant { movers.size } else { 0 }
+    Tally.new(lunch, planned, planned.picks.size + joining)
+  })
+
+  var trial = Trial { carts: SideTable { items }, portions }, from = 0
+  loop {
+    for at in from..movers.size { trial.grant(at, movers[at]) }
+    if trial.grants.is_empty() { return [] }
+
+    problem = trial.carts[restaurant].problem() else break
+    dropped = trial.grant_to_drop(problem) else panic("there are grants")
+
+    // Those who come earlier aren't affected.
+    from = dropped.mover
+    movers[from].wishes.retain(wish => wish.meal != dropped.wish.meal)
+    trial.take_back(from, movers)
+  }
+
+  granted = Map.of(trial.grants, grant => (movers[grant.mover].person, grant.wish.meal))
+  wishes.filter(wish => granted.get(wish.person) == wish.meal)
+}
+
+fn option(lunch: Lunch, pick: Pick) -> Option {
+  Option {
+    meal: pick.meal,
+    restaurant: pick.meal.restaurant,
+    room: pick.room(lunch),
+    seat: Seat.new(lunch, pick),
+  }
+}
+
+// Grants the mover's first available wish, unless the cart that they'd leave depends on them.
+fn Trial.grant(edit self, at: Size, mover: Mover) {
+  for wish in mover.wishes {
+    if wish.room < 0 or @portions.get(wish.meal) == 0 { continue }
+
+    @switch(mover.has, wish)
+    if mover.has is some(had) and @carts[had.restaurant].problem() is not none {
+      @switch(wish, had)
+
+      // Another dish can only make a difference to a cart that they'd stay in.
+      if had.restaurant == wish.restaurant { continue }
+      return
+    }
+
+    has_pricier_wish = mover.wishes.any(other => other.seat.price > wish.seat.price)
+    @grants.push(Grant { mover: at, wish, has_pricier_wish })
+    return
+  }
+}
+
+fn Trial.grant_to_drop(self, problem: Problem) -> Grant? {
+  match problem {
+    :over_limit => @grants.min_by(grant => grant.wish.room)
+    // Dropping a wish can let in a pricier one, whether that person's or someone else's.
+    :under_minimum => @grants.first_where(grant => grant.has_pricier_wish)
+      else @grants.min_by(grant => grant.wish.seat.price)
+  }
+}
+
+// Undoes the grants to this mover and all later ones.
+fn Trial.take_back(edit self, from: Size, movers: [Mover]) {
+  while @grants.last() is some(grant) and grant.mover >= from {
+    @switch(grant.wish, movers[grant.mover].has)
+    _ = @grants.pop()
+  }
+}
+
+fn Trial.switch(edit self, from: Option?, to: Option?) {
+  if from is some(had) {
+    @carts[had.restaurant].remove(had.seat)
+    if edit @portions.get(had.meal) is some(left) { left += 1 }
+  }
+
+  if to is some(given) {
+    @carts[given.restaurant].add(given.seat)
+    if edit @portions.get(given.meal) is some(left) { left -= 1 }
+  }
+}
