@@ -74,7 +74,8 @@ apart because someone else couldn't.
 stand-in kitchen sees them.
 
 A day can have up to 1,000 people. Larger files are still accepted, but planning for them may overrun
-the cutoff.
+the cutoff. So may a day on which hundreds of kitchens run short or decline, since each of those
+answers sets off a new plan.
 
 | `behavior` | The kitchen |
 |-|-|

@@ -14,8 +14,8 @@ data Mover { person: PersonId, has: Option?, wishes: List<Option> }
 // A mover, by their position, and the wish that they were granted.
 data Grant { mover: Size, wish: Option, has_pricier_wish: Bool }
 
-// The carts and portions as they'd be if these grants were made, which are in the movers' order.
-type Trial { carts: SideTable<RestaurantId, Tally>, portions: Portions, grants: List<Grant> = [] }
+// The movers' carts, and the portions, as they'd be after these grants, which are in movers' order.
+type Trial { carts: Map<RestaurantId, Tally>, portions: Portions, grants: List<Grant> = [] }
 
 // Tries all the wishes, and drops them one by one until the cart is fit and nobody has left a cart
 // that needs them. Returns those that are then granted. The wishes are for one restaurant, and come
@@ -37,12 +37,7 @@ pub fn find(
     wishes: own.map(wish => option(lunch, wish)),
   })
 
-  items = carts.items.map(planned => {
-    joining = if planned.restaurant == restaurant { movers.size } else { 0 }
-    Tally.new(lunch, planned, planned.picks.size + joining)
-  })
-
-  var trial = Trial { carts: SideTable { items }, portions }, from = 0
+  var trial = Trial.new(lunch, carts, portions, restaurant, movers), from = 0
   loop {
     for at in from..movers.size { trial.grant(at, movers[at]) }
     if trial.grants.is_empty() { return [] }
@@ -67,6 +62,25 @@ fn option(lunch: Lunch, pick: Pick) -> Option {
     room: pick.room(lunch),
     seat: Seat.new(lunch, pick),
   }
+}
+
+fn Trial.new(
+  lunch: Lunch,
+  plan: Plan,
+  portions: Portions,
+  restaurant: RestaurantId,
+  movers: [Mover],
+) -> Trial {
+  var carts = Map<RestaurantId, Tally>()
+  carts[restaurant] = Tally.new(lunch, plan[restaurant], plan[restaurant].picks.size + movers.size)
+  for mover in movers {
+    if mover.has is some(had) and not carts.has(had.restaurant) {
+      planned = plan[had.restaurant]
+      carts[had.restaurant] = Tally.new(lunch, planned, planned.picks.size)
+    }
+  }
+
+  Trial { carts, portions }
 }
 
 // Grants the mover's first available wish, unless the cart that they'd leave depends on them.

@@ -185,11 +185,12 @@ fn Draft.move_people_up(edit self, lunch: Lunch, hungry: [PersonId]) -> Bool {
   claim is_sound(self, lunch, hungry) and are_fit(@carts.items, lunch)
   claim @carts.items.size == old @carts.items.size
 
+  fans = fans_among(lunch, hungry)
   var has_moved = false
   for restaurant: RestaurantId, _ in lunch.restaurants {
     invariant is_sound(self, lunch, hungry) and are_fit(@carts.items, lunch)
 
-    if @improved_at(lunch, hungry, restaurant) is some(better) {
+    if @improved_at(lunch, hungry, restaurant, fans[restaurant]) is some(better) {
       self = better
       has_moved = true
     }
@@ -199,15 +200,22 @@ fn Draft.move_people_up(edit self, lunch: Lunch, hungry: [PersonId]) -> Bool {
 }
 
 // A draft in which some people have a better meal from this restaurant, and nobody has a worse one.
-fn Draft.improved_at(self, lunch: Lunch, hungry: [PersonId], restaurant: RestaurantId) -> Draft? {
+fn Draft.improved_at(
+  self,
+  lunch: Lunch,
+  hungry: [PersonId],
+  restaurant: RestaurantId,
+  fans: [PersonId],
+) -> Draft? {
   proved require is_sound(self, lunch, hungry) and are_fit(@carts.items, lunch)
+  proved require every person in fans { hungry.has(person) }
   claim if result is some(better) { identical(better.supply, @supply) }
   claim if result is some(better) { better.carts.items.size == @carts.items.size }
   claim if result is some(better) {
     is_sound(better, lunch, hungry) and are_fit(better.carts.items, lunch)
   }
 
-  wishes = hungry.flat_map(person => @wishes(lunch, person, restaurant))
+  wishes = fans.flat_map(person => @wishes(lunch, person, restaurant))
 
   // The search would drop every wish in turn before it gave up.
   if @carts[restaurant].picks.is_empty()
@@ -233,11 +241,11 @@ fn Draft.seat_leftovers(edit self, lunch: Lunch, hungry: [PersonId]) -> Bool {
   claim is_sound(self, lunch, hungry) and are_fit(@carts.items, lunch)
   claim @carts.items.size == old @carts.items.size
 
-  leftovers = hungry.filter(person => @meals[person] is none)
+  leftovers = fans_among(lunch, hungry.filter(person => @meals[person] is none))
   for restaurant: RestaurantId, _ in lunch.restaurants {
     invariant identical(self, old self)
 
-    wishes = leftovers.flat_map(person => @wishes(lunch, person, restaurant))
+    wishes = leftovers[restaurant].flat_map(person => @wishes(lunch, person, restaurant))
     picks = joiners.find(lunch, @carts[restaurant], wishes, @portions)
     if picks.is_empty() { continue }
 
@@ -249,6 +257,22 @@ fn Draft.seat_leftovers(edit self, lunch: Lunch, hungry: [PersonId]) -> Bool {
   }
 
   false
+}
+
+// For each restaurant, which of these people list a meal there, in the same order.
+fn fans_among(lunch: Lunch, people: [PersonId]) -> SideTable<RestaurantId, List<PersonId>> {
+  claim every listed in result.items {
+    every person in listed { people.has(person) }
+  }
+
+  var fans = SideTable<RestaurantId, List<PersonId>>.filled(lunch.restaurants, [])
+  for person in people {
+    for meal in person.choices {
+      if fans[meal.restaurant].last() != person { fans[meal.restaurant].push(person) }
+    }
+  }
+
+  fans
 }
 
 // The meals from this restaurant that the person would rather have, best first.

@@ -307,7 +307,8 @@ test "people move up just as they would if every try started from scratch" (seed
 
   for turn in 0..9 {
     restaurant = RestaurantId(turn % 3)
-    improved = draft.improved_at(lunch, everyone, restaurant)
+    improved =
+      draft.improved_at(lunch, everyone, restaurant, fans_among(lunch, everyone)[restaurant])
     expect improved?.meals == draft.slowly_improved_at(lunch, restaurant)?.meals
     if improved is some(better) { draft = better }
   }

@@ -232,12 +232,12 @@ def on_many_days(trial, seeds):
 
 def check_slow_first_plan():
     """Planning for this many people takes many times as long as the cutoff allows."""
-    file = make_day(random.Random(0), 5000, 20, ["reliable"], max_delay_ms=0)
+    file = make_day(random.Random(0), 20_000, 20, ["reliable"], max_delay_ms=0)
     for item in Day(file).dishes.values():
         item.pop("stock", None)
 
     run = subprocess.run(command(30), input=json.dumps(file), capture_output=True, text=True)
-    assert run.returncode == 0 and run.stdout.endswith("\nLunch is confirmed for 0 of 5000.\n")
+    assert run.returncode == 0 and run.stdout.endswith("\nLunch is confirmed for 0 of 20000.\n")
 
 
 def check_signal_while_held_up():

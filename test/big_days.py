@@ -83,7 +83,25 @@ def check_awkward_day(seed):
     assert fed >= certain and seconds < 3, f"seed {seed}: fed {fed} of {certain} in {seconds:.1f} s"
 
 
+def check_many_restaurants():
+    """Each kitchen that runs short sets off another plan."""
+    rng = random.Random(0)
+    places = [place(f"R{n}", rng.randint(0, 50), 5, [8, 10, 12]) for n in range(200)]
+    for restaurant in places:
+        rng.choice(restaurant["menu"])["stock"] = 1
+
+    deli, menu = place("Deli", 0, 0, [7]), [meal for other in places for meal in meals(other)]
+    people = [
+        {"name": f"P{n}", "limit": 13, "choices": rng.sample(menu, 5) + meals(deli)}
+        for n in range(PEOPLE)
+    ]
+    report, seconds = order({"restaurants": [*places, deli], "people": people})
+    assert report.endswith("\nLunch is confirmed for 1000 of 1000.\n"), report[-40:]
+    assert seconds < 3, seconds
+
+
 if __name__ == "__main__":
     check_minimum_out_of_reach()
+    check_many_restaurants()
     for seed in range(60):
         check_awkward_day(seed)
