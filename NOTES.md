@@ -1,9 +1,7 @@
 # Notes
 
 ## Open questions
-1. **Who gets a scarce portion?** Today it goes by the file's order alone, so someone's second choice
-   can take the last portion of a later person's only choice, and leave them without lunch. It could
-   go first to those who ranked it highest.
+None.
 
 ## Rules that must always hold
 1. Nobody is in two carts that could both be confirmed.
@@ -25,8 +23,6 @@
 - A minimum counts the food alone, without the fee.
 - A fee's odd cents go to the first people in the file who have room for one. Beyond that cent,
   nobody covers for someone who can't afford their share.
-- Scarce portions are offered in the file's order. Each person takes the best that's left on their
-  list, even if someone later ranked it higher.
 - When a cart can't bear its fee, the person with the least room leaves first. When it's below its
   minimum, those who have another choice leave first.
 - Nobody gives up a choice that works to rescue another cart, even if that would feed more people.

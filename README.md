@@ -73,9 +73,13 @@ apart because someone else couldn't.
 `-` reads it from standard input. `stock`, `delay_ms` and `behavior` are optional, and only the
 stand-in kitchen sees them.
 
-A day can have up to 1,000 people. Larger files are still accepted, but planning for them may overrun
-the cutoff. So may a day on which hundreds of kitchens run short or decline, since each of those
-answers sets off a new plan.
+List people in the order that they signed up, since scarce portions go by the file's order. Each
+person takes the best that's left on their list. Rank doesn't count, so someone's second choice can
+take the last portion of a later person's only choice.
+
+A day can have up to 1,000 people. Larger files are still accepted, but planning for them may
+overrun the cutoff. So may a day on which hundreds of kitchens run short or decline, since each of
+those answers sets off a new plan.
 
 | `behavior` | The kitchen |
 |-|-|
@@ -121,8 +125,9 @@ Only tested:
   moves first.
 - It leaves out no group who could order together or join a cart, each with room for their share of
   the fee rounded up to the cent. It may still feed fewer people than it could by moving others.
-- A day of 1,000 people is planned in time, even if they list restaurants that they can't order from.
-  test/big_days.py times such days. The planner's shortcuts move the same people as a plain search.
+- A day of 1,000 people is planned in time, even if they list restaurants that they can't order
+  from. test/big_days.py times such days.
+- The planner's shortcuts move the same people up their lists as a plain, slow search does.
 - The book agrees with what the kitchens are cooking, and no two kitchens cook for the same person,
   under simulated lost, late and reordered calls.
 - The cutoff, the last call and a signal take effect when they should, even if they come during a

@@ -430,3 +430,100 @@ test "a signal after the cutoff is answered too, and doesn't prolong the wait" w
     expect result.stderr.count("11.00s Stopping: ") == 1 and result.stdout.starts_with("IN DOUBT")
   })
 }
+
+// Ann, Bo and Cy each list Grill's three dishes, cheapest first, and then Deli's Wrap.
+fn order_from_grill(minimum: Str, ribs_stock: Str = "") -> CommandResult {
+  menu = `{"dish": "Dog", "price": 8}, {"dish": "Burger", "price": 9}, {"dish": "Ribs", "price": 10`
+  terms = "\"minimum\": {minimum}, \"delivery_fee\": 3"
+  grill = "\{\"name\": \"Grill\", {terms}, \"menu\": [{menu}{ribs_stock}}]}"
+  deli = restaurant_json("Deli", `"minimum": 0, "delivery_fee": 0`, "Wrap", 10)
+  choices = `["Grill", "Dog"], ["Grill", "Burger"], ["Grill", "Ribs"], ["Deli", "Wrap"]`
+  people = ["Ann", "Bo", "Cy"].map(name => person_json(name, "15", choices)).join(", ")
+  run_command("-", input: "\{\"restaurants\": [{grill}, {deli}], \"people\": [{people}]}")
+}
+
+test "a minimum that only the priciest dishes reach is still reached" with scenarios {
+  with_tool(() => {
+    result = order_from_grill("30")
+    expect result.exit_code == 0
+    expect result.stdout == """
+      Confirmed: Grill
+        Name   Meal  Price   Fee   Bill  Limit
+        Ann    Ribs  10.00  1.00  11.00  15.00
+        Bo     Ribs  10.00  1.00  11.00  15.00
+        Cy     Ribs  10.00  1.00  11.00  15.00
+        Total        30.00  3.00  33.00
+
+      Lunch is confirmed for 3 of 3.
+
+      """
+  })
+}
+
+test "people eat elsewhere if a minimum is a cent or a portion out of reach" with scenarios {
+  (minimum, ribs_stock) = each(("30.01", ""), ("30", `, "stock": 2`))
+  with_tool(() => {
+    result = order_from_grill(minimum, ribs_stock)
+    expect result.exit_code == 0
+    expect result.stdout == """
+      Confirmed: Deli
+        Name   Meal  Price   Fee   Bill  Limit
+        Ann    Wrap  10.00  0.00  10.00  15.00
+        Bo     Wrap  10.00  0.00  10.00  15.00
+        Cy     Wrap  10.00  0.00  10.00  15.00
+        Total        30.00  0.00  30.00
+
+      Lunch is confirmed for 3 of 3.
+
+      """
+  })
+}
+
+// Deli has one Wrap, which Ann takes, and one Soup. These two sign up after her.
+fn order_last_soup(second: (Str, Str), third: (Str, Str)) -> CommandResult {
+  menu = `[{"dish": "Wrap", "price": 10, "stock": 1}, {"dish": "Soup", "price": 6, "stock": 1}]`
+  deli = "\{\"name\": \"Deli\", \"minimum\": 0, \"delivery_fee\": 0, \"menu\": {menu}}"
+  people = [("Ann", wrap), second, third].map(((name, choices)) => person_json(name, "15", choices))
+  run_command("-", input: "\{\"restaurants\": [{deli}], \"people\": [{people.join(", ")}]}")
+}
+
+test "a scarce portion goes to whoever signed up first, whatever its rank" with scenarios {
+  bo = ("Bo", `["Deli", "Wrap"], ["Deli", "Soup"]`)
+  cy = ("Cy", `["Deli", "Soup"]`)
+  with_tool(() => {
+    bo_first = order_last_soup(bo, cy)
+    expect bo_first.exit_code == 0
+    expect bo_first.stdout == """
+      Confirmed: Deli
+        Name   Meal  Price   Fee   Bill  Limit
+        Ann    Wrap  10.00  0.00  10.00  15.00
+        Bo     Soup   6.00  0.00   6.00  15.00
+        Total        16.00  0.00  16.00
+
+      Without lunch
+        Cy, with a limit of 15.00
+          Soup from Deli: sold out
+
+      Lunch is confirmed for 2 of 3.
+
+      """
+
+    cy_first = order_last_soup(cy, bo)
+    expect cy_first.exit_code == 0
+    expect cy_first.stdout == """
+      Confirmed: Deli
+        Name   Meal  Price   Fee   Bill  Limit
+        Ann    Wrap  10.00  0.00  10.00  15.00
+        Cy     Soup   6.00  0.00   6.00  15.00
+        Total        16.00  0.00  16.00
+
+      Without lunch
+        Bo, with a limit of 15.00
+          Wrap from Deli: sold out
+          Soup from Deli: sold out
+
+      Lunch is confirmed for 2 of 3.
+
+      """
+  })
+}
