@@ -28,7 +28,7 @@ A signal can still end the program without its report in these ways:
 - The program is still running three times the patience plus ten seconds after the first signal.
   That can happen if nothing is reading its output, if it's left suspended by Ctrl-Z, or if it's
   planning for far more than 1,000 people.
-- It's any other signal that ends a program, such as SIGKILL or SIGQUIT (Ctrl-\\).
+- It's any other signal that ends a program, such as SIGKILL or SIGQUIT (`Ctrl-\`).
 - It also ends whatever was reading both standard output and standard error, as closing the terminal
   does, or Ctrl-C in `2>&1 | tee`. The report then has nowhere to go.
 
