@@ -4,9 +4,10 @@
 None.
 
 ## Rules that must always hold
-1. Nobody is in two carts that could both be confirmed.
+1. Nobody is in two carts that could both be confirmed. An addition counts as a cart.
 2. Nobody pays more than their limit, including their share of the fee.
-3. The shares of an order's fee add up to that fee, to the cent.
+3. An order's fee is charged once, and its shares add up to the cent, however many additions are
+   confirmed, declined or in doubt.
 4. Nobody is given a meal that they didn't list.
 5. No order is placed below its restaurant's minimum, or after the cutoff or a signal to stop.
 6. The report tells the truth: everyone is in it once, and nobody is told that they have lunch, or
@@ -17,6 +18,8 @@ None.
 9. Pressing Ctrl-C again while the program is stopping never costs the report.
 10. A day of up to 1,000 people is planned in time. A restaurant that people can't order from
     doesn't hold up their lunch elsewhere.
+11. Adding to an order, or trying to, never raises the bill of anyone already in it, changes their
+    meal, or puts their lunch in doubt.
 
 ## Other rules
 - Each order has one flat fee, split evenly. Prices include tax and tip.
@@ -32,9 +35,17 @@ None.
 - The time until the cutoff starts once the file has been read, so planning uses some of it.
 - For the first half of the time, nothing is confirmed until every cart is held. After that, a cart
   is confirmed as soon as it's held.
-- A confirmed order is final. People who come to that restaurant later make a second order, with its
-  own minimum and fee.
-- A kitchen that declines, or misses three answers in a row, gets no more carts.
+- Nobody leaves a confirmed order. People who come to that restaurant later are added to it if it
+  takes additions. Otherwise they make a second order, with its own minimum and fee.
+- An addition's odd cents go by the file's order too, so a newcomer may take one over from someone
+  who ordered earlier.
+- An addition that awaits confirmation is waited for as an order is, and its people count toward the
+  share that those who wait would pay.
+- A kitchen that declines anything but an addition, or misses three answers in a row, gets no more
+  carts or additions.
+- A stand-in's driver is timed from when the kitchen first confirms the order, and not from when that
+  answer arrives. Additions don't restart the clock. One that's held when the driver leaves is
+  declined, and one that was confirmed stays confirmed.
 - An unanswered order is then asked to be released, again and again until time runs out. Its people
   only move on once the kitchen agrees. If it never does, the order is reported as in doubt, and
   they aren't moved: they may go hungry, but they never pay for two lunches.
@@ -44,6 +55,8 @@ None.
 - The cutoff stopped a cart if it was still planned then, or if it was an order that the kitchen
   released afterward. An order that ends confirmed or in doubt wasn't stopped.
 - A reason for going without judges the meal against one cart from its restaurant: the one that was
-  still planned at the end, or else the last that was ordered, even if it was then released.
+  still planned at the end, or else the last that was ordered, even if it was then released. That
+  takes in the whole order, with its additions that are confirmed, in doubt or stopped by the cutoff,
+  but not one that was declined.
 - Names match whatever their case. A repeated name or choice, an unknown dish or an unknown field
   refuses the whole file. Amounts are whole cents, from 0 to a billion.
