@@ -4,7 +4,11 @@ import ./money { Room, Usd }
 
 pub data Pick { person: PersonId, meal: MealId }
 
-pub data Cart { restaurant: RestaurantId, picks: List<Pick> = [] }
+pub data Cart {
+  restaurant: RestaurantId,
+  picks: List<Pick> = [],
+  earlier: List<Pick> = [],  // if it's an addition, what's already in the order that it joins
+}
 
 pub type Problem = under_minimum | over_limit
 
@@ -12,11 +16,16 @@ pub type Problem = under_minimum | over_limit
 pub fn Pick.room(self, lunch: Lunch) -> Room { @person.limit - @meal.price }
 
 // These three are inline so that a caller can prove that their lookups don't panic.
-pub inline fn Cart.rooms(self, lunch: Lunch) -> List<Room> { @picks.map(pick => pick.room(lunch)) }
+pub inline fn Cart.rooms(self, lunch: Lunch) -> List<Room> {
+  @earlier.map(pick => pick.room(lunch)) + @picks.map(pick => pick.room(lunch))
+}
 
-pub inline fn Cart.subtotal(self, lunch: Lunch) -> Usd { @picks.sum(pick => pick.meal.price) }
+pub inline fn Cart.subtotal(self, lunch: Lunch) -> Usd {
+  @earlier.sum(pick => pick.meal.price) + @picks.sum(pick => pick.meal.price)
+}
 
-// Why this cart can't stay as it is. An empty one can, since it's never ordered.
+// Why this cart can't stay as it is. An empty one can, since it's never ordered. An addition is
+// judged along with the order that it joins, which has already reached the minimum.
 pub inline fn Cart.problem(self, lunch: Lunch) -> Problem? {
   claim (result is none) == (@picks.is_empty() or meets_terms(lunch, self))
 
@@ -33,11 +42,12 @@ pub spec fn meets_terms(lunch: Lunch, cart: Cart) -> Bool {
   restaurant = lunch.restaurants.get(Int(cart.restaurant)) else return false
   if cart.picks.is_empty() { return false }
 
-  base = restaurant.delivery_fee.units / cart.picks.size
-  odd_cents = restaurant.delivery_fee.units % cart.picks.size
-  cart.picks.sum(pick => price_in_cents(lunch, pick)) >= restaurant.minimum.units
-    and cart.picks.all(pick => room_in_cents(lunch, pick) >= base)
-    and cart.picks.count(pick => room_in_cents(lunch, pick) > base) >= odd_cents
+  whole = cart.earlier + cart.picks
+  base = restaurant.delivery_fee.units / whole.size
+  odd_cents = restaurant.delivery_fee.units % whole.size
+  whole.sum(pick => price_in_cents(lunch, pick)) >= restaurant.minimum.units
+    and whole.all(pick => room_in_cents(lunch, pick) >= base)
+    and whole.count(pick => room_in_cents(lunch, pick) > base) >= odd_cents
 }
 
 // Whether the meal is from this restaurant, and on the person's list.

@@ -386,7 +386,7 @@ fn make_plan(booked: Book, contacts: Contacts, stock: Portions) -> Plan {
     }
   }
 
-  planner.plan(lunch, booked.unbooked_people(), portions)
+  planner.plan(lunch, booked.unbooked_people(), portions, Map())
 }
 
 // The rest is for claims.

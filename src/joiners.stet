@@ -1,6 +1,6 @@
 // Finds the most people who could join a cart together, whichever of their choices that takes.
 import ./cart { Cart, Pick }
-import ./lunch { Lunch, MealId, PersonId, RestaurantId }
+import ./lunch { Lunch, MealId, PersonId }
 import ./planner { Portions }
 
 // Grants at most one wish to each person, and only if they have room for their share of the fee,
@@ -10,19 +10,16 @@ pub fn find(lunch: Lunch, planned: Cart, wishes: [Pick], portions: Portions) -> 
   claim every pick in result { wishes.has(pick) }
 
   fee = planned.restaurant.delivery_fee.units
-  seat_most(lunch, wishes, portions, count => fee.ceil_div(planned.picks.size + count))
+  seated = planned.earlier.size + planned.picks.size
+  seat_most(lunch, wishes, portions, count => fee.ceil_div(seated + count))
 }
 
-// Whether it's certain that none of these wishes could make an order from this restaurant between
-// them. It asks each person for no more than the smaller share of the fee, so it misses no order.
-pub fn is_hopeless(
-  lunch: Lunch,
-  restaurant: RestaurantId,
-  wishes: [Pick],
-  portions: Portions,
-) -> Bool {
-  picks = seat_most(lunch, wishes, portions, count => restaurant.delivery_fee.units / count)
-  picks.is_empty() or Cart { restaurant, picks }.subtotal(lunch) < restaurant.minimum
+// Whether it's certain that none of these wishes could make this empty cart fit between them. It
+// asks each person for no more than the smaller share of the fee, so it misses no order.
+pub fn is_hopeless(lunch: Lunch, empty: Cart, wishes: [Pick], portions: Portions) -> Bool {
+  fee = empty.restaurant.delivery_fee.units
+  picks = seat_most(lunch, wishes, portions, count => fee / (empty.earlier.size + count))
+  picks.is_empty() or Cart { ..empty, picks }.subtotal(lunch) < empty.restaurant.minimum
 }
 
 // `share_among` gives the cents that each has to have room for, if that many come.

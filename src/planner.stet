@@ -7,6 +7,9 @@ import ./movers
 // How many portions are left of each meal that's known to be scarce.
 pub type Portions = Map<MealId, Size>
 
+// What's in each order that people can be added to.
+pub type OpenOrders = Map<RestaurantId, List<Pick>>
+
 // A cart for each restaurant, which is empty if nothing is wanted from it.
 pub type Plan = SideTable<RestaurantId, Cart>
 
@@ -25,9 +28,10 @@ data Departure { picks: List<Pick>, goes_hungry: Bool }
 // Starts everyone at their first choice, and moves people down their lists until every cart is fit.
 // Then it moves them back up wherever that has become possible, and seats any who are left over but
 // could order together. Scarce portions are offered in the order of `hungry`.
-pub fn plan(lunch: Lunch, hungry: [PersonId], portions: Portions) -> Plan {
+pub fn plan(lunch: Lunch, hungry: [PersonId], portions: Portions, open: OpenOrders) -> Plan {
   claim result.items.size == lunch.restaurants.size
   claim every at, planned in result.items { Int(planned.restaurant) == at }
+  claim every planned in result.items { planned.earlier == (open.get(planned.restaurant) else []) }
   claim every planned in result.items { planned.picks.is_empty() or cart.is_fit(lunch, planned) }
   claim every planned in result.items {
     every pick in planned.picks { hungry.has(pick.person) }
@@ -39,7 +43,7 @@ pub fn plan(lunch: Lunch, hungry: [PersonId], portions: Portions) -> Plan {
   }
 
   // The prover can find these loops' invariants for itself, but only by a long search.
-  var draft = Draft.new(lunch, portions)
+  var draft = Draft.new(lunch, portions, open)
   for person in hungry {
     invariant is_sound(draft, lunch, hungry)
 
@@ -82,14 +86,17 @@ pub fn plan(lunch: Lunch, hungry: [PersonId], portions: Portions) -> Plan {
   draft.carts
 }
 
-fn Draft.new(lunch: Lunch, portions: Portions) -> Draft {
+fn Draft.new(lunch: Lunch, portions: Portions, open: OpenOrders) -> Draft {
   claim result.carts.items.size == lunch.restaurants.size
   claim every planned in result.carts.items { planned.picks.is_empty() }
   claim identical(result.portions, portions) and identical(result.supply, portions)
   claim every meal in result.meals.items { meal is none }
 
   var carts = SideTable<RestaurantId, Cart>.new()
-  for restaurant: RestaurantId, _ in lunch.restaurants { carts.push(Cart { restaurant }) }
+  for restaurant: RestaurantId, _ in lunch.restaurants {
+    carts.push(Cart { restaurant, earlier: open.get(restaurant) else [] })
+  }
+
   Draft {
     carts,
     meals: SideTable<PersonId, MealId?>.filled(lunch.people, none),
@@ -219,7 +226,7 @@ fn Draft.improved_at(
 
   // The search would drop every wish in turn before it gave up.
   if @carts[restaurant].picks.is_empty()
-      and joiners.is_hopeless(lunch, restaurant, wishes, @portions) {
+      and joiners.is_hopeless(lunch, @carts[restaurant], wishes, @portions) {
     return none
   }
 
@@ -392,7 +399,7 @@ spec fn is_granted(before: Draft, after: Draft, lunch: Lunch, wishes: [Pick]) ->
 }
 
 spec fn is_reordering(a: Cart, b: Cart) -> Bool {
-  a.restaurant == b.restaurant and is_permutation(a.picks, b.picks)
+  a.restaurant == b.restaurant and a.earlier == b.earlier and is_permutation(a.picks, b.picks)
 }
 
 proof fn order_is_ignored(lunch: Lunch, a: Cart, b: Cart) {

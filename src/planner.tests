@@ -6,11 +6,11 @@ import ./samples {
   wrap,
 }
 
-// Each person's meal in the plan.
-fn planned_meals(lunch: Lunch, portions: Portions) -> List<MealId?> {
+// Each person's meal in the plan, or in an open order.
+fn planned_meals(lunch: Lunch, portions: Portions, open: OpenOrders = Map()) -> List<MealId?> {
   var meals = List<MealId?>.filled(lunch.people.size, none)
-  for planned in plan(lunch, lunch.everyone(), portions).items {
-    for pick in planned.picks {
+  for planned in plan(lunch, latecomers(lunch, open), portions, open).items {
+    for pick in planned.earlier + planned.picks {
       expect meals[Int(pick.person)] is none and pick.meal.restaurant == planned.restaurant
       meals[Int(pick.person)] = pick.meal
     }
@@ -19,8 +19,13 @@ fn planned_meals(lunch: Lunch, portions: Portions) -> List<MealId?> {
   meals
 }
 
-fn dishes(lunch: Lunch, portions: [(MealId, Size)] = []) -> Text {
-  planned_meals(lunch, Map.of_pairs(portions))
+fn latecomers(lunch: Lunch, open: OpenOrders) -> List<PersonId> {
+  booked = open.values().flat_map(picks => picks.map(pick => pick.person))
+  lunch.everyone().filter(person => not booked.has(person))
+}
+
+fn dishes(lunch: Lunch, portions: [(MealId, Size)] = [], open: OpenOrders = Map()) -> Text {
+  planned_meals(lunch, Map.of_pairs(portions), open)
     .map(choice => if choice is some(meal) { meal.dish } else { "-" })
     .join(" ")
 }
@@ -121,6 +126,37 @@ test "someone who can't order alone doesn't block someone who can" {
   expect dishes(sketch.lunch(), [(MealId(0), 1), (MealId(1), 1)]) == "M2 M1 M2"
 }
 
+// The dishes when Ann and Bo have ordered curries already, and these people come later.
+fn dishes_after_two_curries(late: List<(Amount, List<MealId>)>) -> Text {
+  early: List<(Amount, List<MealId>)> = [(20, [curry]), (20, [curry])]
+  order = samples.cart_of(samples.thai, [(0, curry), (1, curry)])
+  dishes(lunch_for(early + late), open: Map.of_pairs([(samples.thai, order.picks)]))
+}
+
+test "an addition has no minimum, and only needs room for a share of the order's fee" {
+  expect dishes_after_two_curries([(12, [noodles, taco])]) == "Curry Curry Noodles"
+  expect dishes_after_two_curries([(11.99, [noodles, taco])]) == "Curry Curry Taco"
+}
+
+test "people who can only afford an addition together are added together" {
+  expect dishes_after_two_curries([(11.50, [noodles, taco])]) == "Curry Curry Taco"
+  expect dishes_after_two_curries([(11.50, [noodles, taco]), (11.50, [wrap, noodles, taco])])
+    == "Curry Curry Noodles Noodles"
+}
+
+// The orders that every second person would make without the others.
+fn early_orders(lunch: Lunch) -> OpenOrders {
+  early = lunch.everyone().filter(person => Int(person) % 2 == 1)
+  carts = plan(lunch, early, Map(), Map()).items.filter(planned => not planned.picks.is_empty())
+  Map.of(carts, planned => (planned.restaurant, planned.picks))
+}
+
+// The portions that there were before these orders took theirs.
+fn portions_before(open: OpenOrders, left: Portions) -> Portions {
+  taken = open.values().flat_map(picks => picks.map(pick => pick.meal))
+  Map.of_pairs(left.map((meal, count) => (meal, Size(count + taken.count(other => other == meal)))))
+}
+
 // Whether these meals could be ordered, worked out from the spec with none of the program's rules.
 fn is_allowed(lunch: Lunch, portions: Portions, meals: [MealId?]) -> Bool {
   if portions.any((meal, left) => meals.count(other => other == meal) > left) { return false }
@@ -148,7 +184,8 @@ fn is_allowed(lunch: Lunch, portions: Portions, meals: [MealId?]) -> Bool {
 test "every plan could be ordered" (sketch: Sketch, scarce: [(MealNumber, Digit); 3]) {
   lunch = sketch.lunch()
   portions = samples.portions_of(scarce)
-  expect is_allowed(lunch, portions, planned_meals(lunch, portions))
+  open: OpenOrders = each(Map(), early_orders(lunch))
+  expect is_allowed(lunch, portions_before(open, portions), planned_meals(lunch, portions, open))
 }
 
 test "nobody could have a better meal while everyone else keeps theirs" (
@@ -157,13 +194,14 @@ test "nobody could have a better meal while everyone else keeps theirs" (
 ) {
   lunch = sketch.lunch()
   portions = samples.portions_of(scarce)
-  meals = planned_meals(lunch, portions)
-  for at, person in lunch.people {
-    for better in person.choices {
-      if meals[at] == better { break }
+  open: OpenOrders = each(Map(), early_orders(lunch))
+  meals = planned_meals(lunch, portions, open)
+  for person in latecomers(lunch, open) {
+    for better in lunch.people[person].choices {
+      if meals[Int(person)] == better { break }
       var changed = copy meals
-      changed[at] = better
-      expect not is_allowed(lunch, portions, changed)
+      changed[Int(person)] = better
+      expect not is_allowed(lunch, portions_before(open, portions), changed)
     }
   }
 }
@@ -228,10 +266,11 @@ fn can_all_round_up(lunch: Lunch, meals: [MealId?]) -> Bool {
   true
 }
 
-test "people who could order together aren't left without lunch" (party: Party) {
+test "people who could order or be added together aren't left without lunch" (party: Party) {
   lunch = party.lunch()
-  portions = party.portions()
-  meals = planned_meals(lunch, portions)
+  open: OpenOrders = each(Map(), early_orders(lunch))
+  portions = portions_before(open, party.portions())
+  meals = planned_meals(lunch, party.portions(), open)
   expect is_allowed(lunch, portions, meals)
   for way in ways_to_feed_more(lunch, meals) {
     expect not (is_allowed(lunch, portions, way) and can_all_round_up(lunch, way))
@@ -239,8 +278,13 @@ test "people who could order together aren't left without lunch" (party: Party) 
 }
 
 // The plain way to move people up, which starts from scratch after each wish that it drops.
-fn Draft.slowly_improved_at(self, lunch: Lunch, restaurant: RestaurantId) -> Draft? {
-  var wishes = lunch.everyone().flat_map(person => @wishes(lunch, person, restaurant))
+fn Draft.slowly_improved_at(
+  self,
+  lunch: Lunch,
+  hungry: [PersonId],
+  restaurant: RestaurantId,
+) -> Draft? {
+  var wishes = hungry.flat_map(person => @wishes(lunch, person, restaurant))
   loop {
     var trial = copy self
     granted = trial.grant(lunch, wishes)
@@ -291,11 +335,12 @@ fn crowded_lunch(edit rng: random.Rng) -> (Lunch, Portions) {
 test "people move up just as they would if every try started from scratch" (seed: u64) {
   var rng = random.new(seed)
   (lunch, portions) = crowded_lunch(edit rng)
-  everyone = lunch.everyone()
+  open: OpenOrders = each(Map(), early_orders(lunch))
+  hungry = latecomers(lunch, open)
 
   // People start anywhere on their lists, so that many of them have wishes.
-  var draft = Draft.new(lunch, portions)
-  for person in everyone {
+  var draft = Draft.new(lunch, portions, open)
+  for person in hungry {
     for _ in 0..rng.below(4) { draft.seat(lunch, person, draft.next_choice(lunch, person)) }
   }
 
@@ -307,9 +352,8 @@ test "people move up just as they would if every try started from scratch" (seed
 
   for turn in 0..9 {
     restaurant = RestaurantId(turn % 3)
-    improved =
-      draft.improved_at(lunch, everyone, restaurant, fans_among(lunch, everyone)[restaurant])
-    expect improved?.meals == draft.slowly_improved_at(lunch, restaurant)?.meals
+    improved = draft.improved_at(lunch, hungry, restaurant, fans_among(lunch, hungry)[restaurant])
+    expect improved?.meals == draft.slowly_improved_at(lunch, hungry, restaurant)?.meals
     if improved is some(better) { draft = better }
   }
 }

@@ -24,15 +24,16 @@ fn sharers_needed(fee: Int, cents: Int) -> Size {
 
 pub type Tally { minimum: Amount, fee: Amount, food: Usd = 0, shares: Needs, odd_cents: Needs }
 
-// The cart may then grow to `capacity` people.
+// The cart may then grow to `capacity` picks.
 pub fn Tally.new(lunch: Lunch, planned: Cart, capacity: Size) -> Tally {
   var tally = Tally {
     minimum: planned.restaurant.minimum,
     fee: planned.restaurant.delivery_fee,
-    shares: Needs.new(capacity),
-    odd_cents: Needs.new(capacity),
+    shares: Needs.new(planned.earlier.size + capacity),
+    odd_cents: Needs.new(planned.earlier.size + capacity),
   }
 
+  for pick in planned.earlier { tally.add(Seat.new(lunch, pick)) }
   for pick in planned.picks { tally.add(Seat.new(lunch, pick)) }
   tally
 }
@@ -49,7 +50,7 @@ pub fn Tally.remove(edit self, seat: Seat) {
   @odd_cents.remove(seat.for_odd_cent)
 }
 
-// The same answer as the cart's own `problem`.
+// The same answer as the cart's own `problem`, as long as any order that it joins is fit.
 pub fn Tally.problem(self) -> Problem? {
   size = @shares.people
   if size == 0 { return none }
