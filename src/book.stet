@@ -15,9 +15,15 @@ pub type Status =
   | confirmed
   | void  // The kitchen has promised never to confirm it.
 
+// An addition is an Order too, with a fate of its own. It never changes the one that it adds to.
 pub type Order {
   pub readonly number: Size,  // its position in the book
   pub readonly restaurant: RestaurantId,
+  pub readonly adds_to: Size?,  // the order that paid the fee, if this is an addition to it
+  pub readonly picks: List<Pick>,
+
+  // The bills once it's confirmed, in the file's order. An addition's are for the whole order, and
+  // take the place of the earlier ones.
   pub readonly lines: List<Line>,
   pub readonly status: Status = :pending,
 }
@@ -29,8 +35,8 @@ pub type Book { pub readonly lunch: Lunch, pub readonly orders: List<Order> = []
   claim every i, first in @orders {
     every j, second in @orders {
       if i != j and first.status != :void and second.status != :void {
-        every a in first.lines {
-          every b in second.lines { a.person != b.person }
+        every a in first.picks {
+          every b in second.picks { a.person != b.person }
         }
       }
     }
@@ -67,7 +73,7 @@ spec fn is_fair_line(lunch: Lunch, restaurant: RestaurantId, line: Line) -> Bool
 // Whether this person is in no order that is confirmed, or could be.
 pub spec fn is_free(orders: [Order], person: PersonId) -> Bool {
   every order in orders {
-    order.status == :void or every line in order.lines { line.person != person }
+    order.status == :void or every pick in order.picks { pick.person != person }
   }
 }
 
@@ -77,7 +83,7 @@ pub spec fn portions_in(orders: [Order], meal: MealId) -> Int {
   orders.sum(order => if order.status == :void {
     0
   } else {
-    order.lines.count(line => line.meal == meal)
+    order.picks.count(pick => pick.meal == meal)
   })
 }
 
@@ -88,7 +94,7 @@ pub spec fn has_picks(lines: [Line], picks: [Pick]) -> Bool {
   }
 }
 
-pub type Refusal = empty | unlisted_meal | double_booked | unfit(cart.Problem)
+pub type Refusal = empty | unlisted_meal | double_booked | nothing_to_add_to | unfit(cart.Problem)
 
 pub fn Book.new(take lunch: Lunch) -> Book {
   proved require lunch.is_complete()
@@ -96,17 +102,26 @@ pub fn Book.new(take lunch: Lunch) -> Book {
   Book { lunch }
 }
 
-pub fn Order.picks(self) -> List<Pick> {
+// What the whole order has once this is confirmed.
+pub fn Order.whole(self) -> List<Pick> {
   claim has_picks(@lines, result)
 
   @lines.map(line => Pick { person: line.person, meal: line.meal })
+}
+
+// An order and all its additions have the same one.
+pub fn Order.first_number(self) -> Size { @adds_to else @number }
+
+// The restaurant's last order or addition that is confirmed, or could be.
+pub fn Book.latest(self, restaurant: RestaurantId) -> read Order? {
+  @orders.last_where(order => order.restaurant == restaurant and order.status is not :void)
 }
 
 // Whether this person is in an order that is confirmed, or could be.
 pub fn Book.is_booked(self, person: PersonId) -> Bool {
   claim result == not is_free(@orders, person)
 
-  @orders.any(order => order.status != :void and order.lines.any(line => line.person == person))
+  @orders.any(order => order.status != :void and order.picks.any(pick => pick.person == person))
 }
 
 pub fn Book.unbooked_people(self) -> List<PersonId> {
@@ -131,7 +146,7 @@ pub fn Book.portions_booked(self, meal: MealId) -> Int {
   @orders.sum(order => if order.status is :void {
     0
   } else {
-    order.lines.count(line => line.meal == meal)
+    order.picks.count(pick => pick.meal == meal)
   })
 }
 
@@ -152,7 +167,7 @@ pub fn Book.place(edit self, proposed: Cart) -> Order {
 
   // The order is for just what was proposed.
   claim if succeeds {
-    result.restaurant == proposed.restaurant and has_picks(result.lines, proposed.picks)
+    result.restaurant == proposed.restaurant and result.picks == proposed.picks
   }
 
   claim if succeeds { result.number == old @orders.size }
@@ -167,11 +182,25 @@ pub fn Book.place(edit self, proposed: Cart) -> Order {
   order = Order {
     number: @orders.size,
     restaurant: proposed.restaurant,
+    adds_to: @order_joined_by(proposed),
+    picks: proposed.picks,
     lines: bill(@lunch, proposed),
   }
 
   @orders.push(order)
   order
+}
+
+// An addition has to follow on from the restaurant's latest order, once all of that is confirmed.
+fn Book.order_joined_by(self, proposed: Cart) -> Size? {
+  if proposed.earlier.is_empty() { return none }
+
+  latest = @latest(proposed.restaurant) else fail Refusal.nothing_to_add_to
+  if latest.status is not :confirmed or latest.whole() != proposed.earlier {
+    fail Refusal.nothing_to_add_to
+  }
+
+  latest.first_number()
 }
 
 // Records the kitchen's last word on a pending order.
@@ -190,11 +219,13 @@ pub fn Book.settle(edit self, number: Size, status: Status) {
 fn bill(lunch: Lunch, proposed: Cart) -> List<Line> {
   claim if succeeds { is_fair(lunch, proposed.restaurant, result) }
   claim if succeeds { is_even(result) }
-  claim if succeeds { has_picks(result, proposed.picks) }
   claim succeeds == cart.is_fit(lunch, proposed)
 
-  picks = proposed.picks
-  if picks.is_empty() { fail Refusal.empty }
+  if proposed.picks.is_empty() { fail Refusal.empty }
+
+  // The odd cents always go by the file's order, or a new split could hand one to someone else who
+  // had already ordered.
+  picks = (proposed.earlier + proposed.picks).sorted_by(pick => pick.person)
   if has_someone_twice(picks) { fail Refusal.double_booked }
   if not picks.all(
     pick => pick.person.choices.has(pick.meal) and pick.meal.restaurant == proposed.restaurant
@@ -202,9 +233,10 @@ fn bill(lunch: Lunch, proposed: Cart) -> List<Line> {
     fail Refusal.unlisted_meal
   }
 
-  if proposed.problem(lunch) is some(problem) { fail Refusal.unfit(problem) }
+  whole = Cart { restaurant: proposed.restaurant, picks }
+  if whole.problem(lunch) is some(problem) { fail Refusal.unfit(problem) }
 
-  shares = money.share_fee(proposed.restaurant.delivery_fee, proposed.rooms(lunch))
+  shares = money.share_fee(proposed.restaurant.delivery_fee, whole.rooms(lunch))
   var lines = List<Line>()
   for at, pick in picks {
     invariant lines.size == at

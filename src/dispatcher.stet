@@ -211,7 +211,9 @@ pub fn Dispatcher.hear(edit self, restaurant: RestaurantId, answer: Answer) {
   }
 
   claim @book.orders.size >= old @book.orders.size and every at, order in old @book.orders {
-    @book.orders[at].restaurant == order.restaurant and @book.orders[at].lines == order.lines
+    @book.orders[at].restaurant == order.restaurant
+      and @book.orders[at].picks == order.picks
+      and @book.orders[at].lines == order.lines
   }
 
   // A meal's stock is what its kitchen last said was left, on top of what was booked then.
@@ -275,7 +277,7 @@ pub fn Dispatcher.close(edit self) {
 // Returns who has moved since the last call. Everyone starts at their first choice.
 pub fn Dispatcher.take_moves(edit self) -> List<Move> {
   var meals = SideTable<PersonId, MealId?>.filled(@book.lunch.people, none)
-  booked = @book.orders.filter(order => order.status is not :void).flat_map(order => order.picks())
+  booked = @book.orders.filter(order => order.status is not :void).flat_map(order => order.picks)
   for pick in booked + @plan.items.flat_map(cart => cart.picks) { meals[pick.person] = pick.meal }
 
   before = replace(edit @announced, meals)
@@ -332,7 +334,7 @@ fn Dispatcher.end_ticket(edit self, restaurant: RestaurantId, fate: book.Status)
   :confirming(_, order) = replace(edit @contacts[restaurant].standing, :idle) else return
   @book.settle(order.number, fate)
   if fate is not :void { return }
-  if @stage is :closed { @stopped.add(restaurant, order.picks()) } else { @replan() }
+  if @stage is :closed { @stopped.add(restaurant, order.picks) } else { @replan() }
 }
 
 fn Stopped.add(edit self, restaurant: RestaurantId, picks: [Pick]) {

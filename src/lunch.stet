@@ -8,7 +8,12 @@ pub type MealId = index of Lunch.meals
 pub type PersonId = index of Lunch.people
 
 // The minimum is on the food alone, before the fee.
-pub data Restaurant { name: Text, minimum: Amount, delivery_fee: Amount }
+pub data Restaurant {
+  name: Text,
+  minimum: Amount,
+  delivery_fee: Amount,
+  takes_additions: Bool = false,
+}
 
 pub data Meal { restaurant: RestaurantId, dish: Text, price: Amount }
 

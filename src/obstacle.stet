@@ -126,7 +126,7 @@ fn latest_picks(ending: Dispatcher, restaurant: RestaurantId) -> List<Pick> {
   planned = ending.plan[restaurant].picks
   if not planned.is_empty() { return planned }
   order = ending.book.orders.last_where(placed => placed.restaurant == restaurant) else return []
-  order.picks()
+  order.picks
 }
 
 // The rest is for claims.

@@ -37,7 +37,7 @@ fn Commentary.say(self, text: Str) {
 fn describe_answer(lunch: Lunch, request: Request, answer: Answer) -> Text {
   (verb, object) = match request {
     :hold(_, cart) => ("hold", cart.picks.size.with_noun("meal", "meals"))
-    :confirm(_, order) => ("confirm", order.lines.size.with_noun("meal", "meals"))
+    :confirm(_, order) => ("confirm", order.picks.size.with_noun("meal", "meals"))
     :release(_) => ("release", "its cart")
   }
 

@@ -83,5 +83,5 @@ fn summary(book: Book) -> Text {
 }
 
 fn head_count(book: Book, status: Status) -> Int {
-  book.orders.sum(order => if order.status == status { order.lines.size } else { 0 })
+  book.orders.sum(order => if order.status == status { order.picks.size } else { 0 })
 }

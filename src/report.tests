@@ -64,7 +64,7 @@ fn stopped_picks(ending: Dispatcher) -> List<Pick> {
     order => order.status is :void and ending.dropout(order.restaurant) != :declined
   )
 
-  ending.plan.items.flat_map(cart => cart.picks) + taken_back.flat_map(order => order.picks())
+  ending.plan.items.flat_map(cart => cart.picks) + taken_back.flat_map(order => order.picks)
 }
 
 test "with time to spare, nobody is told that it was too late" (day: Day) {
@@ -94,7 +94,7 @@ test "it's too late where time ran out on a cart, and elsewhere an order was mis
 // the last order from it, if there is either.
 fn Dispatcher.reaches_minimum_with_cart(self, pick: Pick) -> Bool {
   restaurant = pick.meal.restaurant
-  carts = @book.orders.map(order => order.picks()) + [@plan[restaurant].picks]
+  carts = @book.orders.map(order => order.picks) + [@plan[restaurant].picks]
   latest: List<Pick> =
     carts.last_where(picks => picks.any(other => other.meal.restaurant == restaurant)) else []
   others = latest.filter(other => other.person != pick.person)

@@ -69,7 +69,7 @@ fn Street.hold(edit self, ticket: Ticket, cart: Cart) -> Kitchens.hold {
 fn Street.confirm(edit self, ticket: Ticket, order: Order) -> Kitchens.confirm {
   edit kitchen = @kitchens[order.restaurant]
   if kitchen.behavior is :backs_out { return :declined }
-  kitchen.pantry.confirm(ticket, order.picks())
+  kitchen.pantry.confirm(ticket, order.picks)
 }
 
 fn Street.release(edit self, ticket: Ticket, restaurant: RestaurantId) -> Kitchens.release {

@@ -25,7 +25,7 @@ WatchedKitchens is Kitchens {
   fn confirm(edit self, ticket: Ticket, order: Order) -> Kitchens.confirm {
     edit pantry = @pantries[Int(order.restaurant)]
     if sim.should_fail("the hold lapses") { _ = pantry.release(ticket) }
-    answer = pantry.confirm(ticket, order.picks())
+    answer = pantry.confirm(ticket, order.picks)
 
     diners = @cooking().flat_map(picks => picks.map(pick => pick.person))
     expect Set.of(diners).size == diners.size  // Nobody ever gets two lunches.
@@ -57,7 +57,7 @@ fn office() -> Lunch {
 }
 
 fn picks_with(ending: Dispatcher, status: Status) -> List<List<Pick>> {
-  ending.book.orders.filter(order => order.status == status).map(order => order.picks())
+  ending.book.orders.filter(order => order.status == status).map(order => order.picks)
 }
 
 fn fed_count(ending: Dispatcher) -> Int { picks_with(ending, :confirmed).sum(picks => picks.size) }
