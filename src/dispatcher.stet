@@ -4,7 +4,7 @@ import ./book { Book, Order }
 import ./cart { Cart, Pick }
 import ./kitchens { Ticket }
 import ./lunch { Lunch, MealId, PersonId, RestaurantId }
-import ./planner { Plan, Portions }
+import ./planner { OpenOrders, Plan, Portions }
 
 // A kitchen is dropped after this many requests in a row go unanswered.
 pub const max_silences = 3
@@ -35,6 +35,7 @@ data Contact {
   standing: Standing = :idle,
   silences: Size = 0,
   dropout: Dropout? = none,
+  closed_order: Size? = none,                     // the last order to which it declined an addition
   asked: ProofOnly<Request?> = proof_only(none),  // the request that `hear` will get the answer to
 }
 
@@ -249,7 +250,12 @@ pub fn Dispatcher.hear(edit self, restaurant: RestaurantId, answer: Answer) {
       if @stage is not :closed { @plan = make_plan(@book, @contacts, @stock) }
     }
     :declined => {
-      @drop_kitchen(restaurant, :declined)
+      if @contacts[restaurant].standing.is_addition() {
+        @stop_adding(restaurant)
+      } else {
+        @drop_kitchen(restaurant, :declined)
+      }
+
       @end_ticket(restaurant, :void)
     }
     :confirmed => @end_ticket(restaurant, :confirmed)
@@ -364,6 +370,20 @@ fn Dispatcher.drop_kitchen(edit self, restaurant: RestaurantId, dropout: Dropout
   @replan()
 }
 
+fn Standing.is_addition(self) -> Bool {
+  match self {
+    :idle => false
+    :unsure(_, cart) | :holding(_, cart) => not cart.earlier.is_empty()
+    :confirming(_, order) => order.adds_to is not none
+  }
+}
+
+fn Dispatcher.stop_adding(edit self, restaurant: RestaurantId) {
+  latest = @book.latest(restaurant) else panic("an addition is to an order that's confirmed")
+  @contacts[restaurant].closed_order = latest.first_number()
+  @replan()
+}
+
 fn Dispatcher.replan(edit self) {
   if @stage is not :closed { @plan = make_plan(@book, @contacts, @stock) }
 }
@@ -388,7 +408,21 @@ fn make_plan(booked: Book, contacts: Contacts, stock: Portions) -> Plan {
     }
   }
 
-  planner.plan(lunch, booked.unbooked_people(), portions, Map())
+  planner.plan(lunch, booked.unbooked_people(), portions, open_orders(booked, contacts))
+}
+
+// These include what's still pending, so that those who could join it wait and don't move on. A
+// kitchen isn't asked to hold their cart until it has answered, and a void order means a new plan.
+fn open_orders(booked: Book, contacts: Contacts) -> OpenOrders {
+  var open: OpenOrders = Map()
+  for id: RestaurantId, restaurant in booked.lunch.restaurants {
+    if not restaurant.takes_additions { continue }
+
+    latest = booked.latest(id) else continue
+    if latest.first_number() != contacts[id].closed_order { open[id] = latest.whole() }
+  }
+
+  open
 }
 
 // The rest is for claims.

@@ -1,4 +1,4 @@
-import ./samples { curry, deli, lunch_for, noodles, stall, taco, thai, wrap }
+import ./samples { curry, deli, lunch_for, noodles, soup, stall, taco, thai, wrap }
 
 // Ann and Bo start at Thai, and Cy and Di at Deli.
 fn two_pairs() -> Dispatcher {
@@ -14,11 +14,14 @@ fn two_pairs() -> Dispatcher {
 fn Dispatcher.ask(edit self, restaurant: RestaurantId) -> Text {
   people = @book.lunch.people
   match @next_request(restaurant) else return "nothing" {
-    :hold(_, cart) => "hold " + cart.picks.map(pick => people[Int(pick.person)].name).join(" ")
-    :confirm(_, order) =>
-      "confirm " + order.lines.map(line => people[Int(line.person)].name).join(" ")
+    :hold(_, cart) => "hold " + names(people, cart.picks, not cart.earlier.is_empty())
+    :confirm(_, order) => "confirm " + names(people, order.picks, order.adds_to is not none)
     :release(_) => "release"
   }
+}
+
+fn names(people: [lunch.Person], picks: [Pick], is_addition: Bool) -> Text {
+  picks.map(pick => people[Int(pick.person)].name).join(" ") + if is_addition { " too" } else { "" }
 }
 
 fn Dispatcher.exchange(edit self, restaurant: RestaurantId, request: Str, answer: Answer) {
@@ -143,4 +146,113 @@ test "the cutoff only stops an order that the kitchen then releases" {
     } else {
       Stopped {}
     }
+}
+
+// Deli takes additions, and is about to be asked to confirm Ann and Bo. Thai has just backed out on
+// Cy and Di. Stall is about to be asked to confirm Ed, who would be at Deli otherwise.
+fn latecomers(late_choices: List<MealId> = [curry, wrap]) -> Dispatcher {
+  var day = lunch_for([
+    (20, [wrap]),
+    (20, [wrap]),
+    (20, late_choices),
+    (20, late_choices),
+    (20, [taco, wrap]),
+  ])
+  day.restaurants[deli].takes_additions = true
+  var desk = Dispatcher.new(day)
+  desk.exchange(thai, "hold Cy Di", :held)
+  desk.exchange(deli, "hold Ann Bo", :held)
+  desk.exchange(stall, "hold Ed", :held)
+  desk.exchange(thai, "confirm Cy Di", :declined)
+  desk
+}
+
+fn Dispatcher.planned_count(self, restaurant: RestaurantId) -> Size { @plan[restaurant].picks.size }
+
+test "latecomers wait for the order's answer, and are then added, as often as needed" {
+  var desk = latecomers()
+  desk.exchange(deli, "confirm Ann Bo", :silence)
+  desk.exchange(deli, "confirm Ann Bo", :confirmed)
+  desk.exchange(deli, "hold Cy Di too", :held)
+  desk.exchange(stall, "confirm Ed", :declined)
+  desk.exchange(deli, "confirm Cy Di too", :confirmed)
+  desk.exchange(deli, "hold Ed too", :held)
+  desk.exchange(deli, "confirm Ed too", :confirmed)
+  expect desk.is_finished() and desk.book.latest(deli)?.lines.size == 5
+}
+
+test "those who wait for an order move on once its kitchen is dropped" {
+  var desk = latecomers([curry, soup, taco])
+  for _ in 0..3 {
+    expect desk.planned_count(stall) == 0
+    desk.exchange(deli, "confirm Ann Bo", :silence)
+  }
+
+  expect desk.planned_count(stall) == 2 and desk.planned_count(deli) == 0
+}
+
+test "after a declined addition, its people make a second order, which takes additions too" {
+  var desk = latecomers()
+  desk.exchange(deli, "confirm Ann Bo", :confirmed)
+  if each(true, false) {
+    desk.exchange(deli, "hold Cy Di too", :declined)
+  } else {
+    desk.exchange(deli, "hold Cy Di too", :held)
+    desk.exchange(deli, "confirm Cy Di too", :declined)
+  }
+
+  expect desk.dropout(deli) is none and desk.book.is_booked(PersonId(0))
+  desk.exchange(deli, "hold Cy Di", :held)
+  desk.exchange(deli, "confirm Cy Di", :confirmed)
+  desk.exchange(stall, "confirm Ed", :declined)
+  desk.exchange(deli, "hold Ed too", :held)
+  expect desk.book.latest(deli)?.whole().map(pick => Int(pick.person)) == [2, 3, 4]
+}
+
+test "those who wait for an addition that's declined join its people's second order" {
+  var desk = latecomers()
+  desk.exchange(deli, "confirm Ann Bo", :confirmed)
+  desk.exchange(deli, "hold Cy Di too", :held)
+  desk.exchange(stall, "confirm Ed", :declined)
+  desk.exchange(deli, "confirm Cy Di too", :declined)
+  expect desk.ask(deli) == "hold Cy Di Ed"
+}
+
+test "a decline is about what was asked, even if the plan has changed since" {
+  var desk = latecomers()
+  desk.exchange(deli, "confirm Ann Bo", :confirmed)
+  expect desk.ask(deli) == "hold Cy Di too"
+  desk.exchange(stall, "confirm Ed", :declined)
+  desk.hear(deli, :declined)
+  desk.exchange(deli, "hold Cy Di Ed", :declined)
+  expect desk.dropout(deli) == :declined
+}
+
+test "people stay in an unanswered addition until the kitchen says what became of it" {
+  var desk = latecomers([curry, wrap, taco])
+  desk.exchange(deli, "confirm Ann Bo", :confirmed)
+  desk.exchange(deli, "hold Cy Di too", :held)
+  for _ in 0..3 { desk.exchange(deli, "confirm Cy Di too", :silence) }
+  for _ in 0..10 { desk.exchange(deli, "release", :silence) }
+  expect desk.planned_count(stall) == 0
+
+  was_confirmed = each(true, false)
+  desk.exchange(deli, "release", if was_confirmed { :confirmed } else { :released })
+  expect desk.planned_count(stall) == if was_confirmed { 0 } else { 2 }
+  expect desk.book.is_booked(PersonId(0))
+}
+
+test "the cutoff stops an addition, whether it's waiting or has been asked for" {
+  var desk = latecomers()
+  is_asked_for = each(true, false)
+  if is_asked_for {
+    desk.exchange(deli, "confirm Ann Bo", :confirmed)
+    desk.exchange(deli, "hold Cy Di too", :held)
+  }
+
+  desk.close()
+  desk.exchange(deli, "release", if is_asked_for { :released } else { :confirmed })
+  expect desk.ask(deli) == "nothing"
+  expect desk.stopped
+    == Stopped { people: Set.of([PersonId(2), PersonId(3)]), restaurants: Set.of([deli]) }
 }
