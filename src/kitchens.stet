@@ -8,7 +8,8 @@ import ./planner { Portions }
 pub type Ticket = distinct Int
 
 // Any request or answer may be lost, so `confirm` and `release` are safe to repeat. The caller
-// chooses how long to wait.
+// chooses how long to wait. An addition is to the kitchen's latest confirmed order, which stands
+// whatever becomes of it.
 pub port Kitchens {
   // Sets the cart's meals aside, in place of any earlier hold that wasn't confirmed. If there are
   // too few of some meals, it holds nothing and says how many of those are left.

@@ -9,16 +9,30 @@ import ./planner { Portions }
 
 pub type Behavior =
   | reliable
-  | closed      // declines every hold
-  | backs_out   // holds a cart, and then declines to confirm it
-  | flaky       // does as it's asked, but every second answer is lost
-  | silent      // does as it's asked, but every answer is lost
-  | goes_quiet  // confirms an order, and is silent from then on
+  | closed             // declines every hold
+  | backs_out          // holds a cart, and then declines to confirm it
+  | flaky              // does as it's asked, but every second answer is lost
+  | silent             // does as it's asked, but every answer is lost
+  | goes_quiet         // confirms an order, and is silent from then on
+  | quiet_on_addition  // confirms an addition, and is silent from then on
 
 // The stock is the kitchen's secret. The worker only learns of it by asking for too much.
-pub data Setup { stock: Portions = Map(), delay: Duration = 0s, behavior: Behavior = :reliable }
+pub data Setup {
+  stock: Portions = Map(),
+  delay: Duration = 0s,
+  behavior: Behavior = :reliable,
+  driver_leaves: Duration = forever,  // this long after an order is confirmed
+}
 
-type Kitchen { pantry: Pantry, delay: Duration, behavior: Behavior, answer_count: Size = 0 }
+type Kitchen {
+  pantry: Pantry,
+  delay: Duration,
+  behavior: Behavior,
+  driver_leaves: Duration,
+  answer_count: Size = 0,
+  ordered_at: MonotonicTime? = none,  // when it confirmed its latest order
+  has_added: Bool = false,
+}
 
 pub type Street { kitchens: SideTable<RestaurantId, Kitchen> }
 
@@ -30,12 +44,12 @@ pub data StandIns {}
 
 pub StandIns is Kitchens {
   fn hold(self, ticket: Ticket, cart: Cart) -> Kitchens.hold {
-    answer = Counter.hold(ticket, cart)
+    answer = Counter.hold(ticket, cart, Clock.monotonic())
     if answer_arrives(cart.restaurant) { answer } else { :timed_out }
   }
 
   fn confirm(self, ticket: Ticket, order: Order) -> Kitchens.confirm {
-    answer = Counter.confirm(ticket, order)
+    answer = Counter.confirm(ticket, order, Clock.monotonic())
     if answer_arrives(order.restaurant) { answer } else { :timed_out }
   }
 
@@ -56,20 +70,38 @@ pub fn Street.new(setups: [Setup]) -> Street {
     pantry: Pantry.new(setup.stock),
     delay: setup.delay,
     behavior: setup.behavior,
+    driver_leaves: setup.driver_leaves,
   })
 
   Street { kitchens: SideTable { items } }
 }
 
-fn Street.hold(edit self, ticket: Ticket, cart: Cart) -> Kitchens.hold {
+fn Street.hold(edit self, ticket: Ticket, cart: Cart, now: MonotonicTime) -> Kitchens.hold {
   edit kitchen = @kitchens[cart.restaurant]
+  if not cart.earlier.is_empty() { kitchen.refuse_if_driver_left(ticket, now) }
   if kitchen.behavior is :closed { :declined } else { kitchen.pantry.hold(ticket, cart.picks) }
 }
 
-fn Street.confirm(edit self, ticket: Ticket, order: Order) -> Kitchens.confirm {
+fn Street.confirm(edit self, ticket: Ticket, order: Order, now: MonotonicTime) -> Kitchens.confirm {
   edit kitchen = @kitchens[order.restaurant]
   if kitchen.behavior is :backs_out { return :declined }
-  kitchen.pantry.confirm(ticket, order.picks)
+
+  is_addition = order.adds_to is not none
+  if is_addition { kitchen.refuse_if_driver_left(ticket, now) }
+
+  is_repeat = kitchen.pantry.confirmed.has(ticket)
+  answer = kitchen.pantry.confirm(ticket, order.picks)
+  if answer is :confirmed and not is_repeat {
+    if is_addition { kitchen.has_added = true } else { kitchen.ordered_at = now }
+  }
+
+  answer
+}
+
+// The pantry then declines this ticket for good, unless it was confirmed in time. That matters when
+// the first answer was lost, since a decline would send people who have lunch to order another.
+fn Kitchen.refuse_if_driver_left(edit self, ticket: Ticket, now: MonotonicTime) {
+  if @ordered_at is some(start) and now - start >= @driver_leaves { _ = @pantry.release(ticket) }
 }
 
 fn Street.release(edit self, ticket: Ticket, restaurant: RestaurantId) -> Kitchens.release {
@@ -85,6 +117,7 @@ fn Street.answer_delay(edit self, restaurant: RestaurantId) -> Duration {
     :flaky => kitchen.answer_count % 2 == 0
     :silent => true
     :goes_quiet => not kitchen.pantry.confirmed.is_empty()
+    :quiet_on_addition => kitchen.has_added
   }
 
   if is_lost { forever } else { kitchen.delay }
