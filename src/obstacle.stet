@@ -117,16 +117,22 @@ fn did_time_run_out(ending: Dispatcher, person: PersonId, restaurant: Restaurant
   ending.stopped.people.has(person) or ending.stopped.restaurants.has(restaurant)
 }
 
-// What was still planned for this restaurant at the end, or else what was last ordered from it.
+// What was still planned for this restaurant at the end, or else what was last ordered from it. If
+// that's an addition, this is the whole order with it.
 fn latest_picks(ending: Dispatcher, restaurant: RestaurantId) -> List<Pick> {
   proved require Int(restaurant) < ending.book.lunch.restaurants.size
   claim every pick in result { cart.is_listed(ending.book.lunch, restaurant, pick) }
   claim never panics
 
-  planned = ending.plan[restaurant].picks
-  if not planned.is_empty() { return planned }
-  order = ending.book.orders.last_where(placed => placed.restaurant == restaurant) else return []
-  order.picks
+  planned = ending.plan[restaurant]
+  if not planned.picks.is_empty() { return planned.earlier + planned.picks }
+
+  // What the cutoff took back still counts, but an addition that was declined doesn't.
+  was_stopped = ending.stopped.restaurants.has(restaurant)
+  order = ending.book.orders.last_where(
+    placed => placed.restaurant == restaurant and (was_stopped or placed.status is not :void)
+  ) else return []
+  order.whole()
 }
 
 // The rest is for claims.

@@ -45,3 +45,46 @@ test "a meal is judged against the last order from its restaurant" {
   expect desk.book.orders.map(order => order.lines.size) == [2, 1]
   expect reason(desk, 2, wrap) == :fee
 }
+
+// Ann and Bo's order from Thai is confirmed. Stall has declined Cy and Di, who can only afford to
+// be added together. Ed could pay a sixth of the fee, and there would only be five of them.
+fn with_two_to_add() -> Dispatcher {
+  var lunch = lunch_for([
+    (20, [curry]),
+    (20, [curry]),
+    (11.50, [taco, noodles]),
+    (11.50, [taco, noodles]),
+    (11, [noodles]),
+  ])
+  lunch.restaurants[thai].takes_additions = true
+  var desk = Dispatcher.new(lunch)
+  desk.call_last_orders()
+  desk.answer(thai, :held)
+  desk.answer(thai, :confirmed)
+  desk.answer(stall, :declined)
+  desk
+}
+
+test "a meal is judged against the whole order, and not just its last addition" {
+  var desk = with_two_to_add()
+  desk.answer(thai, :held)
+  desk.answer(thai, each(:confirmed, :silence))
+  expect reason(desk, 4, noodles) == :fee
+}
+
+test "an addition that the cutoff stopped counts as a stopped cart" {
+  var desk = with_two_to_add()
+  was_asked_for = each(true, false)
+  if was_asked_for { desk.answer(thai, :held) }
+  desk.close()
+  if was_asked_for { desk.answer(thai, :released) }
+  expect reason(desk, 2, noodles) == :too_late and reason(desk, 4, noodles) == :fee
+}
+
+test "a declined addition is no part of the order, whenever it was declined" {
+  var desk = with_two_to_add()
+  if each(true, false) { desk.answer(thai, :held) }
+  desk.answer(thai, :declined)
+  desk.close()
+  expect reason(desk, 2, noodles) == :fee
+}
