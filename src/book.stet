@@ -109,12 +109,22 @@ pub fn Order.whole(self) -> List<Pick> {
   @lines.map(line => Pick { person: line.person, meal: line.meal })
 }
 
+// The bills of its own people while an addition is in doubt. The others' already cover the fee.
+pub fn Order.lines_without_fee(self) -> List<Line> {
+  own = Set.of(@picks.map(pick => pick.person))
+  @lines.filter(line => own.has(line.person)).map(line => Line { ..line, fee_share: 0 })
+}
+
 // An order and all its additions have the same one.
 pub fn Order.first_number(self) -> Size { @adds_to else @number }
 
 // The restaurant's last order or addition that is confirmed, or could be.
 pub fn Book.latest(self, restaurant: RestaurantId) -> read Order? {
   @orders.last_where(order => order.restaurant == restaurant and order.status is not :void)
+}
+
+pub fn Book.last_addition(self, order: Order, status: Status) -> read Order? {
+  @orders.last_where(other => other.adds_to == order.number and other.status == status)
 }
 
 // Whether this person is in an order that is confirmed, or could be.

@@ -14,7 +14,9 @@ data RestaurantEntry {
   minimum: Amount,
   delivery_fee: Amount,
   menu: List<DishEntry>,
+  takes_additions: Bool = false,
   delay_ms: Size = 0,
+  driver_leaves_ms: Size = forever.ms(),
   behavior: Behavior = :reliable,
 }
 
@@ -82,9 +84,15 @@ fn add_restaurant(edit day: Day, entry: RestaurantEntry) -> Map<Text, MealId> {
     name: entry.name,
     minimum: entry.minimum,
     delivery_fee: entry.delivery_fee,
+    takes_additions: entry.takes_additions,
   })
 
-  var setup = Setup { delay: Duration.from_ms(entry.delay_ms), behavior: entry.behavior }
+  var setup = Setup {
+    delay: Duration.from_ms(entry.delay_ms),
+    behavior: entry.behavior,
+    driver_leaves: Duration.from_ms(entry.driver_leaves_ms),
+  }
+
   var menu = Map<Text, MealId>()
   for item in entry.menu {
     if menu.has(name_key(item.dish)) {

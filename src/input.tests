@@ -27,6 +27,31 @@ test "a kitchen is quick, reliable and fully stocked unless the file says otherw
     == [Setup { stock: Map.of_pairs([(MealId(1), Size(2))]), delay: 250ms, behavior: :flaky }]
 }
 
+fn deli_with(field: Str, value: Str) -> Text {
+  deli.replace(`"menu"`, "\"{field}\":{value},\"menu\"")
+}
+
+test "a restaurant takes additions only if the file says true" {
+  for value in ["true", "false"] {
+    lunch = parse(file(deli_with("takes_additions", value), "")).lunch
+    expect "{lunch.restaurants[RestaurantId(0)].takes_additions}" == value
+  }
+
+  for value in ["null", "1", "0", `"true"`, "[]"] {
+    expect complaint(deli_with("takes_additions", value), "").contains("takes_additions")
+  }
+}
+
+test "when the driver leaves is written like a delay" {
+  expect parse(file(deli_with("driver_leaves_ms", "0"), "")).setups == [Setup { driver_leaves: 0s }]
+
+  value = each("250", "-1", "1.5", "1e3", "1e30", "null", `"250"`, "true")
+  expect complaint(deli_with("driver_leaves_ms", value), "")
+      .replace("driver_leaves_ms", "delay_ms")
+      .cut_text("column").0
+    == complaint(deli_with("delay_ms", value), "").cut_text("column").0
+}
+
 test "a name can't be used twice" {
   expect complaint(deli, "{ann},{ann.replace("Ann", "ANN")}") == "two people are named ANN"
   expect complaint("{deli},{deli}", ann) == "two restaurants are named Deli"

@@ -1,6 +1,6 @@
 // The final report: each order with its bills, and then anyone without lunch.
 import unicode
-import ./book { Book, Order, Status }
+import ./book { Book, Line, Order, Status }
 import ./cart { Pick }
 import ./dispatcher { Dispatcher }
 import ./lunch { Lunch, PersonId }
@@ -12,7 +12,7 @@ pub fn write(ending: Dispatcher) -> Text {
   // that takes tens of millions of people.
   claim never panics except [prelude.Slice.sum, obstacle.Group.add]
 
-  var sections = ending.book.orders.filter_map(order => order_section(ending.book.lunch, order))
+  var sections = ending.book.orders.filter_map(order => order_section(ending.book, order))
   hungry = ending.book.unbooked_people()
   if not hungry.is_empty() {
     groups = obstacle.find_groups(ending, hungry)
@@ -24,32 +24,55 @@ pub fn write(ending: Dispatcher) -> Text {
   sections.join("\n")
 }
 
-fn order_section(lunch: Lunch, order: Order) -> Text? {
-  proved require book.is_fair(lunch, order.restaurant, order.lines)
+// An order's additions are in its section, and have none of their own.
+fn order_section(booked: Book, order: Order) -> Text? {
+  proved require book.is_fair(booked.lunch, order.restaurant, order.lines)
   claim never panics except [prelude.Slice.sum]
 
-  name = order.restaurant.name
+  if order.adds_to is not none { return none }
+
+  lunch = booked.lunch
+  name = lunch.restaurants[order.restaurant].name
   heading = match order.status {
     :confirmed => "Confirmed: {name}"
     :pending => "IN DOUBT: {name} may be cooking this. Ask them before you order anything else."
     :void => return none
   }
 
-  "{heading}\n{bills(lunch, order)}"
+  var text = "{heading}\n"
+  if booked.last_addition(order, :confirmed) is some(addition) {
+    text.add(bills(lunch, addition.lines) + added_later(lunch, order, addition.lines))
+  } else {
+    text.add(bills(lunch, order.lines))
+  }
+
+  if booked.last_addition(order, :pending) is some(addition) {
+    text.add("\nIN DOUBT: {name} may have added this to its order. ")
+    text.add("Ask them before you order anything else.\n")
+    text.add(bills(lunch, addition.lines_without_fee()))
+  }
+
+  text
 }
 
-fn bills(lunch: Lunch, order: Order) -> Text {
+fn added_later(lunch: Lunch, order: Order, lines: [Line]) -> Text {
+  first_comers = Set.of(order.picks.map(pick => pick.person))
+  added = lines.filter(line => not first_comers.has(line.person))
+  "  Added later: {added.map(line => lunch.people[line.person].name).join(", ")}\n"
+}
+
+fn bills(lunch: Lunch, lines: [Line]) -> Text {
   // The empty first column indents the table.
   var rows: List<List<Text>> = [["", "Name", "Meal", "Price", "Fee", "Bill", "Limit"]]
-  for line in order.lines {
+  for line in lines {
     person = lunch.people[line.person]
     amounts = [line.price, line.fee_share, line.total(), person.limit]
     rows.push(row(person.name, line.meal.dish, amounts))
   }
 
-  food = order.lines.sum(line => line.price)
-  fee = order.lines.sum(line => line.fee_share)
-  rows.push(row("Total", "", [food, fee, order.lines.sum(line => line.total())]))
+  food = lines.sum(line => line.price)
+  fee = lines.sum(line => line.fee_share)
+  rows.push(row("Total", "", [food, fee, lines.sum(line => line.total())]))
   unicode.format_table(rows, [:left, :left, :left, :right, :right, :right, :right])
 }
 
