@@ -1,7 +1,7 @@
 // The record of every order that a kitchen may have been asked to confirm. Only this module can
 // make an Order, so whatever the planner proposes and whatever the kitchens do, the claims on Book
 // hold of all that's ordered and billed.
-import ./cart { Cart, Pick }
+import ./cart { Cart, Kind, Pick }
 import ./lunch { Lunch, MealId, PersonId, RestaurantId }
 import ./money { Amount, Usd }
 
@@ -100,6 +100,10 @@ pub fn Book.new(take lunch: Lunch) -> Book {
   proved require lunch.is_complete()
 
   Book { lunch }
+}
+
+pub fn Order.kind(self) -> Kind {
+  if @adds_to is none { :order } else { :addition }
 }
 
 // What the whole order has once this is confirmed.
@@ -203,7 +207,7 @@ pub fn Book.place(edit self, proposed: Cart) -> Order {
 
 // An addition has to follow on from the restaurant's latest order, once all of that is confirmed.
 fn Book.order_joined_by(self, proposed: Cart) -> Size? {
-  if proposed.earlier.is_empty() { return none }
+  if proposed.kind() is :order { return none }
 
   latest = @latest(proposed.restaurant) else fail Refusal.nothing_to_add_to
   if latest.status is not :confirmed or latest.whole() != proposed.earlier {

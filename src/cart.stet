@@ -12,6 +12,12 @@ pub data Cart {
 
 pub type Problem = under_minimum | over_limit
 
+pub type Kind = order | addition
+
+pub fn Cart.kind(self) -> Kind {
+  if @earlier.is_empty() { :order } else { :addition }
+}
+
 // How much of the fee this person could pay on top of this meal.
 pub fn Pick.room(self, lunch: Lunch) -> Room { @person.limit - @meal.price }
 

@@ -1,7 +1,7 @@
 // Decides what to ask each kitchen next, from what they have all said so far. It never waits and
 // uses no port. Its caller keeps at most one request open with each kitchen.
 import ./book { Book, Order }
-import ./cart { Cart, Pick }
+import ./cart { Cart, Kind, Pick }
 import ./kitchens { Ticket }
 import ./lunch { Lunch, MealId, PersonId, RestaurantId }
 import ./planner { OpenOrders, Plan, Portions }
@@ -9,7 +9,7 @@ import ./planner { OpenOrders, Plan, Portions }
 // A kitchen is dropped after this many requests in a row go unanswered.
 pub const max_silences = 3
 
-pub type Request = hold(Ticket, Cart) | confirm(Ticket, Order) | release(Ticket)
+pub type Request = hold(Ticket, Cart) | confirm(Ticket, Order) | release(Ticket, Kind)
 
 // After `silence`, the kitchen may or may not have acted on the request.
 pub type Answer = held | short(Portions) | declined | confirmed | released | silence
@@ -159,7 +159,7 @@ pub fn Dispatcher.portions_left(self, meal: MealId) -> Size? {
 // Returns none if there's nothing to ask this kitchen for now. Pass its answer to `hear`.
 pub fn Dispatcher.next_request(edit self, restaurant: RestaurantId) -> Request? {
   // After the cutoff, nothing is held or confirmed.
-  claim if old @stage == :closed { result is none or result is some(:release(_)) }
+  claim if old @stage == :closed { result is none or result is some(:release(_, _)) }
 
   // A kitchen is only asked to confirm an order of its own that's pending in the book.
   claim if result is some(:confirm(ticket, order)) {
@@ -187,11 +187,12 @@ fn Dispatcher.choose_request(edit self, restaurant: RestaurantId) -> Request? {
   match @contacts[restaurant].standing {
     :confirming(ticket, order) => {
       is_given_up = @stage is :closed or @dropout(restaurant) is not none
-      return if is_given_up { :release(ticket) } else { :confirm(ticket, order) }
+      return if is_given_up { :release(ticket, order.kind()) } else { :confirm(ticket, order) }
     }
     :unsure(ticket, cart) | :holding(ticket, cart) => if not @wants(restaurant) {
+      kind = cart.kind()
       @contacts[restaurant].standing = :unsure(ticket, cart)
-      return :release(ticket)
+      return :release(ticket, kind)
     }
     :idle => {}
   }
@@ -250,7 +251,7 @@ pub fn Dispatcher.hear(edit self, restaurant: RestaurantId, answer: Answer) {
       if @stage is not :closed { @plan = make_plan(@book, @contacts, @stock) }
     }
     :declined => {
-      if @contacts[restaurant].standing.is_addition() {
+      if @contacts[restaurant].standing.kind() == :addition {
         @stop_adding(restaurant)
       } else {
         @drop_kitchen(restaurant, :declined)
@@ -370,11 +371,11 @@ fn Dispatcher.drop_kitchen(edit self, restaurant: RestaurantId, dropout: Dropout
   @replan()
 }
 
-fn Standing.is_addition(self) -> Bool {
+fn Standing.kind(self) -> Kind? {
   match self {
-    :idle => false
-    :unsure(_, cart) | :holding(_, cart) => not cart.earlier.is_empty()
-    :confirming(_, order) => order.adds_to is not none
+    :idle => none
+    :unsure(_, cart) | :holding(_, cart) => cart.kind()
+    :confirming(_, order) => order.kind()
   }
 }
 
@@ -450,7 +451,7 @@ pub spec fn is_answer_to(request: Request, answer: Answer) -> Bool {
   match request {
     :hold(_, _) => answer is :held | :short(_) | :declined | :silence
     :confirm(_, _) => answer is :confirmed | :declined | :silence
-    :release(_) => answer is :released | :confirmed | :silence
+    :release(_, _) => answer is :released | :confirmed | :silence
   }
 }
 
@@ -458,7 +459,7 @@ pub spec fn is_answer_to(request: Request, answer: Answer) -> Bool {
 spec fn fate_of(order: Order, contact: Contact, answer: Answer) -> book.Status {
   :confirming(ticket, open) = contact.standing else return order.status
   if open != order { return order.status }
-  if contact.asked == :release(ticket) and answer is :released { return :void }
+  if contact.asked == :release(ticket, order.kind()) and answer is :released { return :void }
   if contact.asked == :confirm(ticket, order) and answer is :declined { return :void }
   if answer is :confirmed { :confirmed } else { :pending }
 }
@@ -467,8 +468,10 @@ spec fn fate_of(order: Order, contact: Contact, answer: Answer) -> book.Status {
 spec fn is_about(request: Request, standing: Standing) -> Bool {
   match standing {
     :idle | :holding(_, _) => false
-    :unsure(ticket, cart) => request == :hold(ticket, cart) or request == :release(ticket)
-    :confirming(ticket, order) => request == :confirm(ticket, order) or request == :release(ticket)
+    :unsure(ticket, cart) =>
+      request == :hold(ticket, cart) or request == :release(ticket, cart.kind())
+    :confirming(ticket, order) =>
+      request == :confirm(ticket, order) or request == :release(ticket, order.kind())
   }
 }
 

@@ -14,14 +14,16 @@ fn two_pairs() -> Dispatcher {
 fn Dispatcher.ask(edit self, restaurant: RestaurantId) -> Text {
   people = @book.lunch.people
   match @next_request(restaurant) else return "nothing" {
-    :hold(_, cart) => "hold " + names(people, cart.picks, not cart.earlier.is_empty())
-    :confirm(_, order) => "confirm " + names(people, order.picks, order.adds_to is not none)
-    :release(_) => "release"
+    :hold(_, cart) => "hold " + names(people, cart.picks, cart.kind())
+    :confirm(_, order) => "confirm " + names(people, order.picks, order.kind())
+    :release(_, :order) => "release"
+    :release(_, :addition) => "release addition"
   }
 }
 
-fn names(people: [lunch.Person], picks: [Pick], is_addition: Bool) -> Text {
-  picks.map(pick => people[Int(pick.person)].name).join(" ") + if is_addition { " too" } else { "" }
+fn names(people: [lunch.Person], picks: [Pick], kind: Kind) -> Text {
+  picks.map(pick => people[Int(pick.person)].name).join(" ")
+    + if kind is :addition { " too" } else { "" }
 }
 
 fn Dispatcher.exchange(edit self, restaurant: RestaurantId, request: Str, answer: Answer) {
@@ -233,11 +235,11 @@ test "people stay in an unanswered addition until the kitchen says what became o
   desk.exchange(deli, "confirm Ann Bo", :confirmed)
   desk.exchange(deli, "hold Cy Di too", :held)
   for _ in 0..3 { desk.exchange(deli, "confirm Cy Di too", :silence) }
-  for _ in 0..10 { desk.exchange(deli, "release", :silence) }
+  for _ in 0..10 { desk.exchange(deli, "release addition", :silence) }
   expect desk.planned_count(stall) == 0
 
   was_confirmed = each(true, false)
-  desk.exchange(deli, "release", if was_confirmed { :confirmed } else { :released })
+  desk.exchange(deli, "release addition", if was_confirmed { :confirmed } else { :released })
   expect desk.planned_count(stall) == if was_confirmed { 0 } else { 2 }
   expect desk.book.is_booked(PersonId(0))
 }
@@ -251,7 +253,12 @@ test "the cutoff stops an addition, whether it's waiting or has been asked for" 
   }
 
   desk.close()
-  desk.exchange(deli, "release", if is_asked_for { :released } else { :confirmed })
+  if is_asked_for {
+    desk.exchange(deli, "release addition", :released)
+  } else {
+    desk.exchange(deli, "release", :confirmed)
+  }
+
   expect desk.ask(deli) == "nothing"
   expect desk.stopped
     == Stopped { people: Set.of([PersonId(2), PersonId(3)]), restaurants: Set.of([deli]) }

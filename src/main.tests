@@ -799,3 +799,36 @@ test "people wait for an unanswered order only until its kitchen is dropped" wit
       """
   })
 }
+
+// What Deli says after its first order, when Bo and Cy come late and there's one Wrap left.
+fn told_of_addition(terms: Str, options: Str = "") -> List<Text> {
+  deli_terms =
+    "\"minimum\": 0, \"delivery_fee\": 2, \"takes_additions\": true, \"delay_ms\": 100{terms}"
+  people = [("Ann", "15", wrap), ("Bo", "15", bento_then_wrap), ("Cy", "15", bento_then_wrap)]
+  deli = ("Deli", deli_terms[..], `{"dish": "Wrap", "price": 10, "stock": 2}`)
+  said = order_day([deli, sushi], people, options).stderr
+    .lines()
+    .filter_map(line => line.cut_text("s Deli ").1)
+  expect said[..2] == ["holds 1 meal", "confirms 1 meal"]
+  said[2..].map(line => "{line}")
+}
+
+test "the commentary calls an addition an addition" with scenarios {
+  sim.set_max_delay(0ms)
+  short = "is short for an addition: 1 left of Wrap"
+  held = "holds an addition of 1 meal"
+  with_tool(() => {
+    expect told_of_addition("") == [short, held, "confirms an addition of 1 meal"]
+    expect told_of_addition(`, "driver_leaves_ms": 0`)[0]
+      == "declines to hold an addition of 2 meals"
+    expect told_of_addition(`, "driver_leaves_ms": 250`)[2]
+      == "declines to confirm an addition of 1 meal"
+    expect told_of_addition("", "--cutoff 350ms") == [short, "releases its addition"]
+    expect told_of_addition("", "--cutoff 450ms")
+      == [short, held, "had already confirmed its addition"]
+
+    quiet = told_of_addition(`, "behavior": "quiet_on_addition"`)
+    expect quiet[2] == "didn't answer when asked to confirm an addition of 1 meal"
+    expect quiet.last() == "didn't answer when asked to release its addition"
+  })
+}

@@ -1,5 +1,6 @@
 // A running commentary on standard error: what each kitchen said, and who moved because of it.
 import system
+import ./cart { Kind }
 import ./dispatcher { Answer, Move, Request }
 import ./interrupt { Notice }
 import ./lunch { Lunch, MealId, RestaurantId }
@@ -35,21 +36,33 @@ fn Commentary.say(self, text: Str) {
 }
 
 fn describe_answer(lunch: Lunch, request: Request, answer: Answer) -> Text {
-  (verb, object) = match request {
-    :hold(_, cart) => ("hold", cart.picks.size.with_noun("meal", "meals"))
-    :confirm(_, order) => ("confirm", order.picks.size.with_noun("meal", "meals"))
-    :release(_) => ("release", "its cart")
+  (verb, object, kind) = match request {
+    :hold(_, cart) => ("hold", describe_cart(cart.picks.size, cart.kind()), cart.kind())
+    :confirm(_, order) => ("confirm", describe_cart(order.picks.size, order.kind()), order.kind())
+    :release(_, :order) => ("release", "its cart", :order)
+    :release(_, :addition) => ("release", "its addition", :addition)
   }
 
   match answer {
     :held => "holds {object}"
-    :short(portions) =>
-      "is short: " + portions.map((meal, left) => "{left} left of {meal.dish}").join(", ")
+    :short(portions) => {
+      left = portions.map((meal, count) => "{count} left of {meal.dish}").join(", ")
+      if kind is :addition { "is short for an addition: {left}" } else { "is short: {left}" }
+    }
     :declined => "declines to {verb} {object}"
-    :confirmed => if request is :release(_) { "had already confirmed" } else { "confirms {object}" }
+    :confirmed => match request {
+      :release(_, :order) => "had already confirmed"
+      :release(_, :addition) => "had already confirmed {object}"
+      :hold(_, _) | :confirm(_, _) => "confirms {object}"
+    }
     :released => "releases {object}"
     :silence => "didn't answer when asked to {verb} {object}"
   }
+}
+
+fn describe_cart(meal_count: Size, kind: Kind) -> Text {
+  meals = meal_count.with_noun("meal", "meals")
+  if kind is :addition { "an addition of {meals}" } else { meals }
 }
 
 fn describe_meal(lunch: Lunch, choice: MealId?) -> Text {

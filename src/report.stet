@@ -29,7 +29,7 @@ fn order_section(booked: Book, order: Order) -> Text? {
   proved require book.is_fair(booked.lunch, order.restaurant, order.lines)
   claim never panics except [prelude.Slice.sum]
 
-  if order.adds_to is not none { return none }
+  if order.kind() is :addition { return none }
 
   lunch = booked.lunch
   name = lunch.restaurants[order.restaurant].name

@@ -78,7 +78,7 @@ pub fn Street.new(setups: [Setup]) -> Street {
 
 fn Street.hold(edit self, ticket: Ticket, cart: Cart, now: MonotonicTime) -> Kitchens.hold {
   edit kitchen = @kitchens[cart.restaurant]
-  if not cart.earlier.is_empty() { kitchen.refuse_if_driver_left(ticket, now) }
+  if cart.kind() is :addition { kitchen.refuse_if_driver_left(ticket, now) }
   if kitchen.behavior is :closed { :declined } else { kitchen.pantry.hold(ticket, cart.picks) }
 }
 
@@ -86,7 +86,7 @@ fn Street.confirm(edit self, ticket: Ticket, order: Order, now: MonotonicTime) -
   edit kitchen = @kitchens[order.restaurant]
   if kitchen.behavior is :backs_out { return :declined }
 
-  is_addition = order.adds_to is not none
+  is_addition = order.kind() is :addition
   if is_addition { kitchen.refuse_if_driver_left(ticket, now) }
 
   is_repeat = kitchen.pantry.confirmed.has(ticket)

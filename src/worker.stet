@@ -136,7 +136,10 @@ fn ask(restaurant: RestaurantId, request: Request) -> Answer {
   // That word is about this request, since the kitchen is asked nothing else.
   claim before Kitchens.hold(ticket, cart) { request == :hold(ticket, cart) }
   claim before Kitchens.confirm(ticket, order) { request == :confirm(ticket, order) }
-  claim before Kitchens.release(ticket, from) { request == :release(ticket) and from == restaurant }
+  claim before Kitchens.release(ticket, from) {
+    request is :release(asked, _) and asked == ticket and from == restaurant
+  }
+
   claim dispatcher.is_answer_to(request, result)
 
   match request {
@@ -151,7 +154,7 @@ fn ask(restaurant: RestaurantId, request: Request) -> Answer {
       :declined => :declined
       :timed_out | :canceled | :malformed => :silence
     }
-    :release(ticket) => match Kitchens.release(ticket, restaurant) {
+    :release(ticket, _) => match Kitchens.release(ticket, restaurant) {
       :released => :released
       :already_confirmed => :confirmed
       :timed_out | :canceled | :malformed => :silence
