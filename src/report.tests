@@ -3,11 +3,30 @@ import sim
 import ./interrupt { Notice }
 import ./kitchens { Kitchens }
 import ./lunch { RestaurantId }
+import ./progress { Progress }
 import ./samples { Digit, MealNumber, Sketch }
 import ./stand_ins { Behavior, Counter, Setup, StandIns, Street }
 import ./worker { Timing }
 
-with Notice = samples.NoNotice {}
+with Notice = samples.NoNotice {}, Progress = Declines {}
+
+// Notes the orders and additions that a kitchen declined to confirm.
+shared type Declines { numbers: Set<Size> = Set() }
+
+Declines is Progress {
+  fn heard(
+    edit self,
+    _restaurant: RestaurantId,
+    request: dispatcher.Request,
+    answer: dispatcher.Answer,
+  ) {
+    if request is :confirm(_, order) and answer is :declined { @numbers.add(order.number) }
+  }
+
+  fn moved(self, _move: dispatcher.Move) {}
+}
+
+fn Declines.forget(edit self) { @numbers.clear() }
 
 const too_late = "it was too late to order"
 const already_placed = "its order was already placed, and a second one couldn't be made"
@@ -17,14 +36,31 @@ const over_with_fee = "over their limit with the delivery fee"
 // These fall before, among and after the kitchens' answers.
 const cutoffs = [25ms, 75ms, 150ms, 400ms, 5s]
 
-data Day { sketch: Sketch, kitchens: [(Behavior, Digit); 3], scarce: [(MealNumber, Digit); 3] }
+data Day {
+  sketch: Sketch,
+  kitchens: [(Behavior, Digit); 3],
+  scarce: [(MealNumber, Digit); 3],
+  driver_leaves: Digit?,
+}
+
+// The day as it is, or with one kitchen backing out and two answering, since few days have
+// latecomers otherwise.
+fn Day.or_with_latecomers(self) -> Day {
+  var changed = copy self
+  changed.kitchens[0].0 = :backs_out
+  changed.kitchens[1].0 = :reliable
+  changed.kitchens[2].0 = :quiet_on_addition
+  each(self, changed)
+}
 
 fn Day.order_lunch(self, cutoff: Duration) -> Dispatcher {
   sim.set_max_delay(0ms)
+  Progress.forget()
   setups = @kitchens.map(((behavior, delay)) => Setup {
     stock: samples.portions_of(@scarce),
     delay: 10ms * (delay + 1),
     behavior,
+    driver_leaves: @driver_leaves.map(time => 20ms * time) else forever,
   })
 
   with Counter = Street.new(setups), Kitchens = StandIns {} {
@@ -57,21 +93,23 @@ fn has_order(ending: Dispatcher, restaurant: RestaurantId) -> Bool {
   ending.book.orders.any(order => order.restaurant == restaurant and order.status is not :void)
 }
 
+fn not_declined(ending: Dispatcher) -> List<Order> {
+  ending.book.orders.filter(order => not Progress.numbers.has(order.number))
+}
+
 // What was never ordered, or was taken back, for lack of time. A stand-in that has been dropped for
 // its silence never answers again, so an order is only void if it was declined or time ran out.
 fn stopped_picks(ending: Dispatcher) -> List<Pick> {
-  taken_back = ending.book.orders.filter(
-    order => order.status is :void and ending.dropout(order.restaurant) != :declined
-  )
-
+  taken_back = not_declined(ending).filter(order => order.status is :void)
   ending.plan.items.flat_map(cart => cart.picks) + taken_back.flat_map(order => order.picks)
 }
 
 test "with time to spare, nobody is told that it was too late" (day: Day) {
-  expect not write(day.order_lunch(1m)).contains(too_late)
+  expect not write(day.or_with_latecomers().order_lunch(1m)).contains(too_late)
 }
 
-test "it's too late where time ran out on a cart, and elsewhere an order was missed" (day: Day) {
+test "it's too late where time ran out on a cart, and elsewhere an order was missed" (drawn: Day) {
+  day = drawn.or_with_latecomers()
   for cutoff in cutoffs {
     ending = day.order_lunch(cutoff)
     lunch = ending.book.lunch
@@ -91,12 +129,17 @@ test "it's too late where time ran out on a cart, and elsewhere an order was mis
 }
 
 // Whether the meal reaches the minimum along with what's still planned from its restaurant, or else
-// the last order from it, if there is either.
+// the last order from it, if there is either. An addition counts along with all that it follows.
 fn Dispatcher.reaches_minimum_with_cart(self, pick: Pick) -> Bool {
   restaurant = pick.meal.restaurant
-  carts = @book.orders.map(order => order.picks) + [@plan[restaurant].picks]
-  latest: List<Pick> =
-    carts.last_where(picks => picks.any(other => other.meal.restaurant == restaurant)) else []
+  var carts = not_declined(self)
+    .filter(order => order.restaurant == restaurant)
+    .map(order => (order.kind(), order.picks))
+  planned = @plan[restaurant]
+  if not planned.picks.is_empty() { carts.push((planned.kind(), planned.picks)) }
+
+  start = carts.find_last_where(((kind, _)) => kind is :order) else 0
+  latest = carts[start..].flat_map(((_, picks)) => picks)
   others = latest.filter(other => other.person != pick.person)
   others.sum(other => other.meal.price) + pick.meal.price >= restaurant.minimum
 }
@@ -122,7 +165,10 @@ fn Dispatcher.were_enough_but_for_fee(self, pick: Pick) -> Bool {
   cents.sum() >= restaurant.minimum.units and bill > pick.person.limit.units
 }
 
-test "people are told to find others or to raise their limit, whichever was in the way" (day: Day) {
+test "people are told to find others or to raise their limit, whichever was in the way" (
+  drawn: Day,
+) {
+  day = drawn.or_with_latecomers()
   for cutoff in cutoffs {
     ending = day.order_lunch(cutoff)
     for pick, reason in printed_reasons(ending) {

@@ -50,7 +50,13 @@ pub fn cart_of(restaurant: RestaurantId, picks: [(Size, MealId)]) -> Cart {
 pub data Sketch { restaurants: [RestaurantSketch; 3], people: List<PersonSketch> }
   where people.size <= 12
 
-pub data RestaurantSketch { minimum: Digit, fee: Digit, prices: [Digit; 2] }
+pub data RestaurantSketch {
+  minimum: Digit,
+  fee: Digit,
+  prices: [Digit; 2],
+  takes_additions: Bool = false,
+}
+
 pub data PersonSketch { limit: Digit, choices: [MealNumber; 3] }
 pub type Digit = Int where 0 <= it <= 9
 pub type MealNumber = Int where 0 <= it < 6
@@ -62,6 +68,7 @@ pub fn Sketch.lunch(self) -> Lunch {
       name: "R{at}",
       minimum: Usd.units(sketch.minimum * 2),
       delivery_fee: Usd.units(sketch.fee),
+      takes_additions: sketch.takes_additions,
     })
 
     for price in sketch.prices {

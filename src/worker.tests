@@ -14,18 +14,34 @@ const usual = Timing { cutoff: 20s, patience: 1s }
 with interrupt.Notice = samples.NoNotice {}
 
 // Kitchens as they are on a good day. The simulator loses and delays their calls.
-shared type WatchedKitchens { pantries: List<Pantry> = [] }
+shared type WatchedKitchens {
+  pantries: List<Pantry> = [],
+  latest_orders: Map<RestaurantId, List<Pick>> = Map(),  // with their additions
+}
 
 WatchedKitchens is Kitchens {
   fn hold(edit self, ticket: Ticket, cart: Cart) -> Kitchens.hold {
     if sim.should_fail("hold") { return :declined }
-    @pantries[Int(cart.restaurant)].hold(ticket, cart.picks)
+    answer = @pantries[Int(cart.restaurant)].hold(ticket, cart.picks)
+
+    // An addition is to just what the kitchen is cooking for its latest order.
+    if answer is :held and cart.kind() is :addition {
+      expect Set.of(cart.earlier) == Set.of(@latest_orders[cart.restaurant])
+    }
+
+    answer
   }
 
   fn confirm(edit self, ticket: Ticket, order: Order) -> Kitchens.confirm {
     edit pantry = @pantries[Int(order.restaurant)]
     if sim.should_fail("the hold lapses") { _ = pantry.release(ticket) }
+    is_repeat = pantry.confirmed.has(ticket)
     answer = pantry.confirm(ticket, order.picks)
+    if answer is :confirmed and not is_repeat {
+      if order.kind() is :order { @latest_orders[order.restaurant] = [] }
+      @latest_orders[order.restaurant].extend(order.picks)
+      expect Set.of(order.whole()) == Set.of(@latest_orders[order.restaurant])
+    }
 
     diners = @cooking().flat_map(picks => picks.map(pick => pick.person))
     expect Set.of(diners).size == diners.size  // Nobody ever gets two lunches.
@@ -84,6 +100,19 @@ test "whenever the cutoff comes, the book agrees with the kitchens"
   expect_truthful(ending, Kitchens.cooking())
 }
 
+test "whatever fails while latecomers are added, the book agrees with the kitchens"
+    with Kitchens = WatchedKitchens {} {
+  var lunch = office()
+  for edit restaurant in lunch.restaurants { restaurant.takes_additions = true }
+  Kitchens.open(Map.of_pairs([(wrap, Size(4))]))
+
+  // The first kitchen to be asked backs out, so there are latecomers even if nothing else fails.
+  Kitchens.confirm.answer_next(:declined)
+  cutoff = each(10ms, 1100ms, 20s)
+  ending = simulate(() => order_lunch(lunch, Timing { ..usual, cutoff }))
+  expect_truthful(ending, Kitchens.cooking())
+}
+
 test "in any order of answers, everyone eats and no hold is left"
     with Kitchens = WatchedKitchens {} {
   Kitchens.open(Map.of_pairs([(curry, Size(0))]))
@@ -128,6 +157,14 @@ test "lunch survives any one kitchen's fault" {
   is_flo_stranded = behavior is :backs_out and faulty == 2
   expect fed_count(ending) == if is_flo_stranded { 5 } else { 6 }
   expect time < 5s
+}
+
+test "someone whom a kitchen's fault would strand is added to another order" {
+  var lunch = office()
+  lunch.restaurants[samples.deli].takes_additions = true
+  setups = [Setup {}, Setup { delay: 100ms }, Setup { behavior: :backs_out }]
+  ending = with Counter = Street.new(setups), Kitchens = StandIns {} { order_lunch(lunch, usual) }
+  expect fed_count(ending) == 6
 }
 
 test "a slow kitchen doesn't make the others miss the cutoff, and gets no order after it" {
