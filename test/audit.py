@@ -18,9 +18,13 @@ QUIET_BEHAVIORS = BEHAVIORS + ["goes_quiet"] * 3
 SIGNALS = [signal.SIGINT, signal.SIGTERM, signal.SIGHUP]
 
 IN_DOUBT = r"IN DOUBT: (\w+) may be cooking this\. Ask them before you order anything else\."
+ADDITION_IN_DOUBT = (
+    r"IN DOUBT: (\w+) may have added this to its order\. Ask them before you order anything else\."
+)
 
-# The picks give each person's dish.
-Order = namedtuple("Order", "place is_confirmed picks")
+# The picks give each person's dish. They include those who were added, but not an addition that's
+# in doubt, which is an Order of its own.
+Order = namedtuple("Order", "place is_confirmed picks added is_addition")
 
 
 def make_day(rng, people, restaurants, behaviors=BEHAVIORS, max_delay_ms=3):
@@ -46,6 +50,18 @@ def make_day(rng, people, restaurants, behaviors=BEHAVIORS, max_delay_ms=3):
             for n in range(people)
         ],
     }
+
+
+def allow_additions(rng, file, behaviors=("reliable",)):
+    """Has the first kitchen back out, and most of the others take its people as additions."""
+    first, *others = file["restaurants"]
+    first["behavior"] = "backs_out"
+    for place in others:
+        place["takes_additions"] = rng.random() < 0.8
+        if rng.random() < 0.3:
+            place["driver_leaves_ms"] = rng.choice([0, 2, 10, 150])
+        if place["behavior"] == "reliable":
+            place["behavior"] = rng.choice(behaviors)
 
 
 def cents(amount):
@@ -78,27 +94,53 @@ class Day:
         return cents(self.places[place]["minimum"])
 
 
-def read_order(day, section):
-    """Checks an order's bills, and returns it."""
-    heading, _, *lines, totals = section.split("\n")
-    doubt = re.fullmatch(IN_DOUBT, heading)
-    place = (doubt or re.fullmatch(r"Confirmed: (\w+)", heading))[1]
-    picks, prices, shares = {}, [], []
+def usual_shares(day, place, picks):
+    """Splits the fee evenly. The odd cents go to the first in the file who have room for one."""
+    share, odd_cents = divmod(day.fee(place), len(picks))
+    roomy = [name for name in picks if day.limit(name) - day.price(place, picks[name]) > share]
+    return {name: share + (name in roomy[:odd_cents]) for name in picks}
+
+
+def read_bills(day, place, table):
+    """Checks a table's lines and totals, and returns each person's dish and share of the fee."""
+    _, *lines, totals = table
+    picks, shares, food = {}, {}, 0
     for line in lines:
         name, dish, *amounts = line.split()
         price, share, bill, limit = map(cents, amounts)
         assert name not in picks and [place, dish] in day.people[name]["choices"], line
         assert price == day.price(place, dish), line
         assert price + share == bill <= limit == day.limit(name), line
-        picks[name] = dish
-        prices.append(price)
-        shares.append(share)
+        picks[name], shares[name] = dish, share
+        food += price
 
-    food, fee = sum(prices), day.fee(place)
-    assert sum(shares) == fee and max(shares) - min(shares) <= 1, section
-    assert food >= day.minimum(place), section
-    assert [cents(total) for total in totals.split()[1:]] == [food, fee, food + fee], section
-    return Order(place, not doubt, picks)
+    fee = sum(shares.values())
+    assert [cents(total) for total in totals.split()[1:]] == [food, fee, food + fee], table
+    assert list(picks) == [name for name in day.people if name in picks], table
+    return picks, shares
+
+
+def read_order(day, section):
+    """Checks the bills of an order, or of an addition that's in doubt, and returns it."""
+    heading, *table = section.split("\n")
+    if addition := re.fullmatch(ADDITION_IN_DOUBT, heading):
+        picks, shares = read_bills(day, addition[1], table)
+        assert not any(shares.values()), section
+        return Order(addition[1], False, picks, [], True)
+
+    doubt = re.fullmatch(IN_DOUBT, heading)
+    place = (doubt or re.fullmatch(r"Confirmed: (\w+)", heading))[1]
+    added = table.pop().split(": ")[1].split(", ") if table[-1].startswith("  Added later: ") else []
+    picks, shares = read_bills(day, place, table)
+    assert sum(shares.values()) == day.fee(place), section
+    assert shares == usual_shares(day, place, picks), section
+    assert added == [name for name in picks if name in added] and not (added and doubt), section
+
+    # The order stood on its own before anyone was added, and its people pay no more than they did.
+    first = {name: dish for name, dish in picks.items() if name not in added}
+    assert sum(day.price(place, dish) for dish in first.values()) >= day.minimum(place), section
+    assert all(shares[name] <= was for name, was in usual_shares(day, place, first).items()), section
+    return Order(place, not doubt, picks, added, False)
 
 
 def count_sold(orders):
@@ -107,15 +149,40 @@ def count_sold(orders):
 
 def check_against_kitchens(day, orders, log):
     """An order is only confirmed if its kitchen said so, and every one that it confirmed is there."""
-    said = re.findall(r"s (R\d+) (?:confirms|had already confirmed)", log)
+    said = re.findall(r"s (R\d+) (?:confirms \d|had already confirmed\n)", log)
     assert Counter(said) == Counter(order.place for order in orders if order.is_confirmed), log
     for order in orders:
         behavior = day.places[order.place]["behavior"]
         assert behavior not in ("closed", "silent"), order
-        assert not order.is_confirmed or behavior in ("reliable", "flaky"), order
+        assert not order.is_confirmed or behavior in ("reliable", "flaky", "quiet_on_addition"), order
 
     for meal, count in count_sold(orders).items():
         assert count <= day.stock(*meal), meal
+
+
+def check_additions(day, orders, log):
+    """Just those are added whom a kitchen said that it had added, and only where that's allowed."""
+    held, said, declined = {}, Counter(), Counter()
+    for place, answer in re.findall(r"s (R\d+) (.*addition.*)", log):
+        assert day.places[place].get("takes_additions"), answer
+        if answer.startswith("holds"):
+            held[place] = int(re.search(r"\d+", answer)[0])
+        elif answer.startswith(("confirms", "had already confirmed")):
+            said[place] += held.pop(place)
+        elif answer.startswith("declines"):
+            declined[place] += 1
+
+    assert said == Counter(order.place for order in orders for _ in order.added), log
+    for before, order in zip([None, *orders], orders):
+        if order.is_addition:
+            assert before and before.is_confirmed and before.place == order.place, order
+        if order.added:
+            assert day.places[order.place].get("driver_leaves_ms") != 0, order
+
+    # An order is only followed by another once an addition to it has been declined.
+    for place, count in Counter(order.place for order in orders if not order.is_addition).items():
+        if day.places[place].get("takes_additions"):
+            assert count - 1 <= declined[place] <= count, place
 
 
 def check_reasons(day, orders, hungry, section, log):
@@ -147,6 +214,7 @@ def audit(file, report, log):
     without = sections.pop() if sections and sections[-1].startswith("Without lunch\n") else ""
     orders = [read_order(day, section) for section in sections]
     check_against_kitchens(day, orders, log)
+    check_additions(day, orders, log)
 
     fed = [name for order in orders if order.is_confirmed for name in order.picks]
     in_doubt = [name for order in orders if not order.is_confirmed for name in order.picks]
@@ -156,6 +224,8 @@ def audit(file, report, log):
     doubts = f", and in doubt for {len(in_doubt)}" if in_doubt else ""
     assert summary == f"Lunch is confirmed for {len(fed)} of {len(day.people)}{doubts}.\n", summary
     tally = check_reasons(day, orders, hungry, without, log)
+    tally["added"] = sum(len(order.added) for order in orders)
+    tally["additions_in_doubt"] = sum(order.is_addition for order in orders)
     return tally + Counter(fed=len(fed), in_doubt=len(in_doubt))
 
 
@@ -191,10 +261,30 @@ def hurried(seed):
     return order(file, rng.choice([30, 100, 200, 350, 600]))
 
 
-def interrupted(seed):
+def unhurried_with_additions(seed, people=30, restaurants=5):
+    rng = random.Random(seed)
+    file = make_day(rng, people, restaurants)
+    allow_additions(rng, file)
+    return order(file, 60_000)
+
+
+def hurried_with_additions(seed):
+    rng = random.Random(seed)
+    file = make_day(rng, 30, 5, ["reliable"] * 5 + ["backs_out"], max_delay_ms=60)
+    allow_additions(rng, file, ["reliable"] * 3 + ["quiet_on_addition"])
+    return order(file, rng.choice([150, 200, 250, 300, 400, 2000]))
+
+
+def interrupted_with_additions(seed):
+    return interrupted(seed, has_additions=True)
+
+
+def interrupted(seed, has_additions=False):
     """A signal gets a true report, and then ends the program."""
     rng = random.Random(seed)
     file = make_day(rng, 30, 5, QUIET_BEHAVIORS, max_delay_ms=120)
+    if has_additions:
+        allow_additions(rng, file, ["reliable", "quiet_on_addition"])
 
     # This order stays in doubt, so the program can't finish before the signal comes.
     menu = [{"dish": "D0", "price": 1}]
@@ -277,6 +367,10 @@ if __name__ == "__main__":
     assert seen["fed"] > 60 * 30 * 0.6
     assert unhurried(0, people=1000, restaurants=20)["fed"] > 1000 * 0.6
 
+    tally = on_many_days(unhurried_with_additions, range(400, 460))
+    assert tally["added"] > 60 and not tally["in_doubt"], tally
+    assert unhurried_with_additions(0, people=1000, restaurants=20)["added"]
+
     # The program would inherit a signal that's being ignored, as under nohup.
     for kind in SIGNALS:
         signal.signal(kind, signal.SIG_DFL)
@@ -285,11 +379,14 @@ if __name__ == "__main__":
         (with_quiet_kitchens, range(100, 140)),
         (hurried, range(200, 300)),
         (interrupted, range(300, 340)),
+        (hurried_with_additions, range(500, 600)),
+        (interrupted_with_additions, range(600, 640)),
     ]:
         tally = on_many_days(trial, seeds)
         assert tally["fed"] and tally["in_doubt"], tally
         seen += tally
 
     assert all(seen[reason] for reason in reasons.ALL), seen
+    assert seen["added"] and seen["additions_in_doubt"], seen
     check_slow_first_plan()
     check_signal_while_held_up()

@@ -83,6 +83,40 @@ def check_awkward_day(seed):
     assert fed >= certain and seconds < 3, f"seed {seed}: fed {fed} of {certain} in {seconds:.1f} s"
 
 
+def check_awkward_additions(seed):
+    """Half of the people come late, to orders whose fees and stock may leave no room for them."""
+    file, certain = awkward_day(random.Random(seed))
+    sushi = {**place("Sushi", 0, 0, [7]), "behavior": "backs_out"}
+    for restaurant in file["restaurants"]:
+        restaurant["takes_additions"] = True
+        restaurant["minimum"] = round(restaurant["minimum"] / 4, 2)
+    for person in file["people"][::2]:
+        person["choices"] = meals(sushi) + person["choices"]
+
+    file["restaurants"].append(sushi)
+    report, seconds = order(file)
+    fed = int(re.search(r"Lunch is confirmed for (\d+)", report)[1])
+    assert fed >= certain and seconds < 3, f"seed {seed}: fed {fed} of {certain} in {seconds:.1f} s"
+
+
+def check_many_additions():
+    """Kitchens back out one after another, and each sends a few more people to the same order."""
+    deli = {**place("Deli", 0, 999.99, [7]), "takes_additions": True}
+    places = [{**place(f"R{n}", 0, 0, [7]), "behavior": "backs_out"} for n in range(50)]
+    people = [
+        {
+            "name": f"P{n}",
+            "limit": 12,
+            "choices": [meals(other)[0] for other in places[: n % 51 * (n % 2)]] + meals(deli),
+        }
+        for n in range(PEOPLE)
+    ]
+    report, seconds = order({"restaurants": [deli, *places], "people": people})
+    assert report.endswith("\nLunch is confirmed for 1000 of 1000.\n"), report[-40:]
+    assert report.count("Confirmed: ") == 1 and re.search(r"Total +7000.00 +999.99 ", report)
+    assert seconds < 3, seconds
+
+
 def check_many_restaurants():
     """Each kitchen that runs short sets off another plan."""
     rng = random.Random(0)
@@ -105,3 +139,6 @@ if __name__ == "__main__":
     check_many_restaurants()
     for seed in range(60):
         check_awkward_day(seed)
+    check_many_additions()
+    for seed in range(30):
+        check_awkward_additions(seed)

@@ -28,6 +28,10 @@ class Ending:
         # The cutoff stopped these. Each has a restaurant's picks, which give each person's dish.
         self.planned, self.taken_back = defaultdict(dict), defaultdict(dict)
         self.maybe_taken_back = set()
+        self.released_kinds = {}
+
+        # How many orders each kitchen has confirmed, and had when it last declined an addition.
+        self.confirmed, self.closed = Counter(), Counter()
         self.read_commentary(log)
 
         self.sold_out = {meal for meal in self.scarce if sold[meal] == day.stock(*meal)}
@@ -51,7 +55,13 @@ class Ending:
             released = place if answer.startswith("releases") else None
             self.scarce.update((place, dish) for dish in re.findall(r"left of (\w+)", answer))
             silences[place] = silences[place] + 1 if answer.startswith("didn't answer") else 0
-            if answer.startswith("declines"):
+            if released:
+                self.released_kinds[place] = answer.split()[-1]
+            if re.fullmatch(r"confirms \d.*|had already confirmed", answer):
+                self.confirmed[place] += 1
+            if answer.startswith("declines") and "addition" in answer:
+                self.closed[place] = self.confirmed[place]
+            elif answer.startswith("declines"):
                 self.dropouts.setdefault(place, DECLINED)
             if silences[place] == 3:
                 self.dropouts.setdefault(place, SILENT)
@@ -75,8 +85,7 @@ class Ending:
         if place in self.dropouts:
             return [self.dropouts[place]]
 
-        carts = [order.picks for order in self.orders if order.place == place]
-        latest = self.planned.get(place) or self.taken_back.get(place) or (carts[-1] if carts else {})
+        latest = self.latest_cart(place)
         joined = {**latest, name: dish}
         if self.food(place, joined) < day.minimum(place):
             return [FEE if not latest and self.were_enough(name, place, dish) else TOO_FEW]
@@ -86,6 +95,22 @@ class Ending:
         if any(where == place or name in picks for where, picks in stopped):
             return [TOO_LATE]
         return [ALREADY_PLACED, TOO_LATE] if name in self.maybe_taken_back else [ALREADY_PLACED]
+
+    def latest_cart(self, place):
+        """What was still planned or else last ordered, with all of any order that it adds to."""
+        orders = []
+        for order in self.orders:
+            if order.place == place:
+                orders.append({**(orders.pop() if order.is_addition else {}), **order.picks})
+        if place in self.taken_back:
+            is_addition = self.released_kinds[place] == "addition"
+            orders.append({**(orders.pop() if is_addition else {}), **self.taken_back[place]})
+
+        last = orders[-1] if orders else {}
+        if place not in self.planned:
+            return last
+        is_open = self.day.places[place].get("takes_additions") and len(orders) > self.closed[place]
+        return {**(last if is_open else {}), **self.planned[place]}
 
     def food(self, place, picks):
         return sum(self.day.price(place, dish) for dish in picks.values())
