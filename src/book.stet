@@ -44,6 +44,16 @@ pub type Book { pub readonly lunch: Lunch, pub readonly orders: List<Order> = []
   claim every order in @orders { is_fair(@lunch, order.restaurant, order.lines) }
   claim every order in @orders { is_even(order.lines) }
 
+  // An order bills its own people, and nobody else but those whose meals are already confirmed.
+  claim every order in @orders {
+    every pick in order.picks { picks_of(order.lines).has(pick) }
+  }
+  claim every order in @orders {
+    every pick in picks_of(order.lines) {
+      order.picks.has(pick) or is_confirmed_in(@orders, order.first_number(), pick)
+    }
+  }
+
 pub spec fn is_fair(lunch: Lunch, id: RestaurantId, lines: [Line]) -> Bool {
   restaurant = lunch.restaurants.get(Int(id)) else return false
   lines.sum(line => line.fee_share.units) == restaurant.delivery_fee.units
@@ -87,11 +97,41 @@ pub spec fn portions_in(orders: [Order], meal: MealId) -> Int {
   })
 }
 
-// Whether the lines are for these people and these meals, in this order.
-pub spec fn has_picks(lines: [Line], picks: [Pick]) -> Bool {
-  lines.size == picks.size and every at, pick in picks {
-    lines[at].person == pick.person and lines[at].meal == pick.meal
+pub spec fn picks_of(lines: [Line]) -> [Pick] {
+  lines.map(line => Pick { person: line.person, meal: line.meal })
+}
+
+// Whether the kitchen has confirmed this meal as part of this order, or of an addition to it.
+spec fn is_confirmed_in(orders: [Order], first_number: Size, pick: Pick) -> Bool {
+  any order in orders {
+    order.status == :confirmed and order.first_number() == first_number and order.picks.has(pick)
   }
+}
+
+// Whether this is its restaurant's last order or addition that isn't void.
+pub spec fn is_latest(orders: [Order], at: Int) -> Bool {
+  0 <= at < orders.size and orders[at].status != :void and every later, order in orders {
+    later <= at or order.restaurant != orders[at].restaurant or order.status == :void
+  }
+}
+
+// Whether the cart is an order of its own, or else adds to all of its restaurant's latest one.
+pub spec fn is_up_to_date(orders: [Order], restaurant: RestaurantId, earlier: [Pick]) -> Bool {
+  earlier.is_empty() or any at, order in orders {
+    order.restaurant == restaurant and is_latest(orders, at) and picks_of(order.lines) == earlier
+  }
+}
+
+// Whether the restaurant's latest order or addition, if it has one, has been confirmed.
+pub spec fn is_answered(orders: [Order], restaurant: RestaurantId) -> Bool {
+  every at, order in orders {
+    order.restaurant != restaurant or order.status != :pending or not is_latest(orders, at)
+  }
+}
+
+spec fn can_follow(orders: [Order], proposed: Cart) -> Bool {
+  is_up_to_date(orders, proposed.restaurant, proposed.earlier)
+    and (proposed.earlier.is_empty() or is_answered(orders, proposed.restaurant))
 }
 
 pub type Refusal = empty | unlisted_meal | double_booked | nothing_to_add_to | unfit(cart.Problem)
@@ -108,7 +148,7 @@ pub fn Order.kind(self) -> Kind {
 
 // What the whole order has once this is confirmed.
 pub fn Order.whole(self) -> List<Pick> {
-  claim has_picks(@lines, result)
+  claim result == picks_of(@lines)
 
   @lines.map(line => Pick { person: line.person, meal: line.meal })
 }
@@ -174,14 +214,20 @@ pub fn Book.place(edit self, proposed: Cart) -> Order {
     @orders == old @orders
   }
 
-  // Every fit cart is accepted, unless someone in it is booked already.
+  // Every fit cart is accepted, unless someone in it is booked already, or it would be added to
+  // anything but the whole of a confirmed order.
   claim succeeds
     == (cart.is_fit(@lunch, proposed)
+      and can_follow(old @orders, proposed)
       and every pick in proposed.picks { is_free(old @orders, pick.person) })
 
   // The order is for just what was proposed.
   claim if succeeds {
     result.restaurant == proposed.restaurant and result.picks == proposed.picks
+  }
+
+  claim if succeeds {
+    is_permutation(picks_of(result.lines), proposed.picks + proposed.earlier)
   }
 
   claim if succeeds { result.number == old @orders.size }
@@ -192,21 +238,42 @@ pub fn Book.place(edit self, proposed: Cart) -> Order {
     }
   }
 
+  if proposed.picks.is_empty() { fail Refusal.empty }
   if proposed.picks.any(pick => @is_booked(pick.person)) { fail Refusal.double_booked }
+  adds_to = @order_joined_by(proposed)
+
+  // The odd cents always go by the file's order, or a new split could hand one to someone else who
+  // had already ordered.
+  whole = proposed.merged()
+  prove every pick in proposed.earlier { not is_free(@orders, pick.person) }
+  proof cart.merging_keeps_fit(@lunch, proposed, whole)
   order = Order {
     number: @orders.size,
     restaurant: proposed.restaurant,
-    adds_to: @order_joined_by(proposed),
+    adds_to,
     picks: proposed.picks,
-    lines: bill(@lunch, proposed),
+    lines: bill(@lunch, whole),
   }
 
+  prove every pick in order.picks { picks_of(order.lines).has(pick) }
+  prove every pick in picks_of(order.lines) { order.picks.has(pick) or proposed.earlier.has(pick) }
   @orders.push(order)
   order
 }
 
 // An addition has to follow on from the restaurant's latest order, once all of that is confirmed.
 fn Book.order_joined_by(self, proposed: Cart) -> Size? {
+  claim succeeds == can_follow(@orders, proposed)
+  claim if succeeds { (result is none) == proposed.earlier.is_empty() }
+  claim if succeeds and result is some(first) {
+    every pick in proposed.earlier { is_confirmed_in(@orders, first, pick) }
+  }
+
+  claim if succeeds {
+    proposed.earlier.all_distinct(pick => pick.person)
+      and every pick in proposed.earlier { cart.is_listed(@lunch, proposed.restaurant, pick) }
+  }
+
   if proposed.kind() is :order { return none }
 
   latest = @latest(proposed.restaurant) else fail Refusal.nothing_to_add_to
@@ -231,15 +298,14 @@ pub fn Book.settle(edit self, number: Size, status: Status) {
 }
 
 fn bill(lunch: Lunch, proposed: Cart) -> List<Line> {
+  proved require proposed.earlier.is_empty()
   claim if succeeds { is_fair(lunch, proposed.restaurant, result) }
   claim if succeeds { is_even(result) }
+  claim if succeeds { picks_of(result) == proposed.picks }
   claim succeeds == cart.is_fit(lunch, proposed)
 
-  if proposed.picks.is_empty() { fail Refusal.empty }
-
-  // The odd cents always go by the file's order, or a new split could hand one to someone else who
-  // had already ordered.
-  picks = (proposed.earlier + proposed.picks).sorted_by(pick => pick.person)
+  picks = proposed.picks
+  if picks.is_empty() { fail Refusal.empty }
   if has_someone_twice(picks) { fail Refusal.double_booked }
   if not picks.all(
     pick => pick.person.choices.has(pick.meal) and pick.meal.restaurant == proposed.restaurant
@@ -247,10 +313,9 @@ fn bill(lunch: Lunch, proposed: Cart) -> List<Line> {
     fail Refusal.unlisted_meal
   }
 
-  whole = Cart { restaurant: proposed.restaurant, picks }
-  if whole.problem(lunch) is some(problem) { fail Refusal.unfit(problem) }
+  if proposed.problem(lunch) is some(problem) { fail Refusal.unfit(problem) }
 
-  shares = money.share_fee(proposed.restaurant.delivery_fee, whole.rooms(lunch))
+  shares = money.share_fee(proposed.restaurant.delivery_fee, proposed.rooms(lunch))
   var lines = List<Line>()
   for at, pick in picks {
     invariant lines.size == at

@@ -18,16 +18,24 @@ pub fn Cart.kind(self) -> Kind {
   if @earlier.is_empty() { :order } else { :addition }
 }
 
+// The whole order that this cart would make or add to, in the file's order.
+pub fn Cart.merged(self) -> Cart {
+  claim result.restaurant == @restaurant and result.earlier.is_empty()
+  claim is_permutation(result.picks, @picks + @earlier) and is_in_file_order(result.picks)
+
+  Cart { restaurant: @restaurant, picks: (@picks + @earlier).sorted_by(pick => pick.person) }
+}
+
 // How much of the fee this person could pay on top of this meal.
 pub fn Pick.room(self, lunch: Lunch) -> Room { @person.limit - @meal.price }
 
 // These three are inline so that a caller can prove that their lookups don't panic.
 pub inline fn Cart.rooms(self, lunch: Lunch) -> List<Room> {
-  @earlier.map(pick => pick.room(lunch)) + @picks.map(pick => pick.room(lunch))
+  @picks.map(pick => pick.room(lunch)) + @earlier.map(pick => pick.room(lunch))
 }
 
 pub inline fn Cart.subtotal(self, lunch: Lunch) -> Usd {
-  @earlier.sum(pick => pick.meal.price) + @picks.sum(pick => pick.meal.price)
+  @picks.sum(pick => pick.meal.price) + @earlier.sum(pick => pick.meal.price)
 }
 
 // Why this cart can't stay as it is. An empty one can, since it's never ordered. An addition is
@@ -48,7 +56,7 @@ pub spec fn meets_terms(lunch: Lunch, cart: Cart) -> Bool {
   restaurant = lunch.restaurants.get(Int(cart.restaurant)) else return false
   if cart.picks.is_empty() { return false }
 
-  whole = cart.earlier + cart.picks
+  whole = cart.picks + cart.earlier
   base = restaurant.delivery_fee.units / whole.size
   odd_cents = restaurant.delivery_fee.units % whole.size
   whole.sum(pick => price_in_cents(lunch, pick)) >= restaurant.minimum.units
@@ -70,6 +78,12 @@ pub spec fn is_fit(lunch: Lunch, cart: Cart) -> Bool {
     and cart.picks.all_distinct(pick => pick.person)
 }
 
+pub spec fn is_in_file_order(picks: [Pick]) -> Bool {
+  every i, a in picks {
+    every j, b in picks { j <= i or a.person <= b.person }
+  }
+}
+
 pub spec fn price_in_cents(lunch: Lunch, pick: Pick) -> Int {
   meal = lunch.meals.get(Int(pick.meal)) else return 0
   meal.price.units
@@ -86,4 +100,23 @@ pub proof fn has_only_own_meals(lunch: Lunch, cart: Cart) {
     cart.picks.count(pick => pick.meal == id) == 0
       or (lunch.meals.get(Int(id)) is some(meal) and meal.restaurant == cart.restaurant)
   }
+}
+
+// A cart that's added to an order is fit just when the whole order would be.
+pub proof fn merging_keeps_fit(lunch: Lunch, cart: Cart, whole: Cart) {
+  require whole.restaurant == cart.restaurant and whole.earlier.is_empty()
+  require is_permutation(whole.picks, cart.picks + cart.earlier) and not cart.picks.is_empty()
+  require every pick in cart.earlier { is_listed(lunch, cart.restaurant, pick) }
+  require cart.earlier.all_distinct(pick => pick.person)
+  require every a in cart.earlier {
+    every b in cart.picks { a.person != b.person }
+  }
+
+  claim is_fit(lunch, whole) == is_fit(lunch, cart)
+
+  prove meets_terms(lunch, whole) == meets_terms(lunch, cart)
+  prove (cart.picks + cart.earlier).all_distinct(pick => pick.person)
+    == cart.picks.all_distinct(pick => pick.person)
+  prove whole.picks.all_distinct(pick => pick.person)
+    == cart.picks.all_distinct(pick => pick.person)
 }

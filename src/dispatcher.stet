@@ -69,7 +69,11 @@ pub type Dispatcher {
   claim every planned in @plan.items {
     every pick in planned.picks { book.is_free(@book.orders, pick.person) }
   }
+  claim every planned in @plan.items {
+    every pick in planned.earlier { cart.is_listed(@book.lunch, planned.restaurant, pick) }
+  }
   claim planner.has_nobody_twice(@plan.items)
+  claim @stage == :closed or is_up_to_date(@plan, @book.orders)
   claim every contact in @contacts.items {
     if contact.standing is :unsure(_, held) | :holding(_, held) { not held.picks.is_empty() }
   }
@@ -341,7 +345,12 @@ fn Dispatcher.end_ticket(edit self, restaurant: RestaurantId, fate: book.Status)
   :confirming(_, order) = replace(edit @contacts[restaurant].standing, :idle) else return
   @book.settle(order.number, fate)
   if fate is not :void { return }
-  if @stage is :closed { @stopped.add(restaurant, order.picks) } else { @replan() }
+
+  if @stage is :closed {
+    @stopped.add(restaurant, order.picks)
+  } else {
+    @plan = make_plan(@book, @contacts, @stock)
+  }
 }
 
 fn Stopped.add(edit self, restaurant: RestaurantId, picks: [Pick]) {
@@ -392,6 +401,7 @@ fn Dispatcher.replan(edit self) {
 // This takes fields, since the dispatcher's claims don't hold while its plan is out of date.
 fn make_plan(booked: Book, contacts: Contacts, stock: Portions) -> Plan {
   claim is_in_stock(result, booked.orders, stock)
+  claim is_up_to_date(result, booked.orders)
 
   lunch = booked.lunch
   var portions: Portions = Map()
@@ -415,6 +425,11 @@ fn make_plan(booked: Book, contacts: Contacts, stock: Portions) -> Plan {
 // These include what's still pending, so that those who could join it wait and don't move on. A
 // kitchen isn't asked to hold their cart until it has answered, and a void order means a new plan.
 fn open_orders(booked: Book, contacts: Contacts) -> OpenOrders {
+  claim every restaurant, picks in result { book.is_up_to_date(booked.orders, restaurant, picks) }
+  claim every restaurant, picks in result {
+    every pick in picks { cart.is_listed(booked.lunch, restaurant, pick) }
+  }
+
   var open: OpenOrders = Map()
   for id: RestaurantId, restaurant in booked.lunch.restaurants {
     if not restaurant.takes_additions { continue }
@@ -482,5 +497,12 @@ spec fn is_in_stock(plan: Plan, orders: [Order], stock: Portions) -> Bool {
       wanted = planned.picks.count(pick => pick.meal == meal)
       wanted == 0 or book.portions_in(orders, meal) + wanted <= total
     }
+  }
+}
+
+// Whether each planned addition counts just what's in the order that it would join.
+spec fn is_up_to_date(plan: Plan, orders: [Order]) -> Bool {
+  every planned in plan.items {
+    book.is_up_to_date(orders, planned.restaurant, planned.earlier)
   }
 }

@@ -18,8 +18,12 @@ type Draft {
   meals: SideTable<PersonId, MealId?>,
   portions: Portions,
   supply: ProofOnly<Portions>,  // the portions before anyone was seated
+  open: ProofOnly<OpenOrders>,
 }
-  claim every method { identical(@supply, old @supply) }
+  claim every method {
+    identical(@supply, old @supply) and identical(@open, old @open)
+  }
+  claim every planned in @carts.items { planned.earlier == (@open.get(planned.restaurant) else []) }
   claim every at, planned in @carts.items { Int(planned.restaurant) == at }
 
 // People who have to leave a cart, and whether they've run out of choices.
@@ -67,7 +71,7 @@ pub fn plan(lunch: Lunch, hungry: [PersonId], portions: Portions, open: OpenOrde
   }
 
   spec unsorted = draft.carts.items
-  prove identical(draft.supply, portions)
+  prove identical(draft.supply, portions) and identical(draft.open, open)
   prove every planned in unsorted {
     every meal, left in portions { planned.picks.count(pick => pick.meal == meal) <= left }
   }
@@ -90,6 +94,7 @@ fn Draft.new(lunch: Lunch, portions: Portions, open: OpenOrders) -> Draft {
   claim result.carts.items.size == lunch.restaurants.size
   claim every planned in result.carts.items { planned.picks.is_empty() }
   claim identical(result.portions, portions) and identical(result.supply, portions)
+  claim identical(result.open, open)
   claim every meal in result.meals.items { meal is none }
 
   var carts = SideTable<RestaurantId, Cart>.new()
@@ -102,6 +107,7 @@ fn Draft.new(lunch: Lunch, portions: Portions, open: OpenOrders) -> Draft {
     meals: SideTable<PersonId, MealId?>.filled(lunch.people, none),
     portions,
     supply: proof_only(portions),
+    open: proof_only(open),
   }
 }
 
@@ -216,7 +222,10 @@ fn Draft.improved_at(
 ) -> Draft? {
   proved require is_sound(self, lunch, hungry) and are_fit(@carts.items, lunch)
   proved require every person in fans { hungry.has(person) }
-  claim if result is some(better) { identical(better.supply, @supply) }
+  claim if result is some(better) {
+    identical(better.supply, @supply) and identical(better.open, @open)
+  }
+
   claim if result is some(better) { better.carts.items.size == @carts.items.size }
   claim if result is some(better) {
     is_sound(better, lunch, hungry) and are_fit(better.carts.items, lunch)
