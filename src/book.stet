@@ -54,6 +54,54 @@ pub type Book { pub readonly lunch: Lunch, pub readonly orders: List<Order> = []
     }
   }
 
+  // An addition is to a confirmed order from the same restaurant.
+  claim every at, order in @orders { order.number == at }
+  claim every at, order in @orders {
+    if order.adds_to is some(first) {
+      first < at
+        and @orders[first].adds_to is none
+        and @orders[first].status == :confirmed
+        and @orders[first].restaurant == order.restaurant
+    }
+  }
+
+  // Whatever becomes of an addition, those who were in the order before it still have their lunch
+  // confirmed. Its bills give them the same meal, for no more money.
+  claim every i, before in @orders {
+    every j, addition in @orders {
+      if i < j and before.status != :void and before.first_number() == addition.first_number() {
+        before.status == :confirmed and is_no_worse(before.lines, addition.lines)
+      }
+    }
+  }
+
+  // That rests on every split following the same rule.
+  claim every order in @orders { is_split_as_usual(@lunch, order.restaurant, order.lines) }
+
+// Whether everyone who had a bill still has one, for the same meal and no more money.
+spec fn is_no_worse(before: [Line], after: [Line]) -> Bool {
+  every was in before {
+    any now in after {
+      now.person == was.person
+        and now.meal == was.meal
+        and now.price == was.price
+        and now.fee_share <= was.fee_share
+    }
+  }
+}
+
+spec fn is_split_as_usual(lunch: Lunch, id: RestaurantId, lines: [Line]) -> Bool {
+  restaurant = lunch.restaurants.get(Int(id)) else return false
+  every at, line in lines {
+    line.fee_share.units == cart.usual_share(
+      lunch,
+      restaurant.delivery_fee.units,
+      picks_of(lines),
+      picks_of(lines)[at],
+    )
+  }
+}
+
 pub spec fn is_fair(lunch: Lunch, id: RestaurantId, lines: [Line]) -> Bool {
   restaurant = lunch.restaurants.get(Int(id)) else return false
   lines.sum(line => line.fee_share.units) == restaurant.delivery_fee.units
@@ -155,6 +203,8 @@ pub fn Order.whole(self) -> List<Pick> {
 
 // The bills of its own people while an addition is in doubt. The others' already cover the fee.
 pub fn Order.lines_without_fee(self) -> List<Line> {
+  claim every line in result { line.fee_share == 0 }
+
   own = Set.of(@picks.map(pick => pick.person))
   @lines.filter(line => own.has(line.person)).map(line => Line { ..line, fee_share: 0 })
 }
@@ -257,6 +307,20 @@ pub fn Book.place(edit self, proposed: Cart) -> Order {
 
   prove every pick in order.picks { picks_of(order.lines).has(pick) }
   prove every pick in picks_of(order.lines) { order.picks.has(pick) or proposed.earlier.has(pick) }
+  prove every before in @orders {
+    if before.restaurant == order.restaurant and picks_of(before.lines) == proposed.earlier {
+      is_no_worse(before.lines, order.lines)
+    }
+  } by {
+    adding_is_no_worse(@lunch, order.restaurant, before.lines, proposed.picks, order.lines)
+  }
+
+  prove every before in @orders {
+    if before.status != :void and before.first_number() == order.first_number() {
+      before.status == :confirmed and is_no_worse(before.lines, order.lines)
+    }
+  }
+
   @orders.push(order)
   order
 }
@@ -265,6 +329,16 @@ pub fn Book.place(edit self, proposed: Cart) -> Order {
 fn Book.order_joined_by(self, proposed: Cart) -> Size? {
   claim succeeds == can_follow(@orders, proposed)
   claim if succeeds { (result is none) == proposed.earlier.is_empty() }
+  claim if succeeds and result is some(first) {
+    any at, latest in @orders {
+      is_latest(@orders, at)
+        and latest.restaurant == proposed.restaurant
+        and latest.status == :confirmed
+        and latest.first_number() == first
+        and picks_of(latest.lines) == proposed.earlier
+    }
+  }
+
   claim if succeeds and result is some(first) {
     every pick in proposed.earlier { is_confirmed_in(@orders, first, pick) }
   }
@@ -298,7 +372,8 @@ pub fn Book.settle(edit self, number: Size, status: Status) {
 }
 
 fn bill(lunch: Lunch, proposed: Cart) -> List<Line> {
-  proved require proposed.earlier.is_empty()
+  proved require proposed.earlier.is_empty() and cart.is_in_file_order(proposed.picks)
+  claim if succeeds { is_split_as_usual(lunch, proposed.restaurant, result) }
   claim if succeeds { is_fair(lunch, proposed.restaurant, result) }
   claim if succeeds { is_even(result) }
   claim if succeeds { picks_of(result) == proposed.picks }
@@ -315,7 +390,8 @@ fn bill(lunch: Lunch, proposed: Cart) -> List<Line> {
 
   if proposed.problem(lunch) is some(problem) { fail Refusal.unfit(problem) }
 
-  shares = money.share_fee(proposed.restaurant.delivery_fee, proposed.rooms(lunch))
+  rooms = proposed.rooms(lunch)
+  shares = money.share_fee(proposed.restaurant.delivery_fee, rooms)
   var lines = List<Line>()
   for at, pick in picks {
     invariant lines.size == at
@@ -329,6 +405,7 @@ fn bill(lunch: Lunch, proposed: Cart) -> List<Line> {
     })
   }
 
+  proof shares_are_usual(lunch, proposed, rooms, lines)
   lines
 }
 
@@ -342,4 +419,45 @@ fn has_someone_twice(picks: [Pick]) -> Bool {
   }
 
   false
+}
+
+proof fn shares_are_usual(lunch: Lunch, whole: Cart, rooms: [money.Room], lines: [Line]) {
+  require Int(whole.restaurant) < lunch.restaurants.size
+  require picks_of(lines) == whole.picks and rooms.size == lines.size
+  require cart.is_in_file_order(whole.picks) and whole.picks.all_distinct(pick => pick.person)
+  require every at, room in rooms { room.units == cart.room_in_cents(lunch, whole.picks[at]) }
+  require every at, line in lines {
+    line.fee_share.units
+      == money.share_at(lunch.restaurants[whole.restaurant].delivery_fee.units, rooms, at)
+  }
+
+  claim is_split_as_usual(lunch, whole.restaurant, lines)
+
+  fee = lunch.restaurants[whole.restaurant].delivery_fee.units
+  prove every at, pick in whole.picks {
+    money.share_at(fee, rooms, at) == cart.usual_share(lunch, fee, whole.picks, pick)
+  } by {
+    cart.ahead_is_before(lunch, whole.picks, rooms, at, fee / rooms.size)
+  }
+}
+
+proof fn adding_is_no_worse(
+  lunch: Lunch,
+  id: RestaurantId,
+  before: [Line],
+  added: [Pick],
+  after: [Line],
+) {
+  require is_fair(lunch, id, before) and is_split_as_usual(lunch, id, before)
+  require is_fair(lunch, id, after) and is_split_as_usual(lunch, id, after)
+  require is_permutation(picks_of(after), added + picks_of(before))
+  claim is_no_worse(before, after)
+
+  fee = lunch.restaurants[id].delivery_fee.units
+  prove every at, pick in picks_of(before) {
+    picks_of(after).has(pick)
+      and cart.usual_share(lunch, fee, picks_of(after), pick) <= before[at].fee_share.units
+  } by {
+    cart.newcomers_raise_no_share(lunch, fee, picks_of(before), added, picks_of(after), pick)
+  }
 }

@@ -78,6 +78,16 @@ pub spec fn is_fit(lunch: Lunch, cart: Cart) -> Bool {
     and cart.picks.all_distinct(pick => pick.person)
 }
 
+// This person's share of the fee, in cents, if these are all the meals in the order.
+pub spec fn usual_share(lunch: Lunch, fee: Int, picks: [Pick], pick: Pick) -> Int {
+  if picks.is_empty() { return fee }
+
+  ahead = picks.count(
+    other => other.person < pick.person and room_in_cents(lunch, other) > fee / picks.size
+  )
+  money.share_of(fee, picks.size, room_in_cents(lunch, pick), ahead)
+}
+
 pub spec fn is_in_file_order(picks: [Pick]) -> Bool {
   every i, a in picks {
     every j, b in picks { j <= i or a.person <= b.person }
@@ -119,4 +129,44 @@ pub proof fn merging_keeps_fit(lunch: Lunch, cart: Cart, whole: Cart) {
     == cart.picks.all_distinct(pick => pick.person)
   prove whole.picks.all_distinct(pick => pick.person)
     == cart.picks.all_distinct(pick => pick.person)
+}
+
+// Either the even share falls by a cent or more, or else there are no more odd cents than there
+// were, and no fewer people ahead to take them.
+pub proof fn newcomers_raise_no_share(
+  lunch: Lunch,
+  fee: Int,
+  earlier: [Pick],
+  added: [Pick],
+  whole: [Pick],
+  pick: Pick,
+) {
+  require fee >= 0 and not earlier.is_empty() and is_permutation(whole, added + earlier)
+  claim usual_share(lunch, fee, whole, pick) <= usual_share(lunch, fee, earlier, pick)
+
+  base = fee / whole.size
+  prove whole.size >= earlier.size
+  prove base <= fee / earlier.size
+  prove if base == fee / earlier.size { fee % whole.size <= fee % earlier.size }
+  prove whole.count(other => other.person < pick.person and room_in_cents(lunch, other) > base)
+    >= earlier.count(other => other.person < pick.person and room_in_cents(lunch, other) > base)
+}
+
+// In the file's order, those who are ahead of someone are just those who come before them.
+pub proof fn ahead_is_before(lunch: Lunch, picks: [Pick], rooms: [Room], at: Int, base: Int) {
+  require rooms.size == picks.size
+  require every i, room in rooms { room.units == room_in_cents(lunch, picks[i]) }
+  require is_in_file_order(picks)
+    and picks.all_distinct(pick => pick.person)
+    and 0 <= at < picks.size
+  claim picks.count(other => other.person < picks[at].person and room_in_cents(lunch, other) > base)
+    == rooms[..at].count(room => room.units > base)
+
+  prove picks == picks[..at] + picks[at..]
+  prove picks[at..].count(
+    other => other.person < picks[at].person and room_in_cents(lunch, other) > base
+  ) == 0
+  prove picks[..at].count(
+    other => other.person < picks[at].person and room_in_cents(lunch, other) > base
+  ) == picks[..at].count(other => room_in_cents(lunch, other) > base)
 }

@@ -56,6 +56,8 @@ pub fn share_fee(fee: Amount, rooms: [Room]) -> List<Amount> {
     every b in result { a.units - b.units <= 1 }
   }
 
+  claim every at, share in result { share.units == share_at(fee.units, rooms, at) }
+
   base = fee.units / rooms.size
   var odd_cents = fee.units % rooms.size, shares = List<Amount>()
   for at, room in rooms {
@@ -63,6 +65,9 @@ pub fn share_fee(fee: Amount, rooms: [Room]) -> List<Amount> {
     invariant shares.sum(share => share.units) + odd_cents + base * (rooms.size - at) == fee.units
     invariant 0 <= odd_cents <= rooms[at..].count(other => other.units > base)
     invariant every i, share in shares { share <= rooms[i] and base <= share.units <= base + 1 }
+    invariant odd_cents
+      == max(fee.units % rooms.size - rooms[..at].count(other => other.units > base), 0)
+    invariant every i, share in shares { share.units == share_at(fee.units, rooms, i) }
 
     extra = if odd_cents > 0 and room.units > base { 1 } else { 0 }
     odd_cents -= extra
@@ -70,4 +75,16 @@ pub fn share_fee(fee: Amount, rooms: [Room]) -> List<Amount> {
   }
 
   shares
+}
+
+// Someone's share in cents, if this many of those before them have room for an odd cent.
+pub spec fn share_of(fee: Int, people: Int, room: Int, ahead: Int) -> Int {
+  if people <= 0 { return fee }
+  fee / people + if room > fee / people and ahead < fee % people { 1 } else { 0 }
+}
+
+// The share, in cents, of the person at this position.
+pub spec fn share_at(fee: Int, rooms: [Room], at: Int) -> Int {
+  room = rooms.get(at) else return 0
+  share_of(fee, rooms.size, room.units, rooms[..at].count(other => other.units > fee / rooms.size))
 }
