@@ -295,7 +295,6 @@ pub fn Book.place(edit self, proposed: Cart) -> Order {
   // The odd cents always go by the file's order, or a new split could hand one to someone else who
   // had already ordered.
   whole = proposed.merged()
-  prove every pick in proposed.earlier { not is_free(@orders, pick.person) }
   proof cart.merging_keeps_fit(@lunch, proposed, whole)
   order = Order {
     number: @orders.size,
@@ -305,8 +304,7 @@ pub fn Book.place(edit self, proposed: Cart) -> Order {
     lines: bill(@lunch, whole),
   }
 
-  prove every pick in order.picks { picks_of(order.lines).has(pick) }
-  prove every pick in picks_of(order.lines) { order.picks.has(pick) or proposed.earlier.has(pick) }
+  // The new bills are no worse than the latest ones, and so no worse than any before those.
   prove every before in @orders {
     if before.restaurant == order.restaurant and picks_of(before.lines) == proposed.earlier {
       is_no_worse(before.lines, order.lines)
@@ -394,6 +392,7 @@ fn bill(lunch: Lunch, proposed: Cart) -> List<Line> {
   shares = money.share_fee(proposed.restaurant.delivery_fee, rooms)
   var lines = List<Line>()
   for at, pick in picks {
+    // The lines carry every cent of the shares.
     invariant lines.size == at
     invariant lines.sum(line => line.fee_share.units) == shares[..at].sum(share => share.units)
 

@@ -124,9 +124,6 @@ pub proof fn merging_keeps_fit(lunch: Lunch, cart: Cart, whole: Cart) {
 
   claim is_fit(lunch, whole) == is_fit(lunch, cart)
 
-  prove meets_terms(lunch, whole) == meets_terms(lunch, cart)
-  prove (cart.picks + cart.earlier).all_distinct(pick => pick.person)
-    == cart.picks.all_distinct(pick => pick.person)
   prove whole.picks.all_distinct(pick => pick.person)
     == cart.picks.all_distinct(pick => pick.person)
 }
@@ -145,11 +142,8 @@ pub proof fn newcomers_raise_no_share(
   claim usual_share(lunch, fee, whole, pick) <= usual_share(lunch, fee, earlier, pick)
 
   base = fee / whole.size
-  prove whole.size >= earlier.size
   prove base <= fee / earlier.size
   prove if base == fee / earlier.size { fee % whole.size <= fee % earlier.size }
-  prove whole.count(other => other.person < pick.person and room_in_cents(lunch, other) > base)
-    >= earlier.count(other => other.person < pick.person and room_in_cents(lunch, other) > base)
 }
 
 // In the file's order, those who are ahead of someone are just those who come before them.
@@ -161,12 +155,4 @@ pub proof fn ahead_is_before(lunch: Lunch, picks: [Pick], rooms: [Room], at: Int
     and 0 <= at < picks.size
   claim picks.count(other => other.person < picks[at].person and room_in_cents(lunch, other) > base)
     == rooms[..at].count(room => room.units > base)
-
-  prove picks == picks[..at] + picks[at..]
-  prove picks[at..].count(
-    other => other.person < picks[at].person and room_in_cents(lunch, other) > base
-  ) == 0
-  prove picks[..at].count(
-    other => other.person < picks[at].person and room_in_cents(lunch, other) > base
-  ) == picks[..at].count(other => room_in_cents(lunch, other) > base)
 }

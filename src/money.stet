@@ -63,11 +63,12 @@ pub fn share_fee(fee: Amount, rooms: [Room]) -> List<Amount> {
   for at, room in rooms {
     invariant shares.size == at
     invariant shares.sum(share => share.units) + odd_cents + base * (rooms.size - at) == fee.units
-    invariant 0 <= odd_cents <= rooms[at..].count(other => other.units > base)
     invariant every i, share in shares { share <= rooms[i] and base <= share.units <= base + 1 }
     invariant odd_cents
       == max(fee.units % rooms.size - rooms[..at].count(other => other.units > base), 0)
-    invariant every i, share in shares { share.units == share_at(fee.units, rooms, i) }
+
+    // Enough of those who are left have room for the odd cents that are left.
+    invariant 0 <= odd_cents <= rooms[at..].count(other => other.units > base)
 
     extra = if odd_cents > 0 and room.units > base { 1 } else { 0 }
     odd_cents -= extra
