@@ -4,7 +4,9 @@ import ./interrupt { Notice }
 import ./kitchens { Kitchens }
 import ./lunch { RestaurantId }
 import ./progress { Progress }
-import ./samples { Digit, MealNumber, Sketch }
+import ./samples {
+  Digit, MealNumber, Sketch, curry, deli, lunch_for, soup, stall, taco, thai, wrap,
+}
 import ./stand_ins { Behavior, Counter, Setup, StandIns, Street }
 import ./worker { Timing }
 
@@ -177,4 +179,43 @@ test "people are told to find others or to raise their limit, whichever was in t
       expect reason == if is_fee { over_with_fee } else { too_few }
     }
   }
+}
+
+test "an addition in doubt comes straight after its order and the confirmed additions" {
+  var lunch =
+    lunch_for([(20, [curry, wrap]), (20, [wrap]), (20, [wrap]), (20, [curry, taco, soup])])
+  lunch.restaurants[deli].takes_additions = true
+  var desk = Dispatcher.new(lunch)
+  desk.call_last_orders()
+  answers: List<(RestaurantId, dispatcher.Answer)> = [
+    (deli, :held),
+    (deli, :confirmed),
+    (thai, :declined),
+    (deli, :held),
+    (deli, :confirmed),
+    (stall, :declined),
+    (deli, :held),
+  ]
+  for (restaurant, answer) in answers {
+    expect desk.next_request(restaurant) is not none
+    desk.hear(restaurant, answer)
+  }
+
+  expect write(desk) == """
+    Confirmed: Deli
+      Name   Meal  Price   Fee   Bill  Limit
+      Ann    Wrap   8.00  0.34   8.34  20.00
+      Bo     Wrap   8.00  0.33   8.33  20.00
+      Cy     Wrap   8.00  0.33   8.33  20.00
+      Total        24.00  1.00  25.00
+      Added later: Ann
+
+    IN DOUBT: Deli may have added this to its order. Ask them before you order anything else.
+      Name   Meal  Price   Fee  Bill  Limit
+      Di     Soup   6.00  0.00  6.00  20.00
+      Total         6.00  0.00  6.00
+
+    Lunch is confirmed for 3 of 4, and in doubt for 1.
+
+    """
 }
