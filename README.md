@@ -3,7 +3,8 @@
 Turns coworkers' ranked meal choices into confirmed restaurant orders before a cutoff. It groups
 people into carts, and asks stand-in kitchens to hold them all at once. When a sold-out dish drops a
 cart below its minimum, or pushes someone's share of the fee over their limit, people move to their
-next choices. Once every cart is held, the orders are confirmed.
+next choices. Once every cart is held, the orders are confirmed. If a kitchen then backs out, its
+people can be added to an order that's already placed.
 
     stet build
     tmp/main examples/friday.json
@@ -15,8 +16,9 @@ there is to order, and `--patience` (1s) is how long to wait for each answer. Ct
 cutoff. A line on standard error then says "Stopping:" and how long the kitchens may take, and the
 report follows.
 
-It exits with 0 when every order's fate is known, even if some people go without, 1 if an order is in
-doubt, 2 for a bad file or option, and 3 if the report had to go to standard error instead.
+It exits with 0 when every order's fate is known, even if some people go without, 1 if an order or an
+addition is in doubt, 2 for a bad file or option, and 3 if the report had to go to standard error
+instead.
 
 After Ctrl-C it uses none of those codes. It prints the report and then ends by the signal, which a
 shell shows as 130, so only the report says whether an order is in doubt. SIGTERM (143) and SIGHUP
@@ -32,12 +34,48 @@ A signal can still end the program without its report in these ways:
 - It also ends whatever was reading both standard output and standard error, as closing the terminal
   does, or Ctrl-C in `2>&1 | tee`. The report then has nowhere to go.
 
+## Additions
+
+People who come to a restaurant after its order has gone in make a second order, with its own minimum
+and fee. If the restaurant has `"takes_additions": true`, they're added to its latest confirmed order
+instead, as often as needed. El Sol does that in examples/friday.json.
+- There's no new minimum or fee. The order's one fee is split again among everyone in it, which never
+  raises anyone's bill. Each newcomer has to afford that share, and those who can only afford it
+  together are added together.
+- Lists are followed as usual, so someone who fits in an addition doesn't move down theirs.
+- Nothing is added to an order that awaits confirmation. Those who could join it wait for the answer,
+  or until that kitchen is dropped.
+- An addition is held, confirmed and released like any cart, under the same rules on stock, missed
+  answers, the last call, the cutoff and signals. Standard error calls it an addition, as in "El Sol
+  confirms an addition of 4 meals".
+- If the kitchen declines an addition, the order stands and gets no more. The kitchen isn't dropped:
+  those people make a second order there if they can, or else move on. That order can take additions
+  too.
+- If an addition's fate is never learned, it alone is in doubt, and its people aren't moved.
+
+In the report, an order and its confirmed additions make one table, in the file's order. An addition
+in doubt has its own, straight after. Its people pay none of the fee, so the confirmed bills stand
+whichever way it went, and they count as in doubt in the last line.
+
+    Confirmed: Deli
+      Name   Meal  Price   Fee   Bill  Limit
+      Ann    Wrap  10.00  0.67  10.67  15.00
+      Bo     Wrap  10.00  0.67  10.67  15.00
+      Cy     Wrap  10.00  0.66  10.66  15.00
+      Total        30.00  2.00  32.00
+      Added later: Cy
+
+    IN DOUBT: Deli may have added this to its order. Ask them before you order anything else.
+      Name   Meal  Price   Fee   Bill  Limit
+      Di     Wrap  10.00  0.00  10.00  15.00
+      Total        10.00  0.00  10.00
+
 ## Why someone went without
 
-The report gives a reason for each meal on their list. If the meal would have fitted in its
-restaurant's cart, the reason is one of these:
+The report gives a reason for each meal on their list. It's judged against a whole order, with its
+additions. If the meal would have fitted in its restaurant's cart, the reason is one of these:
 - "it was too late to order", if the cutoff or Ctrl-C stopped that person's own cart, or one at that
-  restaurant.
+  restaurant. An addition counts as a cart.
 - "its order was already placed, and a second one couldn't be made" otherwise. That includes a run
   that lasts until the cutoff only because some other kitchen has gone quiet.
 
@@ -70,8 +108,12 @@ apart because someone else couldn't.
 }
 ```
 
-`-` reads it from standard input. `stock`, `delay_ms` and `behavior` are optional, and only the
-stand-in kitchen sees them.
+`-` reads it from standard input. A restaurant's `takes_additions` is `true` or `false`, and is false
+if it's left out.
+
+`stock`, `delay_ms`, `driver_leaves_ms` and `behavior` are optional, and only the stand-in kitchen
+sees them. From `driver_leaves_ms` after confirming an order, the kitchen declines additions to it.
+With 0 it declines them all, and without it the driver waits.
 
 List people in the order that they signed up, since scarce portions go by the file's order. Each
 person takes the best that's left on their list. Rank doesn't count, so someone's second choice can
@@ -89,16 +131,21 @@ those answers sets off a new plan.
 | `flaky` | loses every second answer |
 | `silent` | never answers |
 | `goes_quiet` | confirms, but never says so |
+| `quiet_on_addition` | is reliable until it confirms an addition, which it doesn't say, and is silent from then on |
 
 ## What's proved and what's tested
 
-Proved, for any day and whatever the kitchens answer:
+Proved, for any day and whatever the kitchens answer. An addition counts as an order here, and its
+bills are those of the whole order with it.
 - **Bills.** Nobody in the order book is over their limit with their share of the fee, or has a meal
   that they didn't list. An order's shares add up to its fee exactly, and differ by at most a cent.
   No order is below its minimum.
 - **One lunch each.** Nobody is in two orders that are confirmed or awaiting confirmation. A kitchen
   is only asked to confirm an order of its own that's awaiting it. An order only frees its people
   once that kitchen has declined or released it, and only counts as confirmed on that kitchen's word.
+- **Additions.** The book only adds to an order that's confirmed, with no other addition awaiting an
+  answer, and that order stays confirmed. The new bills give everyone who was already in it the same
+  meal for no more money, and bill nobody else but the newcomers.
 - **No cart is refused.** The book accepts every cart that keeps those rules, with just the people
   and meals that were proposed, and the planner never proposes any other kind. A fee is only too much
   for a cart if no even split of it would fit.
@@ -125,6 +172,8 @@ Only tested:
   moves first.
 - It leaves out no group who could order together or join a cart, each with room for their share of
   the fee rounded up to the cent. It may still feed fewer people than it could by moving others.
+- Latecomers are added where the file allows it and nowhere else, wait for an unanswered order, and
+  make a second order once an addition is declined.
 - A day of 1,000 people is planned in time, even if they list restaurants that they can't order
   from. test/big_days.py times such days.
 - The planner's shortcuts move the same people up their lists as a plain, slow search does.
@@ -136,15 +185,16 @@ Only tested:
   its time limit. test/signals.py tries those with real signals.
 - Each reason for going without is right. Nobody is told that it was too late unless time ran out on
   a cart, and the choice between "too few others" and the fee follows the rule above.
-- The file is read correctly, and the printed report and the exit code say what the book does.
+- The file is read correctly, and the printed report and the exit code say what the book does. That
+  includes printing one set of bills for each order, so that its fee is charged once.
 
 test/audit.py checks the built program's reports against its input, for up to 1,000 people, with
-faulty and quiet kitchens, tight cutoffs and real signals. It works out each reason for itself, but
-takes the kitchens' answers and the stopped carts from the program's own standard error.
+faulty and quiet kitchens, additions, tight cutoffs and real signals. It works out each reason for
+itself, but takes the kitchens' answers and the stopped carts from the program's own standard error.
 
 ## The code
 
 In src/, `planner` proposes carts, with help from `movers` for those who could move up and `joiners`
-for those left over, and `book` admits them as orders. `dispatcher` decides what to ask each kitchen
-next, and `worker` runs a task for each kitchen. `kitchens` is their protocol, which `stand_ins`
-provides. `interrupt` handles signals. NOTES.md has the finer rules.
+for those left over, and `book` admits them as orders or additions. `dispatcher` decides what to ask
+each kitchen next, and `worker` runs a task for each kitchen. `kitchens` is their protocol, which
+`stand_ins` provides. `interrupt` handles signals. NOTES.md has the finer rules.

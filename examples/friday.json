@@ -24,7 +24,7 @@
       ]
     },
     {
-      "name": "El Sol", "minimum": 30.00, "delivery_fee": 6.99, "delay_ms": 150,
+      "name": "El Sol", "minimum": 30.00, "delivery_fee": 6.99, "delay_ms": 150, "takes_additions": true,
       "menu": [
         {"dish": "Burrito", "price": 10.50},
         {"dish": "Tacos", "price": 9.25},

@@ -26,6 +26,8 @@ expect_text out 'Lunch is confirmed for 3 of 5.'
 expect_exit 0 "$PROGRAM" "$(dirname "$0")/../examples/friday.json" --cutoff 1m
 expect_text out 'Lunch is confirmed for 28 of 30.'
 expect_text err 'Sushi Go declines to confirm 4 meals'
+expect_text err 'El Sol confirms an addition of 4 meals'
+expect_text out '  Added later: Omar, Pia, Quinn, Rosa'
 
 if [ -w /dev/full ]; then
   expect_exit 3 sh -c '"$PROGRAM" "$1" > /dev/full' sh "$small"
