@@ -1,11 +1,14 @@
 # Notes
 
 ## Open questions
-None.
+- What should happen when a full tip would take someone over their limit? The ticket for `--tip` has
+  everyone tip the same percent, and lets no meal or share of the fee change, but SPEC.md says that
+  nobody pays more than their limit. For now the limit wins: that person tips just what's left of
+  it, so the driver gets less. If a limit isn't meant to cover the tip, rule 2 has to change.
 
 ## Rules that must always hold
 1. Nobody is in two carts that could both be confirmed. An addition counts as a cart.
-2. Nobody pays more than their limit, including their share of the fee.
+2. Nobody pays more than their limit, including their share of the fee and their tip.
 3. An order's fee is charged once, and its shares add up to the cent, however many additions are
    confirmed, declined or in doubt.
 4. Nobody is given a meal that they didn't list.
@@ -20,10 +23,16 @@ None.
     doesn't hold up their lunch elsewhere.
 11. Adding to an order, or trying to, never raises the bill of anyone already in it, changes their
     meal, or puts their lunch in doubt.
+12. Tipping never changes who gets which meal, or anyone's share of the fee.
+13. Every row of a table adds up to its bill, and every column to its total, to the cent.
 
 ## Other rules
-- Each order has one flat fee, split evenly. Prices include tax and tip.
-- A minimum counts the food alone, without the fee.
+- Each order has one flat fee, split evenly. Prices include tax, but no tip.
+- A minimum counts the food alone, without the fee or the tips.
+- A tip is a percent of the person's own meal, rounded by itself to the nearest cent, with half a
+  cent going up. It's cut to what's left of their limit after the meal and the share of the fee that
+  their row shows. Nobody makes up the difference, and the report doesn't remark on it.
+- When an addition lowers someone's share of the fee, a tip that was cut grows by up to as much.
 - A fee's odd cents go to the first people in the file who have room for one. Beyond that cent,
   nobody covers for someone who can't afford their share.
 - When a cart can't bear its fee, the person with the least room leaves first. When it's below its
