@@ -9,6 +9,7 @@ import ./kitchens { Kitchens }
 import ./progress { Commentary, Progress }
 import ./report
 import ./stand_ins { Counter, StandIns, Street }
+import ./tip { Percent }
 import ./worker { Timing }
 
 const exit_in_doubt = 1
@@ -23,9 +24,10 @@ data Options {
   file: cli.FileOrDash,  // the restaurants and the people, as JSON
   cutoff: Wait = 10s,    // how long there is to order
   patience: Wait = 1s,   // how long to wait for each answer from a kitchen
+  tip: Percent = 0,      // what each person tips on their meal, from 0 to 100, up to their limit
 }
 
-Options is cli.Cli { file as "FILE" }
+Options is cli.Cli { file as "FILE", tip as "--tip PERCENT" }
 
 type Wait = Duration where it > 0s, "must be more than 0s"
 
@@ -48,21 +50,21 @@ fn main() -> u8 {
   }
 
   (exit_code, received) = with Progress, Notice = commentary {
-    interrupt.watch(grace, stop => run(day, timing, stop))
+    interrupt.watch(grace, stop => run(day, timing, options.tip, stop))
   }
 
   if received is some(signal) { Signals.exit_with_signal(signal) }
   exit_code
 }
 
-fn run(day: Day, timing: Timing, stop: Interrupt) -> u8 {
+fn run(day: Day, timing: Timing, tip_percent: Percent, stop: Interrupt) -> u8 {
   proved require day.lunch.is_complete()
 
   ending = with Counter = Street.new(day.setups), Kitchens = StandIns {} {
     worker.order_lunch(day.lunch, timing, stop)
   }
 
-  text = report.write(ending)
+  text = report.write(ending, tip_percent)
   print_report(text) catch e {
     io.print_error(text)  // The orders stand, so the bills have to go somewhere.
     return complain(exit_bad_output, "couldn't write the report: {e}")

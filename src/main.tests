@@ -832,3 +832,241 @@ test "the commentary calls an addition an addition" with scenarios {
     expect quiet.last() == "didn't answer when asked to release its addition"
   })
 }
+
+// These days try tips.
+fn order_three_meals(options: Str, limits: [Str; 3] = ["20", "15", "30"]) -> CommandResult {
+  menu = just_wraps + `, {"dish": "Soup", "price": 6.5}, {"dish": "Steak", "price": 18.25}`
+  people = [
+    ("Ann", limits[0], wrap),
+    ("Bo", limits[1], `["Deli", "Soup"]`),
+    ("Cy", limits[2], `["Deli", "Steak"]`),
+  ]
+  order_day([("Deli", `"minimum": 20, "delivery_fee": 2.99`, menu[..])], people, options)
+}
+
+test "each bill has a tip on its meal, and the total has them all" with scenarios {
+  with_tool(() => {
+    result = order_three_meals("--tip 15")
+    expect result.exit_code == 0
+    expect result.stdout == """
+      Confirmed: Deli
+        Name   Meal   Price   Fee   Tip   Bill  Limit
+        Ann    Wrap   10.00  1.00  1.50  12.50  20.00
+        Bo     Soup    6.50  1.00  0.98   8.48  15.00
+        Cy     Steak  18.25  0.99  2.74  21.98  30.00
+        Total         34.75  2.99  5.22  42.96
+
+      Lunch is confirmed for 3 of 3.
+
+      """
+  })
+}
+
+test "with no tip, there's no column for it" with scenarios {
+  with_tool(() => {
+    result = order_three_meals(each("--tip 0", ""))
+    expect result.exit_code == 0
+    expect result.stdout == """
+      Confirmed: Deli
+        Name   Meal   Price   Fee   Bill  Limit
+        Ann    Wrap   10.00  1.00  11.00  20.00
+        Bo     Soup    6.50  1.00   7.50  15.00
+        Cy     Steak  18.25  0.99  19.24  30.00
+        Total         34.75  2.99  37.74
+
+      Lunch is confirmed for 3 of 3.
+
+      """
+  })
+}
+
+test "a tip that isn't a whole number from 0 to 100 is refused" with scenarios {
+  (percent, problem) = each(
+    ("101", "--tip: must be a whole number from 0 to 100"),
+    ("-1", "--tip: must be a whole number from 0 to 100"),
+    ("12.5", "--tip has to be an integer"),
+    ("15%", "--tip has to be an integer"),
+  )
+  with_tool(() => {
+    expect order_three_meals("--tip {percent}")
+      == CommandResult { exit_code: 2, stderr: "lunch: {problem} (see --help)\n" }
+  })
+}
+
+test "a tip never takes anyone over their limit, or costs them their meal" with scenarios {
+  with_tool(() => {
+    result = order_three_meals("--tip 15", limits: ["11", "8.47", "21.98"])
+    expect result.exit_code == 0
+    expect result.stdout == """
+      Confirmed: Deli
+        Name   Meal   Price   Fee   Tip   Bill  Limit
+        Ann    Wrap   10.00  1.00  0.00  11.00  11.00
+        Bo     Soup    6.50  1.00  0.97   8.47   8.47
+        Cy     Steak  18.25  0.99  2.74  21.98  21.98
+        Total         34.75  2.99  3.71  41.45
+
+      Lunch is confirmed for 3 of 3.
+
+      """
+  })
+}
+
+test "each tip is rounded by itself" with scenarios {
+  menu = `{"dish": "Wrap", "price": 8.45}, {"dish": "Soup", "price": 8.44}, {"dish": "Mint", "price": 0.04}`
+  people = [
+    ("Ann", "15", wrap),
+    ("Bo", "15", wrap),
+    ("Cy", "15", wrap),
+    ("Di", "15", `["Deli", "Soup"]`),
+    ("Ed", "15", `["Deli", "Mint"]`),
+  ]
+  with_tool(() => {
+    result = order_day([("Deli", `"minimum": 0, "delivery_fee": 0`, menu)], people, "--tip 10")
+    expect result.exit_code == 0
+    expect result.stdout == """
+      Confirmed: Deli
+        Name   Meal  Price   Fee   Tip   Bill  Limit
+        Ann    Wrap   8.45  0.00  0.85   9.30  15.00
+        Bo     Wrap   8.45  0.00  0.85   9.30  15.00
+        Cy     Wrap   8.45  0.00  0.85   9.30  15.00
+        Di     Soup   8.44  0.00  0.84   9.28  15.00
+        Ed     Mint   0.04  0.00  0.00   0.04  15.00
+        Total        33.83  0.00  3.39  37.22
+
+      Lunch is confirmed for 5 of 5.
+
+      """
+  })
+}
+
+test "a tip doesn't count toward a minimum" with scenarios {
+  restaurants = [
+    ("Grill", `"minimum": 20, "delivery_fee": 1`, `{"dish": "Burger", "price": 19}`),
+    ("Deli", `"minimum": 0, "delivery_fee": 2`, just_wraps),
+    ("Sushi", `"minimum": 15, "delivery_fee": 0`, `{"dish": "Roll", "price": 14}`),
+  ]
+  people = [
+    ("Ann", "30", `["Grill", "Burger"], ["Deli", "Wrap"]`),
+    ("Bo", "30", `["Sushi", "Roll"]`),
+  ]
+  with_tool(() => {
+    result = order_day(restaurants, people, "--tip 20")
+    expect result.exit_code == 0
+    expect result.stdout == """
+      Confirmed: Deli
+        Name   Meal  Price   Fee   Tip   Bill  Limit
+        Ann    Wrap  10.00  2.00  2.00  14.00  30.00
+        Total        10.00  2.00  2.00  14.00
+
+      Without lunch
+        Bo, with a limit of 30.00
+          Roll from Sushi: too few others to reach the minimum
+
+      Lunch is confirmed for 1 of 2.
+
+      """
+  })
+}
+
+test "an order in doubt shows its tips" with scenarios {
+  restaurants = [
+    ("Deli", `"minimum": 0, "delivery_fee": 2`, just_wraps),
+    (
+      "Stall",
+      `"minimum": 0, "delivery_fee": 1.5, "behavior": "goes_quiet"`,
+      `{"dish": "Taco", "price": 9}`,
+    ),
+  ]
+  people = [("Ann", "25", wrap), ("Bo", "25", `["Stall", "Taco"]`)]
+  with_tool(() => {
+    result = order_day(restaurants, people, "--tip 100 --cutoff 2s --patience 400ms")
+    expect result.exit_code == 1
+    expect result.stdout == """
+      Confirmed: Deli
+        Name   Meal  Price   Fee    Tip   Bill  Limit
+        Ann    Wrap  10.00  2.00  10.00  22.00  25.00
+        Total        10.00  2.00  10.00  22.00
+
+      IN DOUBT: Stall may be cooking this. Ask them before you order anything else.
+        Name   Meal  Price   Fee   Tip   Bill  Limit
+        Bo     Taco   9.00  1.50  9.00  19.50  25.00
+        Total         9.00  1.50  9.00  19.50
+
+      Lunch is confirmed for 1 of 2, and in doubt for 1.
+
+      """
+  })
+}
+
+// Ann and Bo order from Deli, and Cy is added once Stall has backed out.
+fn add_soup(behavior: Str, options: Str, limits: [Str; 3] = ["20", "20", "20"]) -> CommandResult {
+  terms =
+    `"minimum": 20, "delivery_fee": 2, "takes_additions": true, "behavior": ` + "\"{behavior}\""
+  menu = just_wraps + `, {"dish": "Soup", "price": 6.5}`
+  stall_terms = backs_out + `, "delay_ms": 200`
+  restaurants = [
+    ("Deli", terms[..], menu[..]),
+    ("Stall", stall_terms[..], `{"dish": "Taco", "price": 9}`),
+  ]
+  people = [
+    ("Ann", limits[0], wrap),
+    ("Bo", limits[1], wrap),
+    ("Cy", limits[2], `["Stall", "Taco"], ["Deli", "Soup"]`),
+  ]
+  order_day(restaurants, people, options)
+}
+
+test "someone who was added later tips like everyone else" with scenarios {
+  with_tool(() => {
+    result = add_soup("reliable", "--tip 18")
+    expect result.exit_code == 0
+    expect result.stdout == """
+      Confirmed: Deli
+        Name   Meal  Price   Fee   Tip   Bill  Limit
+        Ann    Wrap  10.00  0.67  1.80  12.47  20.00
+        Bo     Wrap  10.00  0.67  1.80  12.47  20.00
+        Cy     Soup   6.50  0.66  1.17   8.33  20.00
+        Total        26.50  2.00  4.77  33.27
+        Added later: Cy
+
+      Lunch is confirmed for 3 of 3.
+
+      """
+  })
+}
+
+test "an addition in doubt shows its tips" with scenarios {
+  with_tool(() => {
+    result = add_soup("quiet_on_addition", "--tip 18 --cutoff 2s --patience 400ms")
+    expect result.exit_code == 1
+    expect result.stdout == """
+      Confirmed: Deli
+        Name   Meal  Price   Fee   Tip   Bill  Limit
+        Ann    Wrap  10.00  1.00  1.80  12.80  20.00
+        Bo     Wrap  10.00  1.00  1.80  12.80  20.00
+        Total        20.00  2.00  3.60  25.60
+
+      IN DOUBT: Deli may have added this to its order. Ask them before you order anything else.
+        Name   Meal  Price   Fee   Tip  Bill  Limit
+        Cy     Soup   6.50  0.00  1.17  7.67  20.00
+        Total         6.50  0.00  1.17  7.67
+
+      Lunch is confirmed for 2 of 3, and in doubt for 1.
+
+      """
+  })
+}
+
+test "a tip is cut to fit beside the share of the fee that its row shows" with scenarios {
+  options = "--tip 100 --cutoff 2s --patience 400ms"
+  limits = ["11", "30", "9"]
+  with_tool(() => {
+    added = add_soup("reliable", options, limits).stdout
+    expect added.contains("Ann    Wrap  10.00  0.67   0.33  11.00  11.00")
+    expect added.contains("Cy     Soup   6.50  0.66   1.84   9.00   9.00")
+
+    in_doubt = add_soup("quiet_on_addition", options, limits).stdout
+    expect in_doubt.contains("Ann    Wrap  10.00  1.00   0.00  11.00  11.00")
+    expect in_doubt.contains("Cy     Soup   6.50  0.00  2.50  9.00   9.00")
+  })
+}

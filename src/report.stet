@@ -5,14 +5,16 @@ import ./cart { Pick }
 import ./dispatcher { Dispatcher }
 import ./lunch { Lunch, PersonId }
 import ./obstacle
-import ./money
+import ./money { Usd }
+import ./tip { Percent }
 
-pub fn write(ending: Dispatcher) -> Text {
+pub fn write(ending: Dispatcher, tip_percent: Percent = 0) -> Text {
   // Orders are confirmed by now, so the report has to come out. Only a total could overflow, and
   // that takes tens of millions of people.
   claim never panics except [prelude.Slice.sum, obstacle.Group.add]
 
-  var sections = ending.book.orders.filter_map(order => order_section(ending.book, order))
+  var sections =
+    ending.book.orders.filter_map(order => order_section(ending.book, order, tip_percent))
   hungry = ending.book.unbooked_people()
   if not hungry.is_empty() {
     groups = obstacle.find_groups(ending, hungry)
@@ -25,7 +27,7 @@ pub fn write(ending: Dispatcher) -> Text {
 }
 
 // An order's additions are in its section, and have none of their own.
-fn order_section(booked: Book, order: Order) -> Text? {
+fn order_section(booked: Book, order: Order, tip_percent: Percent) -> Text? {
   proved require book.is_fair(booked.lunch, order.restaurant, order.lines)
   claim never panics except [prelude.Slice.sum]
 
@@ -41,15 +43,15 @@ fn order_section(booked: Book, order: Order) -> Text? {
 
   var text = "{heading}\n"
   if booked.last_addition(order, :confirmed) is some(addition) {
-    text.add(bills(lunch, addition.lines) + added_later(lunch, order, addition.lines))
+    text.add(bills(lunch, addition.lines, tip_percent) + added_later(lunch, order, addition.lines))
   } else {
-    text.add(bills(lunch, order.lines))
+    text.add(bills(lunch, order.lines, tip_percent))
   }
 
   if booked.last_addition(order, :pending) is some(addition) {
     text.add("\nIN DOUBT: {name} may have added this to its order. ")
     text.add("Ask them before you order anything else.\n")
-    text.add(bills(lunch, addition.lines_without_fee()))
+    text.add(bills(lunch, addition.lines_without_fee(), tip_percent))
   }
 
   text
@@ -61,22 +63,33 @@ fn added_later(lunch: Lunch, order: Order, lines: [Line]) -> Text {
   "  Added later: {added.map(line => lunch.people[line.person].name).join(", ")}\n"
 }
 
-fn bills(lunch: Lunch, lines: [Line]) -> Text {
+const tip_column = 5  // It's left out on a day without tips.
+
+fn bills(lunch: Lunch, lines: [Line], tip_percent: Percent) -> Text {
   // The empty first column indents the table.
-  var rows: List<List<Text>> = [["", "Name", "Meal", "Price", "Fee", "Bill", "Limit"]]
+  var rows: List<List<Text>> = [["", "Name", "Meal", "Price", "Fee", "Tip", "Bill", "Limit"]]
+  var tips = List<Usd>(), totals = List<Usd>()
   for line in lines {
     person = lunch.people[line.person]
-    amounts = [line.price, line.fee_share, line.total(), person.limit]
+    tipped = tip.within_limit(line, person.limit, tip_percent)
+    total = line.total() + tipped
+    amounts = [line.price, line.fee_share, tipped, total, person.limit]
     rows.push(row(person.name, line.meal.dish, amounts))
+    tips.push(tipped)
+    totals.push(total)
   }
 
   food = lines.sum(line => line.price)
   fee = lines.sum(line => line.fee_share)
-  rows.push(row("Total", "", [food, fee, lines.sum(line => line.total())]))
-  unicode.format_table(rows, [:left, :left, :left, :right, :right, :right, :right])
+  rows.push(row("Total", "", [food, fee, tips.sum(), totals.sum()]))
+  if tip_percent == 0 {
+    for edit cells in rows { _ = cells.remove(tip_column) }
+  }
+
+  unicode.format_table(rows, [:left, :left, :left, :right, :right, :right, :right, :right])
 }
 
-fn row(name: Str, dish: Str, amounts: [money.Usd]) -> List<Text> {
+fn row(name: Str, dish: Str, amounts: [Usd]) -> List<Text> {
   labels: List<Text> = ["", name, dish]
   labels + amounts.map(amount => "{amount}")
 }
