@@ -1070,3 +1070,12 @@ test "a tip is cut to fit beside the share of the fee that its row shows" with s
     expect in_doubt.contains("Cy     Soup   6.50  0.00  2.50  9.00   9.00")
   })
 }
+
+test "a tip changes nothing that's said to the kitchens, and moves nobody" with scenarios {
+  sim.set_max_delay(0ms)
+  thai = each("reliable", "backs_out", "flaky", "goes_quiet")
+  with_tool(() => {
+    (plain, tipped) = (order("", thai), order("--tip 100", thai))
+    expect tipped.stderr == plain.stderr and tipped.exit_code == plain.exit_code
+  })
+}

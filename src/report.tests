@@ -219,3 +219,40 @@ test "an addition in doubt comes straight after its order and the confirmed addi
 
     """
 }
+
+// The amounts in a row of a table, in cents.
+fn cents_in(line: Str) -> List<Int> {
+  line.words().filter_map(word => Usd.read(word)).map(amount => amount.units)
+}
+
+test "tips change nothing but the bills, which add up and stay within limits" (
+  drawn: Day,
+  percent: Percent,
+) {
+  ending = drawn.or_with_latecomers().order_lunch(each(150ms, 5s))
+  (plain_text, tipped_text) = (write(ending), write(ending, percent))
+  if percent == 0 {
+    expect not tipped_text.contains("Tip")
+    return
+  }
+
+  (plain, tipped) = (plain_text.lines(), tipped_text.lines())
+  expect tipped.size == plain.size
+
+  var sums = [0; 4]
+  for at, line in tipped {
+    if line.starts_with("  Name ") {
+      expect line.words().list() == ["Name", "Meal", "Price", "Fee", "Tip", "Bill", "Limit"]
+      sums = [0; 4]
+    } else if line.starts_with("  Total ") {
+      expect cents_in(line) == sums[..]
+    } else if cents_in(line) is [price, fee, tip_paid, bill, limit] {
+      expect line.words().list()[..4] == plain[at].words().list()[..4]
+      expect bill == price + fee + tip_paid and bill <= limit
+      expect tip_paid == min((price * percent + 50) / 100, limit - price - fee)
+      for column, amount in [price, fee, tip_paid, bill] { sums[column] += amount }
+    } else {
+      expect line == plain[at]
+    }
+  }
+}

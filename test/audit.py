@@ -71,7 +71,8 @@ def cents(amount):
 class Day:
     """A day's file, to look things up in by name. Amounts come out in cents."""
 
-    def __init__(self, file):
+    def __init__(self, file, tip_percent=0):
+        self.tip_percent = tip_percent
         self.people = {person["name"]: person for person in file["people"]}
         self.places = {place["name"]: place for place in file["restaurants"]}
         self.dishes = {
@@ -103,19 +104,24 @@ def usual_shares(day, place, picks):
 
 def read_bills(day, place, table):
     """Checks a table's lines and totals, and returns each person's dish and share of the fee."""
-    _, *lines, totals = table
-    picks, shares, food = {}, {}, 0
+    headings, *lines, totals = table
+    assert ("Tip" in headings.split()) == (day.tip_percent > 0), headings
+    picks, shares, food, tips = {}, {}, 0, 0
     for line in lines:
         name, dish, *amounts = line.split()
+        tip = cents(amounts.pop(2)) if day.tip_percent else 0
         price, share, bill, limit = map(cents, amounts)
         assert name not in picks and [place, dish] in day.people[name]["choices"], line
         assert price == day.price(place, dish), line
-        assert price + share == bill <= limit == day.limit(name), line
+        assert price + share + tip == bill <= limit == day.limit(name), line
+        assert tip == min((price * day.tip_percent + 50) // 100, limit - price - share) >= 0, line
         picks[name], shares[name] = dish, share
         food += price
+        tips += tip
 
     fee = sum(shares.values())
-    assert [cents(total) for total in totals.split()[1:]] == [food, fee, food + fee], table
+    columns = [food, fee, tips] if day.tip_percent else [food, fee]
+    assert [cents(total) for total in totals.split()[1:]] == [*columns, sum(columns)], table
     assert list(picks) == [name for name in day.people if name in picks], table
     return picks, shares
 
@@ -207,9 +213,9 @@ def check_reasons(day, orders, hungry, section, log):
     return tally
 
 
-def audit(file, report, log):
+def audit(file, report, log, tip_percent=0):
     """Counts the people who were fed, those who are in doubt, and each reason."""
-    day = Day(file)
+    day = Day(file, tip_percent)
     *sections, summary = report.split("\n\n")
     without = sections.pop() if sections and sections[-1].startswith("Without lunch\n") else ""
     orders = [read_order(day, section) for section in sections]
@@ -233,13 +239,14 @@ def command(cutoff_ms):
     return [os.environ["PROGRAM"], "-", "--cutoff", f"{cutoff_ms}ms", "--patience", "300ms"]
 
 
-def order(file, cutoff_ms):
+def order(file, cutoff_ms, tip_percent=0):
+    words = command(cutoff_ms) + (["--tip", str(tip_percent)] if tip_percent else [])
     start = time.monotonic()
-    run = subprocess.run(command(cutoff_ms), input=json.dumps(file), capture_output=True, text=True)
+    run = subprocess.run(words, input=json.dumps(file), capture_output=True, text=True)
     has_time_left = time.monotonic() - start < cutoff_ms / 1000
     assert run.returncode in (0, 1), run.stderr[-2000:]
     assert "Stopping" not in run.stderr, run.stderr
-    tally = audit(file, run.stdout, run.stderr)
+    tally = audit(file, run.stdout, run.stderr, tip_percent)
     assert run.returncode == (1 if tally["in_doubt"] else 0), run.stdout
     assert not (has_time_left and (tally[reasons.TOO_LATE] or tally["in_doubt"])), run.stdout
     return tally
@@ -261,11 +268,11 @@ def hurried(seed):
     return order(file, rng.choice([30, 100, 200, 350, 600]))
 
 
-def unhurried_with_additions(seed, people=30, restaurants=5):
+def unhurried_with_additions(seed, people=30, restaurants=5, tip_percent=0):
     rng = random.Random(seed)
     file = make_day(rng, people, restaurants)
     allow_additions(rng, file)
-    return order(file, 60_000)
+    return order(file, 60_000, tip_percent)
 
 
 def hurried_with_additions(seed):
@@ -273,6 +280,14 @@ def hurried_with_additions(seed):
     file = make_day(rng, 30, 5, ["reliable"] * 5 + ["backs_out"], max_delay_ms=60)
     allow_additions(rng, file, ["reliable"] * 3 + ["quiet_on_addition"])
     return order(file, rng.choice([150, 200, 250, 300, 400, 2000]))
+
+
+def with_tips(seed):
+    """Limits are close to prices on these days, so some tips are paid in full and some are cut."""
+    rng = random.Random(seed)
+    file = make_day(rng, 30, 5, QUIET_BEHAVIORS)
+    allow_additions(rng, file, ["reliable"] * 3 + ["quiet_on_addition"])
+    return order(file, 2000, rng.choice([1, 10, 15, 18, 50, 100]))
 
 
 def interrupted_with_additions(seed):
@@ -370,6 +385,7 @@ if __name__ == "__main__":
     tally = on_many_days(unhurried_with_additions, range(400, 460))
     assert tally["added"] > 60 and not tally["in_doubt"], tally
     assert unhurried_with_additions(0, people=1000, restaurants=20)["added"]
+    assert unhurried_with_additions(0, people=1000, restaurants=20, tip_percent=15)["added"]
 
     # The program would inherit a signal that's being ignored, as under nohup.
     for kind in SIGNALS:
@@ -381,6 +397,7 @@ if __name__ == "__main__":
         (interrupted, range(300, 340)),
         (hurried_with_additions, range(500, 600)),
         (interrupted_with_additions, range(600, 640)),
+        (with_tips, range(700, 740)),
     ]:
         tally = on_many_days(trial, seeds)
         assert tally["fed"] and tally["in_doubt"], tally
