@@ -66,10 +66,20 @@ fn added_later(lunch: Lunch, order: Order, lines: [Line]) -> Text {
 const tip_column = 5  // It's left out on a day without tips.
 
 fn bills(lunch: Lunch, lines: [Line], tip_percent: Percent) -> Text {
+  proved require every line in lines {
+    Int(line.meal) < lunch.meals.size
+      and lunch.people.get(Int(line.person)) is some(person)
+      and line.total() <= person.limit
+  }
+
+  claim never panics except [prelude.Slice.sum]
+
   // The empty first column indents the table.
   var rows: List<List<Text>> = [["", "Name", "Meal", "Price", "Fee", "Tip", "Bill", "Limit"]]
   var tips = List<Usd>(), totals = List<Usd>()
   for line in lines {
+    invariant every cells in rows { cells.size > tip_column }
+
     person = lunch.people[line.person]
     tipped = tip.within_limit(line, person.limit, tip_percent)
     total = line.total() + tipped

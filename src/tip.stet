@@ -23,3 +23,11 @@ fn in_full(price: Amount, percent: Percent) -> Amount {
 
   (price * percent).div(100, :half_up)
 }
+
+// An addition can only lower someone's share of the fee. A tip that was cut may then grow, but
+// never by more than they saved.
+pub proof fn lower_share_raises_no_bill(was: Line, now: Line, limit: Amount, percent: Percent) {
+  require now.price == was.price and now.fee_share <= was.fee_share and was.total() <= limit
+  claim now.total() + within_limit(now, limit, percent)
+    <= was.total() + within_limit(was, limit, percent)
+}
