@@ -9,6 +9,7 @@ people can be added to an order that's already placed.
     stet build
     tmp/main examples/friday.json
     tmp/main examples/friday.json --cutoff 2s --patience 500ms
+    tmp/main examples/friday.json --tip 15
 
 The kitchens' answers and the moves go to standard error as they happen. The report goes to standard
 output: each order, each person's bill, and why anyone is without lunch. `--cutoff` (10s) is how long
@@ -33,6 +34,27 @@ A signal can still end the program without its report in these ways:
 - It's any other signal that ends a program, such as SIGKILL or SIGQUIT (`Ctrl-\`).
 - It also ends whatever was reading both standard output and standard error, as closing the terminal
   does, or Ctrl-C in `2>&1 | tee`. The report then has nowhere to go.
+
+## Tips
+
+Prices include tax, but no tip. `--tip PERCENT` takes a whole number from 0 to 100, and gives every
+table a `Tip` column, even for an order or an addition that's in doubt. The `Total` row has what the
+driver is handed. Without the option, or with `--tip 0`, there's no such column.
+- Each person tips that percent of their own meal, and nothing on the fee. Each tip is rounded by
+  itself to the nearest cent, and half a cent goes up.
+- Tips never change who gets which meal, or anyone's share of the fee. They don't count toward a
+  minimum.
+- Nobody pays more than their limit, so someone who can't afford the full tip gives what's left of
+  their limit, which may be nothing. With `--tip 15`, Cy tips 0.51 here, and not 1.50.
+
+```
+Confirmed: Deli
+  Name   Meal  Price   Fee   Tip   Bill  Limit
+  Ann    Wrap  10.00  1.00  1.50  12.50  20.00
+  Bo     Soup   6.50  1.00  0.98   8.48  15.00
+  Cy     Wrap  10.00  0.99  0.51  11.50  11.50
+  Total        26.50  2.99  2.99  32.48
+```
 
 ## Additions
 
@@ -140,6 +162,10 @@ bills are those of the whole order with it.
 - **Bills.** Nobody in the order book is over their limit with their share of the fee, or has a meal
   that they didn't list. An order's shares add up to its fee exactly, and differ by at most a cent.
   No order is below its minimum.
+- **Tips.** A tip is the percent of the meal, to the nearest cent with half a cent going up, or
+  else all that's left of the limit, if that's less. It never takes a bill over the limit, and a
+  lower share of the fee never makes for a higher bill with the tip. That the report works it out
+  from the right limit and percent, and prints it, is only tested.
 - **One lunch each.** Nobody is in two orders that are confirmed or awaiting confirmation. A kitchen
   is only asked to confirm an order of its own that's awaiting it. An order only frees its people
   once that kitchen has declined or released it, and only counts as confirmed on that kitchen's word.
@@ -187,14 +213,18 @@ Only tested:
   a cart, and the choice between "too few others" and the fee follows the rule above.
 - The file is read correctly, and the printed report and the exit code say what the book does. That
   includes printing one set of bills for each order, so that its fee is charged once.
+- Every row of a table adds up to its bill, and every column to its total. Tips change nobody's meal
+  or share of the fee, and nothing else in the report.
 
 test/audit.py checks the built program's reports against its input, for up to 1,000 people, with
-faulty and quiet kitchens, additions, tight cutoffs and real signals. It works out each reason for
-itself, but takes the kitchens' answers and the stopped carts from the program's own standard error.
+faulty and quiet kitchens, additions, tips, tight cutoffs and real signals. It works out each reason
+for itself, but takes the kitchens' answers and the stopped carts from the program's own standard
+error.
 
 ## The code
 
 In src/, `planner` proposes carts, with help from `movers` for those who could move up and `joiners`
 for those left over, and `book` admits them as orders or additions. `dispatcher` decides what to ask
 each kitchen next, and `worker` runs a task for each kitchen. `kitchens` is their protocol, which
-`stand_ins` provides. `interrupt` handles signals. NOTES.md has the finer rules.
+`stand_ins` provides. `interrupt` handles signals, and `tip` works out the tips for the report.
+NOTES.md has the finer rules.
