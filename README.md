@@ -157,7 +157,8 @@ those answers sets off a new plan.
 
 ## What's proved and what's tested
 
-Proved, for any day and whatever the kitchens answer. An addition counts as an order here, and its
+The program enters each order in an order book before it asks the kitchen to confirm it. These rules
+are proved for any day, whatever the kitchens answer. An addition counts as an order here, and its
 bills are those of the whole order with it.
 - **Bills.** Nobody in the order book is over their limit with their share of the fee, or has a meal
   that they didn't list. An order's shares add up to its fee exactly, and differ by at most a cent.
@@ -172,24 +173,24 @@ bills are those of the whole order with it.
 - **Additions.** The book only adds to an order that's confirmed, with no other addition awaiting an
   answer, and that order stays confirmed. The new bills give everyone who was already in it the same
   meal for no more money, and bill nobody else but the newcomers.
-- **No cart is refused.** The book accepts every cart that keeps those rules, with just the people
-  and meals that were proposed, and the planner never proposes any other kind. A fee is only too much
-  for a cart if no even split of it would fit.
-- **Stock.** Once a kitchen has said how many of a dish it has left, no more than that are booked.
-- **The cutoff.** Once the dispatcher is told of it, no order is entered, and kitchens are only asked
-  to release what's open.
+- **Planned carts.** Every cart that's planned keeps those rules, and the book accepts any cart that
+  does, with just its people and meals. It never turns one down over a fee that could be split evenly
+  within everyone's limit. The planner can still miss a cart that would have worked.
+- **Stock.** Once the program has noted how many of a dish are left, it orders at most that many
+  more. That it notes the number that the kitchen gave is only tested.
+- **The cutoff.** Once the program has noticed the cutoff or a signal to stop, no order is entered,
+  and kitchens are only asked to release what's open. That it notices in time is only tested.
 - **The report.** Writing it can't panic, unless a total overflows, which takes tens of millions of
-  people. The list of people without lunch that it works from has just those in no order, once each.
+  people. Its list of people without lunch has just those in no order, once each. What it prints is
+  only tested.
 
 Where those proofs stop:
-- They follow an answer from the kitchen to the book as long as each kitchen has one task talking to
-  it. That the worker starts just one is only tested.
-- They take a kitchen at its word. A stand-in's pantry is proved never to confirm a ticket that it
-  has released, or to go back on one that it has confirmed. That a refusal is final, that a ticket is
-  never reused, and that the stand-ins pass requests on to the right pantry are only tested.
-- They don't say that the dispatcher is told of the cutoff in time. The worker is proved to look for
-  a signal before each request, but that it then finds one is only tested.
-- They don't say that anyone is fed, since a program that ordered nothing would keep them too.
+- They assume that each kitchen is asked one thing at a time, which is only tested.
+- They take a kitchen at its word. A stand-in's own records are proved never to confirm a cart that
+  it has released, or to go back on one that it has confirmed. That a refusal is final, that no two
+  carts share a ticket number, and that each request reaches the right records are only tested.
+- They don't say that anyone is fed, since a program that ordered nothing would keep them too. Nor
+  do they say who gets a scarce portion, or how far down their list anyone ends up.
 - They don't say that ordering ends, or that it can't panic in some other way. Lookups and
   arithmetic there are checked at run time.
 
