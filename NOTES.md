@@ -1,10 +1,7 @@
 # Notes
 
 ## Open questions
-- What should happen when a full tip would take someone over their limit? The ticket for `--tip` has
-  everyone tip the same percent, and lets no meal or share of the fee change, but SPEC.md says that
-  nobody pays more than their limit. For now the limit wins: that person tips just what's left of
-  it, so the driver gets less. If a limit isn't meant to cover the tip, rule 2 has to change.
+None.
 
 ## Rules that must always hold
 1. Nobody is in two carts that could both be confirmed. An addition counts as a cart.
