@@ -128,6 +128,7 @@ test "a bad file is refused" with scenarios {
   })
 }
 
+const free = `"minimum": 0, "delivery_fee": 0`
 const wrap = `["Deli", "Wrap"]`
 const bento_then_wrap = `["Sushi", "Bento"], ["Deli", "Wrap"]`
 
@@ -142,7 +143,6 @@ fn person_json(name: Str, limit: Str, choices: Str) -> Text {
 // A day with these people, who each have a name, a limit and choices. Deli has the given terms and
 // a Wrap at 10, Sushi backs out, and Stall goes quiet.
 fn day_for(deli_terms: Str, people: [(Str, Str, Str)]) -> Text {
-  free = `"minimum": 0, "delivery_fee": 0`
   restaurants = [
     restaurant_json("Deli", deli_terms, "Wrap", 10),
     restaurant_json("Sushi", "{free}, \"behavior\": \"backs_out\"", "Bento", 10),
@@ -1077,5 +1077,112 @@ test "a tip changes nothing that's said to the kitchens, and moves nobody" with 
   with_tool(() => {
     (plain, tipped) = (order("", thai), order("--tip 100", thai))
     expect tipped.stderr == plain.stderr and tipped.exit_code == plain.exit_code
+  })
+}
+
+const just_burgers = `{"dish": "Burger", "price": 10}`
+const just_tacos = `{"dish": "Taco", "price": 10}`
+const burger_then_wrap = `["Grill", "Burger"], ["Deli", "Wrap"]`
+
+// These days have people still moving at the last call.
+test "a cart that's held after the last call is confirmed, though someone else has come"
+    with scenarios {
+  restaurants = [
+    ("Deli", `"minimum": 0, "delivery_fee": 0, "delay_ms": 800`, just_wraps),
+    (
+      "Grill",
+      `"minimum": 0, "delivery_fee": 0, "delay_ms": 500, "behavior": "closed"`,
+      just_burgers,
+    ),
+    ("Stall", `"minimum": 0, "delivery_fee": 0, "delay_ms": 600, "behavior": "closed"`, just_tacos),
+  ]
+  people = [
+    ("Ann", "20", wrap),
+    ("Bo", "20", burger_then_wrap),
+    ("Cy", "20", `["Grill", "Burger"], ["Stall", "Taco"], ["Deli", "Wrap"]`),
+  ]
+  with_tool(() => {
+    result = order_day(restaurants, people, "--cutoff 2s")
+    expect result.exit_code == 0
+    expect result.stdout == """
+      Confirmed: Deli
+        Name   Meal  Price   Fee   Bill  Limit
+        Ann    Wrap  10.00  0.00  10.00  20.00
+        Bo     Wrap  10.00  0.00  10.00  20.00
+        Total        20.00  0.00  20.00
+
+      Without lunch
+        Cy, with a limit of 20.00
+          Burger from Grill: the kitchen declined
+          Taco from Stall: the kitchen declined
+          Wrap from Deli: it was too late to order
+
+      Lunch is confirmed for 2 of 3.
+
+      """
+  })
+}
+
+test "someone who came while a cart was being held is added to its order" with scenarios {
+  restaurants = [
+    (
+      "Deli",
+      `"minimum": 20, "delivery_fee": 2, "delay_ms": 700, "takes_additions": true`,
+      just_wraps,
+    ),
+    (
+      "Grill",
+      `"minimum": 0, "delivery_fee": 0, "delay_ms": 2100, "behavior": "closed"`,
+      just_burgers,
+    ),
+    (
+      "Stall",
+      `"minimum": 0, "delivery_fee": 0, "delay_ms": 2450, "behavior": "closed"`,
+      just_tacos,
+    ),
+  ]
+  people = [
+    ("Ann", "20", wrap),
+    ("Bo", "20", wrap),
+    ("Cy", "20", burger_then_wrap),
+    ("Di", "20", `["Stall", "Taco"], ["Deli", "Wrap"]`),
+  ]
+  with_tool(() => {
+    result = order_day(restaurants, people, "--cutoff 5s --patience 4s")
+    expect result.exit_code == 0
+    expect result.stdout == """
+      Confirmed: Deli
+        Name   Meal  Price   Fee   Bill  Limit
+        Ann    Wrap  10.00  0.50  10.50  20.00
+        Bo     Wrap  10.00  0.50  10.50  20.00
+        Cy     Wrap  10.00  0.50  10.50  20.00
+        Di     Wrap  10.00  0.50  10.50  20.00
+        Total        40.00  2.00  42.00
+        Added later: Di
+
+      Lunch is confirmed for 4 of 4.
+
+      """
+  })
+}
+
+test "a trickle of newcomers doesn't keep a cart from being confirmed" with scenarios {
+  sim.set_max_delay(0ms)
+
+  // Each answer from Grill sends one more person to Deli, and Deli is slower.
+  sold_out = List.filled_by(12, at => "\{\"dish\": \"D{at}\", \"price\": 10, \"stock\": 0}")
+  tries = List.filled_by(12, at => "[\"Grill\", \"D{at}\"], ")
+  entries = List.filled_by(30, at => ("P{at}", tries[..max(at - 17, 0)].join("") + wrap))
+  with_tool(() => {
+    printed = order_day(
+      [
+        ("Deli", "{free}, \"delay_ms\": 900", just_wraps),
+        ("Grill", "{free}, \"delay_ms\": 800", sold_out.join(", ")),
+      ],
+      entries.map(entry => (entry.0[..], "20", entry.1[..])),
+    ).stdout
+
+    // The last two only get to Deli after 8.1 s, and an order there takes 1.8 s.
+    expect printed.ends_with("Lunch is confirmed for 28 of 30.\n")
   })
 }
