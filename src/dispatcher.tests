@@ -1,4 +1,8 @@
-import ./samples { curry, deli, lunch_for, noodles, soup, stall, taco, thai, wrap }
+import random
+import ./pantry { Pantry }
+import ./samples {
+  Digit, MealNumber, Sketch, curry, deli, lunch_for, noodles, soup, stall, taco, thai, wrap,
+}
 
 // Ann and Bo start at Thai, and Cy and Di at Deli.
 fn two_pairs() -> Dispatcher {
@@ -262,4 +266,55 @@ test "the cutoff stops an addition, whether it's waiting or has been asked for" 
   expect desk.ask(deli) == "nothing"
   expect desk.stopped
     == Stopped { people: Set.of([PersonId(2), PersonId(3)]), restaurants: Set.of([deli]) }
+}
+
+// A kitchen that answers when the test says so, and now and then declines.
+data SlowKitchen { pantry: Pantry, asked: Request? = none, held: (Ticket, Cart)? = none }
+
+fn SlowKitchen.answer(edit self, request: Request, is_willing: Bool) -> Answer {
+  match request {
+    :hold(_, _) | :confirm(_, _) if not is_willing => :declined
+    :hold(ticket, cart) => {
+      answer = @pantry.hold(ticket, cart.picks)
+      if answer is :short(portions) { return :short(portions) }
+      @held = (ticket, cart)
+      :held
+    }
+    :confirm(ticket, order) => {
+      expect @pantry.confirm(ticket, order.picks) is :confirmed
+      :confirmed
+    }
+    :release(_, _) => :released
+  }
+}
+
+test "from the last call on, a held cart is confirmed as it is, unless someone has another order" (
+  sketch: Sketch,
+  scarce: [(MealNumber, Digit); 3],
+  last_call: Digit,
+  seed: u64,
+) {
+  var rng = random.new(seed), desk = Dispatcher.new(sketch.lunch())
+  var street = List.filled(3, SlowKitchen { pantry: Pantry.new(samples.portions_of(scarce)) })
+  for step in 0..60 {
+    if step == last_call { desk.call_last_orders() }
+
+    at = rng.below(3)
+    edit kitchen = street[at]
+    if kitchen.asked.take() is some(request) {
+      desk.hear(RestaurantId(at), kitchen.answer(request, rng.below(5) > 0))
+      continue
+    }
+
+    kitchen.asked = desk.next_request(RestaurantId(at))
+    if step >= last_call and kitchen.held is some((ticket, cart)) {
+      if kitchen.asked is some(:confirm(asked, order)) {
+        expect asked == ticket and order.picks == cart.picks and order.kind() == cart.kind()
+      } else {
+        expect cart.picks.any(pick => desk.book.is_booked(pick.person))
+      }
+    }
+
+    if kitchen.asked is not none { kitchen.held = none }
+  }
 }

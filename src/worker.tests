@@ -271,6 +271,21 @@ SlowAnswers is Progress {
   fn moved(self, _move: dispatcher.Move) {}
 }
 
+test "a last call that comes while the worker is held up still gets a held cart confirmed"
+    with Progress = SlowAnswers { ms: 1000 } {
+  sim.set_max_delay(0ms)
+
+  // Bo and Cy's cart is held when Stall sends Ann to Deli too, about the time of the last call.
+  lunch = lunch_for([(20, [taco, wrap]), (20, [wrap]), (20, [wrap])])
+  stall = Setup { delay: each(9100ms, 9900ms, 10100ms), behavior: :closed }
+  ending = with Counter = Street.new([Setup {}, Setup {}, stall]), Kitchens = StandIns {} {
+    order_lunch(lunch, Timing { cutoff: 20s, patience: 30s })
+  }
+
+  expect picks_with(ending, :confirmed)
+    == [samples.cart_of(samples.deli, [(1, wrap), (2, wrap)]).picks]
+}
+
 // Stand-ins that note when they were last asked to hold or confirm anything.
 shared port Latest = LatestAsk { note, time }
 type LatestAsk { at: MonotonicTime? = none }
