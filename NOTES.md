@@ -22,6 +22,8 @@ None.
     meal, or puts their lunch in doubt.
 12. Tipping never changes who gets which meal, or anyone's share of the fee.
 13. Every row of a table adds up to its bill, and every column to its total, to the cent.
+14. From the last call on, nobody in a held cart loses lunch because others came to that restaurant
+    later.
 
 ## Other rules
 - Each order has one flat fee, split evenly. Prices include tax, but no tip.
@@ -39,8 +41,9 @@ None.
 - People who are still without a meal are then seated together wherever some mix of their choices
   makes a cart fit. That starts from their priciest dishes, and they move up from there.
 - The time until the cutoff starts once the file has been read, so planning uses some of it.
-- For the first half of the time, nothing is confirmed until every cart is held. After that, a cart
-  is confirmed as soon as it's held.
+- For the first half of the time, nothing is confirmed until every cart is held. Then comes the last
+  call. From then on, a held cart or addition is confirmed at once, just as it was held, unless
+  someone in it is already in another order. Those who came to it meanwhile are latecomers.
 - Nobody leaves a confirmed order. People who come to that restaurant later are added to it if it
   takes additions. Otherwise they make a second order, with its own minimum and fee.
 - An addition's odd cents go by the file's order too, so a newcomer may take one over from someone

@@ -11,6 +11,10 @@ people can be added to an order that's already placed.
     tmp/main examples/friday.json --cutoff 2s --patience 500ms
     tmp/main examples/friday.json --tip 15
 
+Halfway to the cutoff comes the last call. From then on, a held cart is confirmed at once, just as it
+was held, unless someone in it is already in another order. Anyone who came to that restaurant
+meanwhile is a latecomer, and is added to the order or makes a second one.
+
 The kitchens' answers and the moves go to standard error as they happen. The report goes to standard
 output: each order, each person's bill, and why anyone is without lunch. `--cutoff` (10s) is how long
 there is to order, and `--patience` (1s) is how long to wait for each answer. Ctrl-C is an early
@@ -206,6 +210,8 @@ Only tested:
 - The planner's shortcuts move the same people up their lists as a plain, slow search does.
 - The book agrees with what the kitchens are cooking, and no two kitchens cook for the same person,
   under simulated lost, late and reordered calls.
+- From the last call on, a held cart or addition is confirmed as it was held, in whatever order the
+  kitchens answer.
 - The cutoff, the last call and a signal take effect when they should, even if they come during a
   long replan or while standard error is blocked.
 - A signal gets one "Stopping:" line, further Ctrl-Cs change nothing, and a stuck program ends at

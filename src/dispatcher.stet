@@ -21,7 +21,7 @@ pub type Dropout = declined | silent
 
 type Stage =
   | gathering  // Nothing is ordered until every cart is held, so people can still join any of them.
-  | last_call  // A cart is ordered as soon as it's held.
+  | last_call  // A cart is ordered as soon as it's held, just as it was held.
   | closed     // Whatever isn't confirmed is released.
 
 // Where things stand with one kitchen.
@@ -74,8 +74,14 @@ pub type Dispatcher {
   }
   claim planner.has_nobody_twice(@plan.items)
   claim @stage == :closed or is_up_to_date(@plan, @book.orders)
-  claim every contact in @contacts.items {
-    if contact.standing is :unsure(_, held) | :holding(_, held) { not held.picks.is_empty() }
+
+  // The same goes for a cart that's held after the plan has changed, if its people are still free.
+  claim every at, contact in @contacts.items {
+    if contact.standing is :unsure(_, held) | :holding(_, held) {
+      Int(held.restaurant) == at
+        and cart.is_fit(@book.lunch, held)
+        and book.is_up_to_date(@book.orders, held.restaurant, held.earlier)
+    }
   }
   claim every method { Book.place never failed }
 
@@ -147,6 +153,8 @@ pub fn Dispatcher.is_finished(self) -> Bool {
   @contacts.items.all(contact => contact.standing is :idle)
     and not @plan.items.any(cart => @wants(cart.restaurant))
 }
+
+pub fn Dispatcher.is_gathering(self) -> Bool { @stage is :gathering }
 
 pub fn Dispatcher.dropout(self, restaurant: RestaurantId) -> Dropout? {
   @contacts[restaurant].dropout
@@ -307,34 +315,66 @@ fn Dispatcher.ticket_for_plan(self, restaurant: RestaurantId) -> Ticket? {
   if cart == @plan[restaurant] { ticket } else { none }
 }
 
+// Whether it's time to order this cart, which its kitchen is holding.
+fn Dispatcher.is_ready(self, held: Cart) -> Bool {
+  match @stage {
+    :gathering => held == @plan[held.restaurant]
+    // The plan may have changed since, but there may be no time to have a new cart held.
+    :last_call => not held.picks.any(pick => @book.is_booked(pick.person)) and @has_stock_for(held)
+    :closed => false
+  }
+}
+
+// A cart was in stock when it was planned, so this is only false if kitchens contradict each other.
+fn Dispatcher.has_stock_for(self, held: Cart) -> Bool {
+  @stock.all((meal, total) => {
+    @book.portions_booked(meal) + held.picks.count(pick => pick.meal == meal) <= total
+  })
+}
+
 fn Dispatcher.place_ready_carts(edit self) {
   claim (old @book.orders).is_prefix_of(@book.orders)
   claim are_kept(old @contacts.items, @contacts.items, none)
 
-  wanted = @plan.items.map(cart => cart.restaurant).filter(restaurant => @wants(restaurant))
-  if @stage is :gathering and wanted.any(restaurant => @ticket_for_plan(restaurant) is none) {
+  restaurants = @plan.items.map(cart => cart.restaurant)
+  if @stage is :gathering
+      and restaurants.any(
+        restaurant => @wants(restaurant) and @ticket_for_plan(restaurant) is none
+      ) {
     return
   }
 
-  for restaurant in wanted {
-    ticket = @ticket_for_plan(restaurant) else continue
-    prove every planned in @plan.items {
-      every meal: MealId {
-        planned.restaurant == restaurant
-          or planned.picks.count(pick => pick.meal == meal) == 0
-          or @plan[restaurant].picks.count(pick => pick.meal == meal) == 0
-      }
-    } by {
-      cart.has_only_own_meals(@book.lunch, planned)
-      cart.has_only_own_meals(@book.lunch, @plan[restaurant])
-    }
+  for restaurant in restaurants { @place_if_ready(restaurant) }
+}
 
-    ready = replace(edit @plan[restaurant], Cart { restaurant })
-    order = @book.place(ready) catch _ {
-      panic("a plan has only fit carts, of people who aren't booked")
-    }
+fn Dispatcher.place_if_ready(edit self, restaurant: RestaurantId) {
+  claim (old @book.orders).is_prefix_of(@book.orders)
+  claim are_kept(old @contacts.items, @contacts.items, none)
 
-    @contacts[restaurant].standing = :confirming(ticket, order)
+  :holding(ticket, held) = @contacts[restaurant].standing else return
+  if not @is_ready(held) { return }
+
+  prove every planned in @plan.items {
+    every meal: MealId {
+      planned.restaurant == restaurant
+        or planned.picks.count(pick => pick.meal == meal) == 0
+        or held.picks.count(pick => pick.meal == meal) == 0
+    }
+  } by {
+    cart.has_only_own_meals(@book.lunch, planned)
+    cart.has_only_own_meals(@book.lunch, held)
+  }
+
+  is_as_planned = held == @plan[restaurant]
+  order = @book.place(held) catch _ {
+    panic("a cart that's ready is fit, and its people aren't booked")
+  }
+
+  @contacts[restaurant].standing = :confirming(ticket, order)
+  if is_as_planned {
+    @plan[restaurant] = Cart { restaurant }
+  } else {
+    @plan = make_plan(@book, @contacts, @stock)
   }
 }
 

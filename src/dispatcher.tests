@@ -77,6 +77,23 @@ test "at last call, a held cart stops waiting for the others" {
   expect desk.ask(deli) == "confirm Cy Di"
 }
 
+test "of two held carts with the same person in them, only the first is confirmed" {
+  var desk = Dispatcher.new(lunch_for([(20, [curry, wrap]), (20, [curry]), (20, [wrap, taco])]))
+  desk.call_last_orders()
+  expect desk.ask(stall) == "hold Cy"
+  desk.exchange(thai, "hold Ann Bo", :declined)
+  expect desk.ask(deli) == "hold Ann Cy"
+  if each(true, false) {
+    desk.hear(stall, :held)
+    desk.hear(deli, :held)
+    expect desk.ask(stall) == "confirm Cy" and desk.ask(deli) == "release"
+  } else {
+    desk.hear(deli, :held)
+    desk.hear(stall, :held)
+    expect desk.ask(stall) == "release" and desk.ask(deli) == "confirm Ann Cy"
+  }
+}
+
 test "when a kitchen backs out, its people make a second order elsewhere" {
   var desk = one_order_to_go()
   desk.exchange(thai, "confirm Ann Bo", :declined)
@@ -185,6 +202,17 @@ test "latecomers wait for the order's answer, and are then added, as often as ne
   desk.exchange(deli, "hold Ed too", :held)
   desk.exchange(deli, "confirm Ed too", :confirmed)
   expect desk.is_finished() and desk.book.latest(deli)?.lines.size == 5
+}
+
+test "after the last call, a held addition is confirmed without those who came meanwhile" {
+  var desk = latecomers()
+  desk.exchange(deli, "confirm Ann Bo", :confirmed)
+  desk.call_last_orders()
+  expect desk.ask(deli) == "hold Cy Di too"
+  desk.exchange(stall, "confirm Ed", :declined)
+  desk.hear(deli, :held)
+  desk.exchange(deli, "confirm Cy Di too", :confirmed)
+  expect desk.ask(deli) == "hold Ed too"
 }
 
 test "those who wait for an order move on once its kitchen is dropped" {
@@ -308,10 +336,10 @@ test "from the last call on, a held cart is confirmed as it is, unless someone h
 
     kitchen.asked = desk.next_request(RestaurantId(at))
     if step >= last_call and kitchen.held is some((ticket, cart)) {
-      if kitchen.asked is some(:confirm(asked, order)) {
-        expect asked == ticket and order.picks == cart.picks and order.kind() == cart.kind()
+      expect if kitchen.asked is some(:confirm(asked, order)) {
+        asked == ticket and order.picks == cart.picks and order.kind() == cart.kind()
       } else {
-        expect cart.picks.any(pick => desk.book.is_booked(pick.person))
+        cart.picks.any(pick => desk.book.is_booked(pick.person))
       }
     }
 

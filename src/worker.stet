@@ -20,6 +20,7 @@ shared port Desk = Dispatcher {
   take_moves,
   call_last_orders,
   close,
+  is_gathering,
   is_finished,
   snapshot,
 }
@@ -40,18 +41,22 @@ pub fn order_lunch(
   claim never uses Desk.hear except [talk_to]
 
   start = Clock.monotonic()  // Making the first plan can take a while, and that time counts too.
+  last_call = start + timing.cutoff / 2
   with Desk = Dispatcher.new(lunch) {
     announce_moves()
     tasks.limit_waits(
       time_until(start + timing.cutoff),
       () => tasks.cancel_when(
-        () => talk_to_kitchens(lunch, timing.patience, stop),
-        () => call_last_orders_at(start + timing.cutoff / 2),
+        () => talk_to_kitchens(lunch, timing.patience, last_call, stop),
+        () => call_last_orders_at(last_call),
       ),
     )
 
     Desk.close()
-    tasks.uncanceled(timing.wind_down(), () => talk_to_kitchens(lunch, timing.patience, stop))
+    tasks.uncanceled(
+      timing.wind_down(),
+      () => talk_to_kitchens(lunch, timing.patience, last_call, stop),
+    )
     Desk.snapshot()
   }
 }
@@ -61,16 +66,29 @@ fn time_until(time: MonotonicTime) -> Duration { max(time - Clock.monotonic(), 0
 // Runs until it's canceled.
 fn call_last_orders_at(time: MonotonicTime) {
   if tasks.sleep(time_until(time)) is not :woke { return }
-  Desk.call_last_orders()
-  changed.wake_all()
+  call_last_orders()
   _ = tasks.sleep(forever)
 }
 
-fn talk_to_kitchens(lunch: Lunch, patience: Duration, stop: Interrupt) {
-  tasks.each_index(lunch.restaurants.size, at => talk_to(RestaurantId(at), patience, stop))
+fn call_last_orders() {
+  Desk.call_last_orders()
+  changed.wake_all()
+  announce_moves()
 }
 
-fn talk_to(restaurant: RestaurantId, patience: Duration, stop: Interrupt) {
+fn talk_to_kitchens(lunch: Lunch, patience: Duration, last_call: MonotonicTime, stop: Interrupt) {
+  tasks.each_index(
+    lunch.restaurants.size,
+    at => talk_to(RestaurantId(at), patience, last_call, stop),
+  )
+}
+
+fn talk_to(
+  restaurant: RestaurantId,
+  patience: Duration,
+  last_call: MonotonicTime,
+  stop: Interrupt,
+) {
   // The kitchen is only asked what the dispatcher last said to, and the dispatcher only hears its
   // answer to that.
   claim before ask(asked, request) {
@@ -97,6 +115,12 @@ fn talk_to(restaurant: RestaurantId, patience: Duration, stop: Interrupt) {
     // A replan or a full log may have held up every task, with no chance for a cancel to arrive.
     if stop.has_come() { Desk.close() }
     if tasks.is_canceled() or Desk.is_finished() { return }
+
+    // The last call's own task may not have had its turn yet, and a new hold would replace the old.
+    if Desk.is_gathering() and Clock.monotonic() >= last_call {
+      call_last_orders()
+      continue
+    }
 
     request = Desk.next_request(restaurant) else {
       _ = changed.wait()
