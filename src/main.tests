@@ -1186,3 +1186,101 @@ test "a trickle of newcomers doesn't keep a cart from being confirmed" with scen
     expect printed.ends_with("Lunch is confirmed for 28 of 30.\n")
   })
 }
+
+// These days have a scarce Wrap, which Ann only comes to once Grill has fallen through.
+const grill_for_three = ("Grill", `"minimum": 30, "delivery_fee": 0`, just_burgers)
+const one_wrap = `{"dish": "Wrap", "price": 10, "stock": 1}`
+
+test "someone who would go without gets a portion ahead of a later person" with scenarios {
+  people = [("Ann", "20", burger_then_wrap), ("Bo", "20", wrap)]
+  with_tool(() => {
+    result = order_day([grill_for_three, ("Deli", free, one_wrap)], people)
+    expect result.exit_code == 0
+    expect result.stdout == """
+      Confirmed: Deli
+        Name   Meal  Price   Fee   Bill  Limit
+        Ann    Wrap  10.00  0.00  10.00  20.00
+        Total        10.00  0.00  10.00
+
+      Without lunch
+        Bo, with a limit of 20.00
+          Wrap from Deli: sold out
+
+      Lunch is confirmed for 1 of 2.
+
+      """
+  })
+}
+
+test "the last person with the dish gives it up, and goes on down their list" with scenarios {
+  menu = `{"dish": "Wrap", "price": 10, "stock": 2}, {"dish": "Soup", "price": 6}`
+  restaurants = [
+    ("Grill", `"minimum": 0, "delivery_fee": 15`, just_burgers),
+    ("Deli", `"minimum": 0, "delivery_fee": 3`, menu),
+  ]
+  wrap_then_soup = `["Deli", "Wrap"], ["Deli", "Soup"]`
+  people = [
+    ("Ann", "20", burger_then_wrap),
+    ("Bo", "20", wrap_then_soup),
+    ("Cy", "20", wrap_then_soup),
+  ]
+  with_tool(() => {
+    result = order_day(restaurants, people)
+    expect result.exit_code == 0
+    expect result.stdout == """
+      Confirmed: Deli
+        Name   Meal  Price   Fee   Bill  Limit
+        Ann    Wrap  10.00  1.00  11.00  20.00
+        Bo     Wrap  10.00  1.00  11.00  20.00
+        Cy     Soup   6.00  1.00   7.00  20.00
+        Total        26.00  3.00  29.00
+
+      Lunch is confirmed for 3 of 3.
+
+      """
+  })
+}
+
+test "nobody gives up a portion to someone who couldn't pay in their place" with scenarios {
+  restaurants = [grill_for_three, ("Deli", `"minimum": 0, "delivery_fee": 3`, one_wrap)]
+  with_tool(() => {
+    result = order_day(restaurants, [("Ann", "12.99", burger_then_wrap), ("Bo", "20", wrap)])
+    expect result.exit_code == 0
+    expect result.stdout == """
+      Confirmed: Deli
+        Name   Meal  Price   Fee   Bill  Limit
+        Bo     Wrap  10.00  3.00  13.00  20.00
+        Total        10.00  3.00  13.00
+
+      Without lunch
+        Ann, with a limit of 12.99
+          Burger from Grill: too few others to reach the minimum
+          Wrap from Deli: sold out
+
+      Lunch is confirmed for 1 of 2.
+
+      """
+  })
+}
+
+test "nobody gives up a portion once their order has been sent" with scenarios {
+  restaurants = [("Grill", backs_out, just_burgers), ("Deli", free, one_wrap)]
+  with_tool(() => {
+    result = order_day(restaurants, [("Ann", "20", burger_then_wrap), ("Bo", "20", wrap)])
+    expect result.exit_code == 0
+    expect result.stdout == """
+      Confirmed: Deli
+        Name   Meal  Price   Fee   Bill  Limit
+        Bo     Wrap  10.00  0.00  10.00  20.00
+        Total        10.00  0.00  10.00
+
+      Without lunch
+        Ann, with a limit of 20.00
+          Burger from Grill: the kitchen declined
+          Wrap from Deli: sold out
+
+      Lunch is confirmed for 1 of 2.
+
+      """
+  })
+}
