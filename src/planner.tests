@@ -357,3 +357,32 @@ test "people move up just as they would if every try started from scratch" (seed
     if improved is some(better) { draft = better }
   }
 }
+
+// Expects that nobody without a meal could have one in the place of a later person who isn't
+// booked.
+fn expect_portions_in_order(lunch: Lunch, portions: Portions, open: OpenOrders) {
+  meals = planned_meals(lunch, portions, open)
+  expect is_allowed(lunch, portions_before(open, portions), meals)
+
+  hungry = latecomers(lunch, open)
+  for at, person in hungry {
+    if meals[Int(person)] is not none { continue }
+    for later in hungry[at + 1..] {
+      var changed = copy meals
+      changed.swap(Int(person), Int(later))
+      expect changed == meals or not is_allowed(lunch, portions_before(open, portions), changed)
+    }
+  }
+}
+
+test "nobody goes without a portion that they could have had in a later person's place" (
+  seed: u64,
+) {
+  var rng = random.new(seed)
+  var (lunch, portions) = crowded_lunch(edit rng)
+  open: OpenOrders = each(Map(), early_orders(lunch))
+  expect_portions_in_order(lunch, portions, open)
+
+  for meal: MealId, _ in lunch.meals { portions[meal] = rng.below(4) }
+  expect_portions_in_order(lunch, portions, open)
+}

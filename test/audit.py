@@ -213,7 +213,18 @@ def check_reasons(day, orders, hungry, section, log):
     return tally
 
 
-def audit(file, report, log, tip_percent=0):
+def check_scarce_portions(day, orders, hungry):
+    """Nobody goes without a dish that a later person has, if they could pay in that one's place."""
+    position = {name: at for at, name in enumerate(day.people)}
+    for order in orders:
+        for name in hungry:
+            for later, dish in order.picks.items():
+                if position[later] > position[name] and [order.place, dish] in day.people[name]["choices"]:
+                    picks = {name if other == later else other: has for other, has in order.picks.items()}
+                    assert not reasons.can_pay_fee(day, order.place, picks), (name, later, dish)
+
+
+def audit(file, report, log, tip_percent=0, has_time_to_spare=False):
     """Counts the people who were fed, those who are in doubt, and each reason."""
     day = Day(file, tip_percent)
     *sections, summary = report.split("\n\n")
@@ -229,6 +240,9 @@ def audit(file, report, log, tip_percent=0):
 
     doubts = f", and in doubt for {len(in_doubt)}" if in_doubt else ""
     assert summary == f"Lunch is confirmed for {len(fed)} of {len(day.people)}{doubts}.\n", summary
+    if has_time_to_spare and all(place["behavior"] == "reliable" for place in day.places.values()):
+        check_scarce_portions(day, orders, hungry)
+
     tally = check_reasons(day, orders, hungry, without, log)
     tally["added"] = sum(len(order.added) for order in orders)
     tally["additions_in_doubt"] = sum(order.is_addition for order in orders)
@@ -246,7 +260,7 @@ def order(file, cutoff_ms, tip_percent=0):
     has_time_left = time.monotonic() - start < cutoff_ms / 1000
     assert run.returncode in (0, 1), run.stderr[-2000:]
     assert "Stopping" not in run.stderr, run.stderr
-    tally = audit(file, run.stdout, run.stderr, tip_percent)
+    tally = audit(file, run.stdout, run.stderr, tip_percent, has_time_to_spare=cutoff_ms >= 60_000)
     assert run.returncode == (1 if tally["in_doubt"] else 0), run.stdout
     assert not (has_time_left and (tally[reasons.TOO_LATE] or tally["in_doubt"])), run.stdout
     return tally
@@ -256,6 +270,10 @@ def unhurried(seed, people=30, restaurants=5):
     tally = order(make_day(random.Random(seed), people, restaurants), 60_000)
     assert not tally["in_doubt"]
     return tally
+
+
+def with_reliable_kitchens(seed, people=30, restaurants=5):
+    return order(make_day(random.Random(seed), people, restaurants, ["reliable"]), 60_000)
 
 
 def with_quiet_kitchens(seed):
@@ -381,6 +399,9 @@ if __name__ == "__main__":
     seen = on_many_days(unhurried, range(60))
     assert seen["fed"] > 60 * 30 * 0.6
     assert unhurried(0, people=1000, restaurants=20)["fed"] > 1000 * 0.6
+
+    assert on_many_days(with_reliable_kitchens, range(300))[reasons.SOLD_OUT]
+    assert with_reliable_kitchens(0, people=1000, restaurants=20)[reasons.SOLD_OUT]
 
     tally = on_many_days(unhurried_with_additions, range(400, 460))
     assert tally["added"] > 60 and not tally["in_doubt"], tally

@@ -18,6 +18,13 @@ ALL = [PRICE, SOLD_OUT, DECLINED, SILENT, TOO_FEW, FEE, TOO_LATE, ALREADY_PLACED
 STOPPING = r" *[\d.]+s Stopping: "
 
 
+def can_pay_fee(day, place, picks):
+    """Gives the larger shares to those with the most to spare."""
+    spare = [day.limit(name) - day.price(place, dish) for name, dish in picks.items()]
+    share, odd_cents = divmod(day.fee(place), len(picks))
+    return all(left >= share + (at < odd_cents) for at, left in enumerate(sorted(spare)[::-1]))
+
+
 class Ending:
     def __init__(self, day, orders, sold, hungry, log):
         self.day, self.orders, self.hungry = day, orders, hungry
@@ -89,7 +96,7 @@ class Ending:
         joined = {**latest, name: dish}
         if self.food(place, joined) < day.minimum(place):
             return [FEE if not latest and self.were_enough(name, place, dish) else TOO_FEW]
-        if not self.can_pay_fee(place, joined):
+        if not can_pay_fee(day, place, joined):
             return [FEE]
         stopped = [*self.planned.items(), *self.taken_back.items()]
         if any(where == place or name in picks for where, picks in stopped):
@@ -114,12 +121,6 @@ class Ending:
 
     def food(self, place, picks):
         return sum(self.day.price(place, dish) for dish in picks.values())
-
-    def can_pay_fee(self, place, picks):
-        """Gives the larger shares to those with the most to spare."""
-        spare = [self.day.limit(name) - self.day.price(place, dish) for name, dish in picks.items()]
-        share, odd_cents = divmod(self.day.fee(place), len(picks))
-        return all(left >= share + (at < odd_cents) for at, left in enumerate(sorted(spare)[::-1]))
 
     def were_enough(self, name, place, dish):
         """Whether those without lunch reach the minimum, and this one can't pay an even share."""
