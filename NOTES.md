@@ -24,6 +24,8 @@ None.
 13. Every row of a table adds up to its bill, and every column to its total, to the cent.
 14. From the last call on, nobody in a held cart loses lunch because others came to that restaurant
     later.
+15. With reliable kitchens and time to spare, nobody is told "sold out" of a dish that went to a
+    later person whose place they could have taken.
 
 ## Other rules
 - Each order has one flat fee, split evenly. Prices include tax, but no tip.

@@ -145,6 +145,16 @@ List people in the order that they signed up, since scarce portions go by the fi
 person takes the best that's left on their list. Rank doesn't count, so someone's second choice can
 take the last portion of a later person's only choice.
 
+Someone may only come to a dish after it has sold out, because an earlier choice fell through. This
+is the rule for them:
+- It applies to those who still have no meal once nobody else can be seated. They take turns in the
+  file's order. Someone who has another lunch doesn't get a portion back.
+- Each gets the first sold-out dish on their list that someone later in the file has, if that cart
+  still fits with them in that person's place. The last such person gives it up.
+- Those who gave one up go on down their own lists. If that leaves them without a meal, the same
+  rule applies to them.
+- Nobody gives up a portion in an order that's been sent, or in a held cart from the last call on.
+
 A day can have up to 1,000 people. Larger files are still accepted, but planning for them may
 overrun the cutoff. So may a day on which hundreds of kitchens run short or decline, since each of
 those answers sets off a new plan.
@@ -203,6 +213,7 @@ Only tested:
   moves first.
 - It leaves out no group who could order together or join a cart, each with room for their share of
   the fee rounded up to the cent. It may still feed fewer people than it could by moving others.
+- It leaves nobody without a dish that they could have had in a later person's place.
 - Latecomers are added where the file allows it and nowhere else, wait for an unanswered order, and
   make a second order once an addition is declined.
 - A day of 1,000 people is planned in time, even if they list restaurants that they can't order
@@ -230,8 +241,8 @@ error.
 
 ## The code
 
-In src/, `planner` proposes carts, with help from `movers` for those who could move up and `joiners`
-for those left over, and `book` admits them as orders or additions. `dispatcher` decides what to ask
-each kitchen next, and `worker` runs a task for each kitchen. `kitchens` is their protocol, which
-`stand_ins` provides. `interrupt` handles signals, and `tip` works out the tips for the report.
-NOTES.md has the finer rules.
+In src/, `planner` proposes carts, with help from `movers` for those who could move up, `joiners` for
+those left over and `handovers` for sold-out dishes. `book` admits them as orders or additions.
+`dispatcher` decides what to ask each kitchen next, and `worker` runs a task for each kitchen.
+`kitchens` is their protocol, which `stand_ins` provides. `interrupt` handles signals, and `tip` works
+out the tips for the report. NOTES.md has the finer rules.

@@ -1,5 +1,6 @@
 // Groups people into carts that are fit to order. It looks for a good plan, not the best one.
 import ./cart { Cart, Pick }
+import ./handovers
 import ./joiners
 import ./lunch { Lunch, MealId, PersonId, RestaurantId }
 import ./movers
@@ -31,7 +32,8 @@ data Departure { picks: List<Pick>, goes_hungry: Bool }
 
 // Starts everyone at their first choice, and moves people down their lists until every cart is fit.
 // Then it moves them back up wherever that has become possible, and seats any who are left over but
-// could order together. Scarce portions are offered in the order of `hungry`.
+// could order together. Any who still have no meal get a scarce portion ahead of later people.
+// `hungry` is in the file's order.
 pub fn plan(lunch: Lunch, hungry: [PersonId], portions: Portions, open: OpenOrders) -> Plan {
   claim result.items.size == lunch.restaurants.size
   claim every at, planned in result.items { Int(planned.restaurant) == at }
@@ -64,7 +66,10 @@ pub fn plan(lunch: Lunch, hungry: [PersonId], portions: Portions, open: OpenOrde
     }
   }
 
-  while draft.move_people_up(lunch, hungry) or draft.seat_leftovers(lunch, hungry) {
+  // This ends, since each step helps someone, and only at the cost of people later in the file.
+  while draft.move_people_up(lunch, hungry)
+      or draft.seat_leftovers(lunch, hungry)
+      or draft.hand_over_portions(lunch, hungry) {
     // From here on every cart is fit, since a step is only taken if it keeps them so.
     invariant is_sound(draft, lunch, hungry) and are_fit(draft.carts.items, lunch)
     invariant draft.carts.items.size == lunch.restaurants.size
@@ -273,6 +278,56 @@ fn Draft.seat_leftovers(edit self, lunch: Lunch, hungry: [PersonId]) -> Bool {
   }
 
   false
+}
+
+// Someone who comes to a dish late may find that people after them in the file have taken it all.
+// Returns whether anyone gave up a portion.
+fn Draft.hand_over_portions(edit self, lunch: Lunch, hungry: [PersonId]) -> Bool {
+  proved require is_sound(self, lunch, hungry) and are_fit(@carts.items, lunch)
+  claim is_sound(self, lunch, hungry) and are_fit(@carts.items, lunch)
+  claim @carts.items.size == old @carts.items.size
+
+  found = handovers.find(lunch, @carts, @portions, hungry.filter(person => @meals[person] is none))
+  if found.is_empty() { return false }
+
+  var trial = copy self
+  for handover in found {
+    invariant is_sound(trial, lunch, hungry)
+
+    trial.seat(lunch, handover.from, none)
+    trial.seat(lunch, handover.to.person, handover.to.meal)
+  }
+
+  if trial.carts.items.any(planned => planned.problem(lunch) is not none) { return false }
+
+  givers = Set.of(found.map(handover => handover.from))
+  self = trial
+  for person in hungry {
+    invariant is_sound(self, lunch, hungry) and are_fit(@carts.items, lunch)
+
+    if givers.has(person) { @seat_alone(lunch, hungry, person) }
+  }
+
+  true
+}
+
+// Gives someone who has no meal the best that they can have without anyone else moving, if any.
+fn Draft.seat_alone(edit self, lunch: Lunch, hungry: [PersonId], person: PersonId) {
+  proved require is_sound(self, lunch, hungry) and are_fit(@carts.items, lunch)
+  proved require hungry.has(person)
+  claim is_sound(self, lunch, hungry) and are_fit(@carts.items, lunch)
+  claim @carts.items.size == old @carts.items.size
+
+  if @meals[person] is not none { return }
+
+  best = person.choices.first_where(meal => @could_join(lunch, Pick { person, meal }))
+  @seat(lunch, person, best)
+}
+
+fn Draft.could_join(self, lunch: Lunch, pick: Pick) -> Bool {
+  planned = @carts[pick.meal.restaurant]
+  @is_available(lunch, pick)
+    and Cart { ..planned, picks: planned.picks + [pick] }.problem(lunch) is none
 }
 
 // For each restaurant, which of these people list a meal there, in the same order.

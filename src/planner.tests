@@ -73,9 +73,34 @@ test "someone with no other choice stays in a cart while the others try theirs" 
 }
 
 test "the person with the least room leaves first, whoever has the lowest limit" {
-  lunch =
+  var lunch =
     lunch_for([(11.60, [noodles, taco]), (13.40, [curry, taco]), (20, [curry]), (20, [curry])])
-  expect dishes(lunch, [(taco, 1)]) == "- Taco Curry Curry"
+
+  // Bo gets to the last Taco first, but only keeps it if Ann has something else to eat.
+  expect dishes(lunch, [(taco, 1)]) == "Taco - Curry Curry"
+  lunch.people[PersonId(0)].choices.push(MealId(lunch.meals.size))
+  lunch.meals.push(Meal { restaurant: samples.stall, dish: "Corn", price: 3 })
+  expect dishes(lunch, [(taco, 1)]) == "Corn Taco Curry Curry"
+}
+
+test "someone who's needed to pay an odd cent keeps their portion, and the one before gives way" {
+  var lunch = lunch_for([(5.50, [noodles, taco]), (5.50, [taco]), (20, [taco])])
+  lunch.restaurants[samples.stall].delivery_fee = 1.01
+  lunch.meals[noodles].price = 1
+  expect dishes(lunch, [(taco, 2)]) == "Taco - Taco"
+}
+
+test "someone who gives up a portion may get another ahead of a later person" {
+  var lunch = lunch_for([(20, [curry, taco]), (20, [taco, wrap]), (20, [wrap])])
+  lunch.restaurants[samples.deli].minimum = 0
+  expect dishes(lunch, [(taco, 1), (wrap, 1)]) == "Taco Wrap -"
+}
+
+test "someone who gives up a portion takes their next choice, though a later one needs them" {
+  var lunch = lunch_for([(20, [curry, soup]), (20, [soup, taco, noodles]), (20, [noodles])])
+  lunch.restaurants[samples.deli].minimum = 0
+  lunch.meals[curry].price = 5
+  expect dishes(lunch, [(soup, 1)]) == "Soup Taco -"
 }
 
 test "someone who couldn't pay their share comes back once the cart has grown" {

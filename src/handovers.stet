@@ -1,0 +1,68 @@
+// Finds sold-out portions that should pass from those who have them to people who signed up
+// earlier.
+import ./cart { Pick }
+import ./lunch { Lunch, MealId, PersonId, RestaurantId }
+import ./planner { Plan, Portions }
+import ./tally { Seat, Tally }
+
+pub data Handover { from: PersonId, to: Pick }
+
+// Each of `waiting`, who have no meal and are in the file's order, gets the first sold-out meal on
+// their list that they could have in a later person's place. The last such person gives it up.
+pub fn find(lunch: Lunch, carts: Plan, portions: Portions, waiting: [PersonId]) -> List<Handover> {
+  claim every handover in result {
+    waiting.has(handover.to.person)
+      and lunch.people.get(Int(handover.to.person)) is some(person)
+      and person.choices.has(handover.to.meal)
+  }
+
+  var holders = sold_out_holders(carts, portions), tallies = Map<RestaurantId, Tally>()
+  var handovers = List<Handover>()
+  for person in waiting {
+    for meal in person.choices {
+      edit others = holders.get(meal) else continue
+      planned = carts[meal.restaurant]
+      edit tally = tallies.get_or_insert_by(
+        meal.restaurant,
+        () => Tally.new(lunch, planned, planned.picks.size),
+      )
+
+      wish = Pick { person, meal }
+      at = replace_last(edit tally, lunch, others, wish) else continue
+      handovers.push(Handover { from: others.remove(at), to: wish })
+      break
+    }
+  }
+
+  handovers
+}
+
+// Who has each sold-out meal, in the file's order.
+fn sold_out_holders(carts: Plan, portions: Portions) -> Map<MealId, List<PersonId>> {
+  picks =
+    carts.items.flat_map(planned => planned.picks.filter(pick => portions.get(pick.meal) == 0))
+  var holders = Map<MealId, List<PersonId>>()
+  for pick in picks.sorted_by(pick => pick.person) {
+    holders.get_or_insert(pick.meal, []).push(pick.person)
+  }
+
+  holders
+}
+
+// Seats the wish in place of the last later holder that the cart would fit without, and returns
+// their position. That isn't always the last of all, who may be needed to pay an odd cent.
+fn replace_last(edit tally: Tally, lunch: Lunch, holders: [PersonId], wish: Pick) -> Size? {
+  for at, holder in reverse holders {
+    if holder < wish.person { break }
+
+    (theirs, own) = (Seat.new(lunch, Pick { ..wish, person: holder }), Seat.new(lunch, wish))
+    tally.remove(theirs)
+    tally.add(own)
+    if tally.problem() is none { return at }
+
+    tally.remove(own)
+    tally.add(theirs)
+  }
+
+  none
+}
