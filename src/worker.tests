@@ -271,6 +271,36 @@ SlowAnswers is Progress {
   fn moved(self, _move: dispatcher.Move) {}
 }
 
+// Notes which answers were missed, and holds up every task after each answer, for these times in
+// turn.
+shared type BusyListener { stalls: List<Duration>, answers: List<(RestaurantId, Answer)> = [] }
+
+BusyListener is Progress {
+  fn heard(edit self, restaurant: RestaurantId, _request: Request, answer: Answer) {
+    Sim.delay(@stalls[@answers.size % @stalls.size].ms())
+    @answers.push((restaurant, answer))
+  }
+
+  fn moved(self, _move: dispatcher.Move) {}
+}
+
+test "however long the worker is held up, just those kitchens that are too slow miss answers" (
+  sketch: Sketch,
+  scarce: [(MealNumber, Digit); 3],
+  delays: [Digit; 3],
+  stalls: [Digit; 4],
+) with Progress = BusyListener { stalls: stalls.map(stall => 400ms * stall) } {
+  sim.set_max_delay(0ms)
+  setups = delays.map(delay => Setup { delay: 150ms * delay, stock: samples.portions_of(scarce) })
+  with Counter = Street.new(setups), Kitchens = StandIns {} {
+    _ = order_lunch(sketch.lunch(), Timing { cutoff: 1h, patience: 1s })
+  }
+
+  for (restaurant, answer) in Progress.answers {
+    expect (answer is :silence) == (setups[Int(restaurant)].delay > 1s)
+  }
+}
+
 test "a last call that comes while the worker is held up still gets a held cart confirmed"
     with Progress = SlowAnswers { ms: 1000 } {
   sim.set_max_delay(0ms)
