@@ -26,6 +26,8 @@ None.
     later.
 15. With reliable kitchens and time to spare, nobody is told "sold out" of a dish that went to a
     later person whose place they could have taken.
+16. However long planning takes, a kitchen that answers within the patience never counts as having
+    missed an answer, so it's never dropped as silent.
 
 ## Other rules
 - Each order has one flat fee, split evenly. Prices include tax, but no tip.

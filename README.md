@@ -225,6 +225,7 @@ Only tested:
   kitchens answer.
 - The cutoff, the last call and a signal take effect when they should, even if they come during a
   long replan or while standard error is blocked.
+- A kitchen that answers within the patience is heard, however long the program is held up.
 - A signal gets one "Stopping:" line, further Ctrl-Cs change nothing, and a stuck program ends at
   its time limit. test/signals.py tries those with real signals.
 - Each reason for going without is right. Nobody is told that it was too late unless time ran out on

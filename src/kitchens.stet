@@ -8,7 +8,8 @@ import ./planner { Portions }
 pub type Ticket = distinct Int
 
 // Any request or answer may be lost, so `confirm` and `release` are safe to repeat. The caller
-// chooses how long to wait. An addition is to the kitchen's latest confirmed order, which stands
+// chooses how long to wait, and gets any answer that comes in that time, even if it's busy planning
+// until long afterward. An addition is to the kitchen's latest confirmed order, which stands
 // whatever becomes of it.
 pub port Kitchens {
   // Sets the cart's meals aside, in place of any earlier hold that wasn't confirmed. If there are

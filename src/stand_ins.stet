@@ -61,7 +61,13 @@ pub StandIns is Kitchens {
 
 // Waits out the kitchen's delay, and returns false if the caller gave up first.
 fn answer_arrives(restaurant: RestaurantId) -> Bool {
-  tasks.sleep(Counter.answer_delay(restaurant)) is :woke
+  delay = Counter.answer_delay(restaurant)
+  is_in_time = delay <= tasks.deadline_left()
+  due = Clock.monotonic() + delay
+
+  // If another task holds this one up past its deadline, the sleep times out even though it ended
+  // first. The answer was there by then.
+  tasks.sleep(delay) is :woke or (is_in_time and Clock.monotonic() >= due)
 }
 
 // Takes a setup for each restaurant, in order.

@@ -113,7 +113,8 @@ fn talk_to(
 
   loop {
     // A replan or a full log may have held up every task, with no chance for a cancel to arrive.
-    if stop.has_come() { Desk.close() }
+    // Answers that came meanwhile are still to be heard, and mustn't start any plan or order.
+    if stop.has_come() or tasks.is_canceled() { Desk.close() }
     if tasks.is_canceled() or Desk.is_finished() { return }
 
     // The last call's own task may not have had its turn yet, and a new hold would replace the old.

@@ -225,6 +225,17 @@ test "a worker that stalls past the cutoff confirms nothing"
   expect ending.book.orders.map(order => order.status) == [:void]
 }
 
+test "an answer that came in time, but is only heard after the cutoff, starts no order"
+    with Progress = StuckProgress {} {
+  sim.set_max_delay(0ms)
+  setups = [Setup {}, Setup { delay: 12s }, Setup { delay: 11s }]
+  ending = with Counter = Street.new(setups), Kitchens = StandIns {} {
+    order_lunch(taco_and_two_wraps(), Timing { cutoff: 20s, patience: 30s })
+  }
+
+  expect ending.book.orders.map(order => order.restaurant) == [samples.stall]
+}
+
 // Takes this long over each move, so that the first plan is slow, as it is for a large office.
 data SlowStart { ms: Size }
 
