@@ -1284,3 +1284,46 @@ test "nobody gives up a portion once their order has been sent" with scenarios {
       """
   })
 }
+
+// On these days, a cart only fits if the right person pays the fee's odd cent.
+test "two people eat if one of them takes a cheaper dish and pays the odd cent" with scenarios {
+  menu = `{"dish": "Wrap", "price": 11}, {"dish": "Soup", "price": 9}`
+  people = [("Ann", "12.5", wrap), ("Bo", "12.5", `["Deli", "Wrap"], ["Deli", "Soup"]`)]
+  with_tool(() => {
+    result = order_day([("Deli", `"minimum": 17, "delivery_fee": 3.01`, menu)], people)
+    expect result.exit_code == 0
+    expect result.stdout == """
+      Confirmed: Deli
+        Name   Meal  Price   Fee   Bill  Limit
+        Ann    Wrap  11.00  1.50  12.50  12.50
+        Bo     Soup   9.00  1.51  10.51  12.50
+        Total        20.00  3.01  23.01
+
+      Lunch is confirmed for 2 of 2.
+
+      """
+  })
+}
+
+test "two people eat if one of them takes a pricier dish and is spared the odd cent"
+    with scenarios {
+  menu = just_wraps + `, {"dish": "Soup", "price": 6}, {"dish": "Steak", "price": 18}`
+  people = [
+    ("Ann", "15", `["Deli", "Wrap"], ["Deli", "Soup"], ["Deli", "Steak"]`),
+    ("Bo", "11.49", `["Deli", "Soup"], ["Deli", "Wrap"]`),
+  ]
+  with_tool(() => {
+    result = order_day([("Deli", `"minimum": 20, "delivery_fee": 2.99`, menu[..])], people)
+    expect result.exit_code == 0
+    expect result.stdout == """
+      Confirmed: Deli
+        Name   Meal  Price   Fee   Bill  Limit
+        Ann    Wrap  10.00  1.50  11.50  15.00
+        Bo     Wrap  10.00  1.49  11.49  11.49
+        Total        20.00  2.99  22.99
+
+      Lunch is confirmed for 2 of 2.
+
+      """
+  })
+}
