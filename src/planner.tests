@@ -278,28 +278,51 @@ fn ways_to_feed_more(lunch: Lunch, meals: List<MealId?>) -> List<List<MealId?>> 
   ways.filter(way => way != meals)
 }
 
-// Whether nobody's seat depends on others paying the odd cents.
-fn can_all_round_up(lunch: Lunch, meals: [MealId?]) -> Bool {
-  share = lunch.restaurants[RestaurantId(0)].delivery_fee.units.ceil_div(
-    meals.count(meal => meal is not none)
-  )
-
-  for at, person in lunch.people {
-    if meals[at] is some(meal) and meal.price.units + share > person.limit.units { return false }
-  }
-
-  true
+fn expect_nobody_left_out(lunch: Lunch, left: Portions) {
+  open: OpenOrders = each(Map(), early_orders(lunch))
+  portions = portions_before(open, left)
+  meals = planned_meals(lunch, left, open)
+  expect is_allowed(lunch, portions, meals)
+  for way in ways_to_feed_more(lunch, meals) { expect not is_allowed(lunch, portions, way) }
 }
 
 test "people who could order or be added together aren't left without lunch" (party: Party) {
-  lunch = party.lunch()
-  open: OpenOrders = each(Map(), early_orders(lunch))
-  portions = portions_before(open, party.portions())
-  meals = planned_meals(lunch, party.portions(), open)
-  expect is_allowed(lunch, portions, meals)
-  for way in ways_to_feed_more(lunch, meals) {
-    expect not (is_allowed(lunch, portions, way) and can_all_round_up(lunch, way))
+  expect_nobody_left_out(party.lunch(), party.portions())
+}
+
+// One restaurant, and people who can mostly afford some dish there with just the smaller share of
+// the fee. The minimum is what some mix of their choices comes to, so a cent often decides.
+fn lunch_to_the_cent(edit rng: random.Rng, size: Int, list_size: Int) -> Lunch {
+  share = rng.below(4)
+  prices = List.filled_by(4, _ => 1 + rng.below(9))
+  var people = List<Person>(), minimum = 0
+  for _ in 0..size {
+    var choices = List.filled_by(prices.size, at => MealId(at))
+    rng.shuffle(edit choices)
+    choices.truncate(list_size)
+    price = prices[Int(choices[rng.below(list_size)])]
+    people.push(Person { name: "P", limit: Usd.units(price + share + rng.below(4) / 3), choices })
+    minimum += min(price, prices[Int(choices[rng.below(list_size)])])
   }
+
+  fee = share * size + rng.below(size)
+  Lunch {
+    restaurants: [
+      Restaurant { name: "R", minimum: Usd.units(minimum), delivery_fee: Usd.units(fee) },
+    ],
+    meals: prices.map(price => Meal {
+      restaurant: RestaurantId(0),
+      dish: "M",
+      price: Usd.units(price),
+    }),
+    people,
+  }
+}
+
+test "nobody is left without lunch over who pays an odd cent" (seed: u64) {
+  var rng = random.new(seed)
+  lunch = lunch_to_the_cent(edit rng, 2 + rng.below(4), 3)
+  expect_nobody_left_out(lunch, each(Map(), samples.portions_of([(0, 1), (1, 2), (2, 1)])))
 }
 
 // The plain way to move people up, which starts from scratch after each wish that it drops.
