@@ -43,7 +43,11 @@ None.
 - Nobody gives up a choice that works to rescue another cart, even if that would feed more people.
 - People move back up their lists when there's room, unless the cart that they'd leave needs them.
 - People who are still without a meal are then seated together wherever some mix of their choices
-  makes a cart fit. That starts from their priciest dishes, and they move up from there.
+  makes a cart fit. That starts from their priciest dishes, and they move up from there. Groups who
+  could all pay an odd cent are seated first, and then those in which some couldn't.
+- A group of that second kind can be missed if more than 8 people without a meal could afford a dish
+  there, and one of those dishes is scarce. Only one choice of who's spared the odd cent is then
+  tried for each size of share: those who would lose the most by a cheaper dish.
 - The time until the cutoff starts once the file has been read, so planning uses some of it.
 - For the first half of the time, nothing is confirmed until every cart is held. Then comes the last
   call. From then on, a held cart or addition is confirmed at once, just as it was held, unless

@@ -155,6 +155,12 @@ is the rule for them:
   rule applies to them.
 - Nobody gives up a portion in an order that's been sent, or in a held cart from the last call on.
 
+People who are left without a meal are seated together wherever some mix of their dishes makes a cart
+fit, even if that depends on who pays the fee's odd cents. There's one limit. Such a group can be
+missed when all three of these hold: someone in it has no room for an odd cent, more than 8 people
+without a meal could afford a dish there with the smaller share, and one of those dishes is scarce
+but not sold out.
+
 A day can have up to 1,000 people. Larger files are still accepted, but planning for them may
 overrun the cutoff. So may a day on which hundreds of kitchens run short or decline, since each of
 those answers sets off a new plan.
@@ -211,8 +217,8 @@ Where those proofs stop:
 Only tested:
 - The planner leaves nobody who could move up their list on their own, and follows NOTES.md on who
   moves first.
-- It leaves out no group who could order together or join a cart, each with room for their share of
-  the fee rounded up to the cent. It may still feed fewer people than it could by moving others.
+- It leaves out no group who could order together or join a cart, apart from the limit above on odd
+  cents with scarce portions. It may still feed fewer people than it could by moving others.
 - It leaves nobody without a dish that they could have had in a later person's place.
 - Latecomers are added where the file allows it and nowhere else, wait for an unanswered order, and
   make a second order once an addition is declined.

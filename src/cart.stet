@@ -18,6 +18,13 @@ pub fn Cart.kind(self) -> Kind {
   if @earlier.is_empty() { :order } else { :addition }
 }
 
+// How many people would share the fee.
+pub fn Cart.size(self) -> Int { @picks.size + @earlier.size }
+
+pub fn Cart.joined_by(self, newcomers: [Pick]) -> Cart {
+  Cart { ..self, picks: @picks + newcomers }
+}
+
 // The whole order that this cart would make or add to, in the file's order.
 pub fn Cart.merged(self) -> Cart {
   claim result.restaurant == @restaurant and result.earlier.is_empty()

@@ -3,15 +3,32 @@ import ./cart { Cart, Pick }
 import ./lunch { Lunch, MealId, PersonId }
 import ./planner { Portions }
 
-// Grants at most one wish to each person, and only if they have room for their share of the fee,
-// rounded up. No other such choice seats more people or costs more, so if this one doesn't bring
-// the cart to its minimum, none would.
-pub fn find(lunch: Lunch, planned: Cart, wishes: [Pick], portions: Portions) -> List<Pick> {
+// What each person needs room for: their share of the fee with an odd cent, or just what they'd
+// pay.
+pub type Shares = rounded_up | exact
+
+// With scarce portions, no quick way is known to choose who's spared an odd cent. Every choice is
+// tried for a group of up to this many.
+const max_searched_group = 8
+
+// Grants at most one wish to each person. With shares rounded up, no other choice seats more people
+// or costs more, so if this one doesn't bring the cart to its minimum, none would.
+pub fn find(
+  lunch: Lunch,
+  planned: Cart,
+  wishes: [Pick],
+  portions: Portions,
+  shares: Shares,
+) -> List<Pick> {
   claim every pick in result { wishes.has(pick) }
 
-  fee = planned.restaurant.delivery_fee.units
-  seated = planned.earlier.size + planned.picks.size
-  seat_most(lunch, wishes, portions, count => fee.ceil_div(seated + count))
+  match shares {
+    :rounded_up => {
+      fee = planned.restaurant.delivery_fee.units
+      seat_most(lunch, wishes, portions, count => fee.ceil_div(planned.size() + count))
+    }
+    :exact => seat_to_the_cent(lunch, planned, wishes, portions)
+  }
 }
 
 // Whether it's certain that none of these wishes could make this empty cart fit between them. It
@@ -20,6 +37,74 @@ pub fn is_hopeless(lunch: Lunch, empty: Cart, wishes: [Pick], portions: Portions
   fee = empty.restaurant.delivery_fee.units
   picks = seat_most(lunch, wishes, portions, count => fee / (empty.earlier.size + count))
   picks.is_empty() or Cart { ..empty, picks }.subtotal(lunch) < empty.restaurant.minimum
+}
+
+// Starts with all who could pay the smaller share. If too few of them could pay an odd cent on top,
+// it goes on to the smaller group that could pay a higher share.
+fn seat_to_the_cent(lunch: Lunch, planned: Cart, wishes: [Pick], portions: Portions) -> List<Pick> {
+  claim every pick in result { wishes.has(pick) }
+
+  fee = planned.restaurant.delivery_fee.units
+  var possible = wishes.filter(wish => portions.get(wish.meal) != 0)
+  loop {
+    invariant every wish in possible { wishes.has(wish) }
+
+    priciest = seat_most(lunch, possible, portions, count => fee / (planned.size() + count))
+    if priciest.is_empty() { return [] }
+
+    joined = planned.joined_by(priciest)
+    problem = joined.problem(lunch) else return priciest
+    if problem is :under_minimum { return [] }
+
+    share = fee / joined.size()
+    possible.retain(wish => wish.room(lunch).units >= share)
+    for spared in ways_to_spare(lunch, planned, priciest, possible, portions) {
+      allowed = possible.filter(wish => wish.room(lunch).units > share or spared.has(wish.person))
+      picks = served(allowed, serve(lunch, allowed, portions))
+      if not picks.is_empty() and planned.joined_by(picks).problem(lunch) is none { return picks }
+    }
+
+    possible.retain(wish => wish.room(lunch).units > share)
+  }
+}
+
+// Some wishes are tight: they leave room for the smaller share, and not a cent more. Too many of
+// `priciest` are, so these are the sets of people to try sparing the odd cent. The first has those
+// whom that matters to most, and is the best there is unless portions are scarce.
+fn ways_to_spare(
+  lunch: Lunch,
+  planned: Cart,
+  priciest: [Pick],
+  possible: [Pick],
+  portions: Portions,
+) -> List<Set<PersonId>> {
+  fee = planned.restaurant.delivery_fee.units
+  size = planned.size() + priciest.size
+  (share, odd_cents) = (fee / size, fee % size)
+  most = size - odd_cents - planned.rooms(lunch).count(room => room.units == share)
+
+  // Each person's priciest meal that would leave them room for an odd cent.
+  roomy = possible.filter(wish => wish.room(lunch).units > share)
+  fallbacks =
+    Map.of(roomy.sorted_by(wish => wish.meal.price), wish => (wish.person, wish.meal.price))
+  neediest = priciest
+    .filter(pick => pick.room(lunch).units == share)
+    .sorted_by(
+      pick => (fallbacks.has(pick.person), (fallbacks.get(pick.person) else 0) - pick.meal.price)
+    )
+  best = Set.of(neediest.first_items(most).map(pick => pick.person))
+
+  group = Set.of(possible.map(wish => wish.person))
+  if group.size > max_searched_group or not possible.any(wish => portions.has(wish.meal)) {
+    return [best]
+  }
+
+  var ways: List<List<PersonId>> = [[]]
+  for person in group {
+    ways += ways.filter(way => way.size < most).map(way => way + [person])
+  }
+
+  [best] + ways.map(way => Set.of(way))
 }
 
 // `share_among` gives the cents that each has to have room for, if that many come.
@@ -36,10 +121,7 @@ fn seat_most(
   while hoped_for > 0 {
     share = share_among(hoped_for)
     meals = serve(lunch, wishes.filter(wish => wish.room(lunch).units >= share), portions)
-    if meals.size >= hoped_for {
-      return wishes.filter(wish => meals.get(wish.person) == wish.meal)
-    }
-
+    if meals.size >= hoped_for { return served(wishes, meals) }
     hoped_for = meals.size
   }
 
@@ -47,6 +129,10 @@ fn seat_most(
 }
 
 type Servings = Map<PersonId, MealId>
+
+fn served(wishes: [Pick], servings: Servings) -> List<Pick> {
+  wishes.filter(wish => servings.get(wish.person) == wish.meal)
+}
 
 // Serves as many as it can of the priciest meal, then of the next, and so on.
 fn serve(lunch: Lunch, wishes: [Pick], portions: Portions) -> Servings {

@@ -1,7 +1,7 @@
 // Groups people into carts that are fit to order. It looks for a good plan, not the best one.
 import ./cart { Cart, Pick }
 import ./handovers
-import ./joiners
+import ./joiners { Shares }
 import ./lunch { Lunch, MealId, PersonId, RestaurantId }
 import ./movers
 
@@ -68,7 +68,8 @@ pub fn plan(lunch: Lunch, hungry: [PersonId], portions: Portions, open: OpenOrde
 
   // This ends, since each step helps someone, and only at the cost of people later in the file.
   while draft.move_people_up(lunch, hungry)
-      or draft.seat_leftovers(lunch, hungry)
+      or draft.seat_leftovers(lunch, hungry, :rounded_up)
+      or draft.seat_leftovers(lunch, hungry, :exact)
       or draft.hand_over_portions(lunch, hungry) {
     // From here on every cart is fit, since a step is only taken if it keeps them so.
     invariant is_sound(draft, lunch, hungry) and are_fit(draft.carts.items, lunch)
@@ -257,7 +258,7 @@ fn Draft.improved_at(
 
 // Moving up follows people's rankings, so it can miss the one mix of dishes that makes a cart fit.
 // This finds such a mix for some who have no meal, and returns whether there was one.
-fn Draft.seat_leftovers(edit self, lunch: Lunch, hungry: [PersonId]) -> Bool {
+fn Draft.seat_leftovers(edit self, lunch: Lunch, hungry: [PersonId], shares: Shares) -> Bool {
   proved require is_sound(self, lunch, hungry) and are_fit(@carts.items, lunch)
   claim is_sound(self, lunch, hungry) and are_fit(@carts.items, lunch)
   claim @carts.items.size == old @carts.items.size
@@ -267,7 +268,7 @@ fn Draft.seat_leftovers(edit self, lunch: Lunch, hungry: [PersonId]) -> Bool {
     invariant identical(self, old self)
 
     wishes = leftovers[restaurant].flat_map(person => @wishes(lunch, person, restaurant))
-    picks = joiners.find(lunch, @carts[restaurant], wishes, @portions)
+    picks = joiners.find(lunch, @carts[restaurant], wishes, @portions, shares)
     if picks.is_empty() { continue }
 
     var trial = copy self
@@ -325,9 +326,8 @@ fn Draft.seat_alone(edit self, lunch: Lunch, hungry: [PersonId], person: PersonI
 }
 
 fn Draft.could_join(self, lunch: Lunch, pick: Pick) -> Bool {
-  planned = @carts[pick.meal.restaurant]
   @is_available(lunch, pick)
-    and Cart { ..planned, picks: planned.picks + [pick] }.problem(lunch) is none
+    and @carts[pick.meal.restaurant].joined_by([pick]).problem(lunch) is none
 }
 
 // For each restaurant, which of these people list a meal there, in the same order.

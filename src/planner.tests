@@ -325,6 +325,44 @@ test "nobody is left without lunch over who pays an odd cent" (seed: u64) {
   expect_nobody_left_out(lunch, each(Map(), samples.portions_of([(0, 1), (1, 2), (2, 1)])))
 }
 
+// Whether some people could order together, with no scarce portions. It takes them in turn,
+// and keeps the most food for each number who order and each number of them who can't pay an odd
+// cent.
+fn can_any_order(lunch: Lunch) -> Bool {
+  people = lunch.everyone()
+  restaurant = RestaurantId(0)
+  for size in 1..=people.size {
+    (share, odd_cents) =
+      (restaurant.delivery_fee.units / size, restaurant.delivery_fee.units % size)
+    var foods = Map.of_pairs([((0, 0), 0)])
+    for person in people {
+      for (count, spared), food in copy foods {
+        for meal in person.choices {
+          room = person.limit.units - meal.price.units
+          if room < share { continue }
+          edit best =
+            foods.get_or_insert((count + 1, spared + if room == share { 1 } else { 0 }), 0)
+          best = max(best, food + meal.price.units)
+        }
+      }
+    }
+
+    for spared in 0..=size - odd_cents {
+      if foods.get((size, spared)) is some(food) and food >= restaurant.minimum.units {
+        return true
+      }
+    }
+  }
+
+  false
+}
+
+test "with no scarce portions, a group of any size is found if it could order" (seed: u64) {
+  var rng = random.new(seed)
+  lunch = lunch_to_the_cent(edit rng, 9 + rng.below(6), 2)
+  expect planned_meals(lunch, Map()).any(meal => meal is not none) == can_any_order(lunch)
+}
+
 // The plain way to move people up, which starts from scratch after each wish that it drops.
 fn Draft.slowly_improved_at(
   self,
