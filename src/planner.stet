@@ -165,6 +165,17 @@ fn Draft.next_choice(self, lunch: Lunch, person: PersonId) -> MealId? {
   person.choices[from..].first_where(meal => @is_available(lunch, Pick { person, meal }))
 }
 
+// Whether `next_choice` would find one. This is asked far more often, and needs no search for a
+// rank.
+fn Draft.has_next_choice(self, lunch: Lunch, pick: Pick) -> Bool {
+  for meal in reverse pick.person.choices {
+    if meal == pick.meal { break }
+    if @is_available(lunch, Pick { ..pick, meal }) { return true }
+  }
+
+  false
+}
+
 // Carts are broken up one at a time, since those who leave one may rescue another. The first to go
 // is the one that disturbs the fewest people, but leaving anyone hungry is put off until last.
 fn Draft.next_departure(self, lunch: Lunch) -> Departure? {
@@ -175,7 +186,15 @@ fn Draft.next_departure(self, lunch: Lunch) -> Departure? {
     }
   }
 
-  departures = @carts.items.filter_map(planned => @departure_from(lunch, planned))
+  var departures = List<Departure>()
+  for planned in @carts.items {
+    departure = @departure_from(lunch, planned) else continue
+
+    // No other could come before this one, and a big day has thousands like it.
+    if not departure.goes_hungry and departure.picks.size == 1 { return departure }
+    departures.push(departure)
+  }
+
   departures.min_by(departure => (departure.goes_hungry, departure.picks.size))
 }
 
@@ -192,7 +211,7 @@ fn Draft.departure_from(self, lunch: Lunch, planned: Cart) -> Departure? {
     ]
   }
 
-  movable = leaving.filter(pick => @next_choice(lunch, pick.person) is not none)
+  movable = leaving.filter(pick => @has_next_choice(lunch, pick))
   if movable.is_empty() { return Departure { picks: leaving, goes_hungry: true } }
   Departure { picks: movable, goes_hungry: false }
 }
