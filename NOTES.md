@@ -41,7 +41,8 @@ None.
 - When a cart can't bear its fee, the person with the least room leaves first. When it's below its
   minimum, those who have another choice leave first.
 - Nobody gives up a choice that works to rescue another cart, even if that would feed more people.
-- People move back up their lists when there's room, unless the cart that they'd leave needs them.
+- People move back up their lists when there's room, unless the cart that they'd leave needs them, or
+  the day is so heavy that it gets README.md's plainer plan.
 - People who are still without a meal are then seated together wherever some mix of their choices
   makes a cart fit. That starts from their priciest dishes, and they move up from there. Groups who
   could all pay an odd cent are seated first, and then those in which some couldn't.

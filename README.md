@@ -162,8 +162,16 @@ without a meal could afford a dish there with the smaller share, and one of thos
 but not sold out.
 
 A day can have up to 1,000 people. Larger files are still accepted, but planning for them may
-overrun the cutoff. So may a day on which hundreds of kitchens run short or decline, since each of
-those answers sets off a new plan.
+overrun the cutoff. So may a day on which hundreds of kitchens run short or decline, or dozens if
+people list a hundred meals or so, since each of those answers sets off a new plan.
+
+A heavy day gets a plainer plan. The search for people who could move back up their lists is allowed
+a fixed number of steps for each second of `--cutoff`. At the default, that's some two seconds' work
+for the whole day, which takes hundreds of people with long lists or many new plans. After that it
+makes a rougher search, for about a second in all, and ends it early in any plan that needs too much
+of that. Some people may then be further down their lists than they need be, and fewer may eat. The
+rules on bills, scarce portions and seating those without a meal stay the same. A longer cutoff allows
+a longer search.
 
 | `behavior` | The kitchen |
 |-|-|
@@ -215,15 +223,15 @@ Where those proofs stop:
   arithmetic there are checked at run time.
 
 Only tested:
-- The planner leaves nobody who could move up their list on their own, and follows NOTES.md on who
-  moves first.
+- The planner leaves nobody who could move up their list on their own, unless the day is so heavy that
+  it gets a plainer plan, and follows NOTES.md on who moves first.
 - It leaves out no group who could order together or join a cart, apart from the limit above on odd
   cents with scarce portions. It may still feed fewer people than it could by moving others.
 - It leaves nobody without a dish that they could have had in a later person's place.
 - Latecomers are added where the file allows it and nowhere else, wait for an unanswered order, and
   make a second order once an addition is declined.
 - A day of 1,000 people is planned in time, even if they list restaurants that they can't order
-  from. test/big_days.py times such days.
+  from. test/big_days.py and test/heavy_days.py time such days, and slow/every_seed.py many more.
 - The planner's shortcuts move the same people up their lists as a plain, slow search does.
 - The book agrees with what the kitchens are cooking, and no two kitchens cook for the same person,
   under simulated lost, late and reordered calls.
@@ -249,7 +257,7 @@ error.
 ## The code
 
 In src/, `planner` proposes carts, with help from `movers` for those who could move up, `joiners` for
-those left over and `handovers` for sold-out dishes. `book` admits them as orders or additions.
-`dispatcher` decides what to ask each kitchen next, and `worker` runs a task for each kitchen.
-`kitchens` is their protocol, which `stand_ins` provides. `interrupt` handles signals, and `tip` works
-out the tips for the report. NOTES.md has the finer rules.
+those left over and `handovers` for sold-out dishes. `effort` limits its search. `book` admits the
+carts as orders or additions. `dispatcher` decides what to ask each kitchen next, and `worker` runs a
+task for each kitchen. `kitchens` is their protocol, which `stand_ins` provides. `interrupt` handles
+signals, and `tip` works out the tips for the report. NOTES.md has the finer rules.

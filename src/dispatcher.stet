@@ -2,6 +2,7 @@
 // uses no port. Its caller keeps at most one request open with each kitchen.
 import ./book { Book, Order }
 import ./cart { Cart, Kind, Pick }
+import ./effort { Effort }
 import ./kitchens { Ticket }
 import ./lunch { Lunch, MealId, PersonId, RestaurantId }
 import ./planner { OpenOrders, Plan, Portions }
@@ -52,6 +53,7 @@ pub type Dispatcher {
   stock: Portions = Map(),  // as far as it's known, and including what's booked
   stage: Stage = :gathering,
   last_ticket: Ticket = 0,
+  effort: Effort,
   announced: SideTable<PersonId, MealId?>,  // each person's meal, as of the last `take_moves`
 }
   // The menus, lists and limits never change.
@@ -131,15 +133,16 @@ pub type Dispatcher {
     }
   }
 
-pub fn Dispatcher.new(take lunch: Lunch) -> Dispatcher {
+pub fn Dispatcher.new(take lunch: Lunch, allowed: Effort = Effort.unlimited()) -> Dispatcher {
   proved require lunch.is_complete()
   claim identical(result.book.lunch, lunch)
 
   contacts = Contacts.filled(lunch.restaurants, Contact {})
   announced = SideTable<PersonId, MealId?>.filled_by(lunch.people, person => person.choices.first())
   empty_book = Book.new(lunch)
-  plan = make_plan(empty_book, contacts, Map())
-  Dispatcher { book: empty_book, plan, contacts, announced }
+  var effort = allowed
+  plan = make_plan(empty_book, contacts, Map(), edit effort)
+  Dispatcher { book: empty_book, plan, contacts, effort, announced }
 }
 
 // A port owns its value, so this is how to get one back out.
@@ -260,7 +263,7 @@ pub fn Dispatcher.hear(edit self, restaurant: RestaurantId, answer: Answer) {
     :short(portions) => {
       @end_ticket(restaurant, :void)
       for meal, left in portions { @stock[meal] = left + @book.portions_booked(meal) }
-      if @stage is not :closed { @plan = make_plan(@book, @contacts, @stock) }
+      if @stage is not :closed { @plan = make_plan(@book, @contacts, @stock, edit @effort) }
     }
     :declined => {
       if @contacts[restaurant].standing.kind() == :addition {
@@ -374,7 +377,7 @@ fn Dispatcher.place_if_ready(edit self, restaurant: RestaurantId) {
   if is_as_planned {
     @plan[restaurant] = Cart { restaurant }
   } else {
-    @plan = make_plan(@book, @contacts, @stock)
+    @plan = make_plan(@book, @contacts, @stock, edit @effort)
   }
 }
 
@@ -389,7 +392,7 @@ fn Dispatcher.end_ticket(edit self, restaurant: RestaurantId, fate: book.Status)
   if @stage is :closed {
     @stopped.add(restaurant, order.picks)
   } else {
-    @plan = make_plan(@book, @contacts, @stock)
+    @plan = make_plan(@book, @contacts, @stock, edit @effort)
   }
 }
 
@@ -435,11 +438,11 @@ fn Dispatcher.stop_adding(edit self, restaurant: RestaurantId) {
 }
 
 fn Dispatcher.replan(edit self) {
-  if @stage is not :closed { @plan = make_plan(@book, @contacts, @stock) }
+  if @stage is not :closed { @plan = make_plan(@book, @contacts, @stock, edit @effort) }
 }
 
 // This takes fields, since the dispatcher's claims don't hold while its plan is out of date.
-fn make_plan(booked: Book, contacts: Contacts, stock: Portions) -> Plan {
+fn make_plan(booked: Book, contacts: Contacts, stock: Portions, edit effort: Effort) -> Plan {
   claim is_in_stock(result, booked.orders, stock)
   claim is_up_to_date(result, booked.orders)
 
@@ -459,7 +462,13 @@ fn make_plan(booked: Book, contacts: Contacts, stock: Portions) -> Plan {
     }
   }
 
-  planner.plan(lunch, booked.unbooked_people(), portions, open_orders(booked, contacts))
+  planner.plan(
+    lunch,
+    booked.unbooked_people(),
+    portions,
+    open_orders(booked, contacts),
+    edit effort,
+  )
 }
 
 // These include what's still pending, so that those who could join it wait and don't move on. A

@@ -1,5 +1,6 @@
 // Finds people who could move up their lists together, to better meals from one restaurant.
 import ./cart { Pick, Problem }
+import ./effort { Effort }
 import ./lunch { Lunch, MealId, PersonId, RestaurantId }
 import ./money { Amount, Room }
 import ./planner { Plan, Portions }
@@ -20,12 +21,16 @@ type Trial { carts: Map<RestaurantId, Tally>, portions: Portions, grants: List<G
 // Tries all the wishes, and drops them one by one until the cart is fit and nobody has left a cart
 // that needs them. Returns those that are then granted. The wishes are for one restaurant, and come
 // a person at a time, best first. `meals` has what everyone has in `carts`.
+//
+// That can take millions of steps. A plain search drops at once every wish that has too little room
+// for the fee, and tries no other mix to reach a minimum.
 pub fn find(
   lunch: Lunch,
   carts: Plan,
   meals: SideTable<PersonId, MealId?>,
   portions: Portions,
   wishes: [Pick],
+  edit effort: Effort,
 ) -> List<Pick> {
   claim every pick in result { wishes.has(pick) }
 
@@ -40,14 +45,23 @@ pub fn find(
   var trial = Trial.new(lunch, carts, portions, restaurant, movers), from = 0
   loop {
     for at in from..movers.size { trial.grant(at, movers[at]) }
+    effort.spend(movers.size - from)
     if trial.grants.is_empty() { return [] }
 
     problem = trial.carts[restaurant].problem() else break
     dropped = trial.grant_to_drop(problem) else panic("there are grants")
 
-    // Those who come earlier aren't affected.
-    from = dropped.mover
-    movers[from].wishes.retain(wish => wish.meal != dropped.wish.meal)
+    if effort.is_careful() {
+      from = dropped.mover  // Those who come earlier aren't affected.
+      movers[from].wishes.retain(wish => wish.meal != dropped.wish.meal)
+    } else {
+      if problem is :under_minimum { return [] }
+
+      from = 0
+      least = max(trial.carts[restaurant].share(), dropped.wish.room.units + 1)
+      for edit mover in movers { mover.wishes.retain(wish => wish.room.units >= least) }
+    }
+
     trial.take_back(from, movers)
   }
 

@@ -1,5 +1,6 @@
 // Groups people into carts that are fit to order. It looks for a good plan, not the best one.
 import ./cart { Cart, Pick }
+import ./effort { Effort }
 import ./handovers
 import ./joiners { Shares }
 import ./lunch { Lunch, MealId, PersonId, RestaurantId }
@@ -27,14 +28,23 @@ type Draft {
   claim every planned in @carts.items { planned.earlier == (@open.get(planned.restaurant) else []) }
   claim every at, planned in @carts.items { Int(planned.restaurant) == at }
 
+// What it costs to go through one meal on someone's list, in looking for those who could move up.
+const steps_per_choice = 2
+
 // People who have to leave a cart, and whether they've run out of choices.
 data Departure { picks: List<Pick>, goes_hungry: Bool }
 
 // Starts everyone at their first choice, and moves people down their lists until every cart is fit.
 // Then it moves them back up wherever that has become possible, and seats any who are left over but
 // could order together. Any who still have no meal get a scarce portion ahead of later people.
-// `hungry` is in the file's order.
-pub fn plan(lunch: Lunch, hungry: [PersonId], portions: Portions, open: OpenOrders) -> Plan {
+// `hungry` is in the file's order. Only moving up is limited by `effort`.
+pub fn plan(
+  lunch: Lunch,
+  hungry: [PersonId],
+  portions: Portions,
+  open: OpenOrders,
+  edit effort: Effort,
+) -> Plan {
   claim result.items.size == lunch.restaurants.size
   claim every at, planned in result.items { Int(planned.restaurant) == at }
   claim every planned in result.items { planned.earlier == (open.get(planned.restaurant) else []) }
@@ -66,8 +76,10 @@ pub fn plan(lunch: Lunch, hungry: [PersonId], portions: Portions, open: OpenOrde
     }
   }
 
+  effort.begin_plan()
+
   // This ends, since each step helps someone, and only at the cost of people later in the file.
-  while draft.move_people_up(lunch, hungry)
+  while draft.move_people_up(lunch, hungry, edit effort)
       or draft.seat_leftovers(lunch, hungry, :rounded_up)
       or draft.seat_leftovers(lunch, hungry, :exact)
       or draft.hand_over_portions(lunch, hungry) {
@@ -218,17 +230,20 @@ fn Draft.departure_from(self, lunch: Lunch, planned: Cart) -> Departure? {
 
 // Someone who left a cart early may fit in it now that others have joined, and people who tried a
 // restaurant one at a time may reach its minimum together. Returns whether anyone moved.
-fn Draft.move_people_up(edit self, lunch: Lunch, hungry: [PersonId]) -> Bool {
+fn Draft.move_people_up(edit self, lunch: Lunch, hungry: [PersonId], edit effort: Effort) -> Bool {
   proved require is_sound(self, lunch, hungry) and are_fit(@carts.items, lunch)
   claim is_sound(self, lunch, hungry) and are_fit(@carts.items, lunch)
   claim @carts.items.size == old @carts.items.size
+
+  if not effort.remains() { return false }
+  effort.spend(hungry.sum(person => person.choices.size) * steps_per_choice)
 
   fans = fans_among(lunch, hungry)
   var has_moved = false
   for restaurant: RestaurantId, _ in lunch.restaurants {
     invariant is_sound(self, lunch, hungry) and are_fit(@carts.items, lunch)
 
-    if @improved_at(lunch, hungry, restaurant, fans[restaurant]) is some(better) {
+    if @improved_at(lunch, hungry, restaurant, fans[restaurant], edit effort) is some(better) {
       self = better
       has_moved = true
     }
@@ -244,6 +259,7 @@ fn Draft.improved_at(
   hungry: [PersonId],
   restaurant: RestaurantId,
   fans: [PersonId],
+  edit effort: Effort,
 ) -> Draft? {
   proved require is_sound(self, lunch, hungry) and are_fit(@carts.items, lunch)
   proved require every person in fans { hungry.has(person) }
@@ -258,13 +274,14 @@ fn Draft.improved_at(
 
   wishes = fans.flat_map(person => @wishes(lunch, person, restaurant))
 
-  // The search would drop every wish in turn before it gave up.
-  if @carts[restaurant].picks.is_empty()
+  // A careful search would drop every wish in turn before it gave up.
+  if effort.is_careful()
+      and @carts[restaurant].picks.is_empty()
       and joiners.is_hopeless(lunch, @carts[restaurant], wishes, @portions) {
     return none
   }
 
-  picks = movers.find(lunch, @carts, @meals, @portions, wishes)
+  picks = movers.find(lunch, @carts, @meals, @portions, wishes, edit effort)
   if picks.is_empty() { return none }
 
   var trial = copy self

@@ -7,9 +7,14 @@ import ./samples {
 }
 
 // Each person's meal in the plan, or in an open order.
-fn planned_meals(lunch: Lunch, portions: Portions, open: OpenOrders = Map()) -> List<MealId?> {
-  var meals = List<MealId?>.filled(lunch.people.size, none)
-  for planned in plan(lunch, latecomers(lunch, open), portions, open).items {
+fn planned_meals(
+  lunch: Lunch,
+  portions: Portions,
+  open: OpenOrders = Map(),
+  allowed: Effort = Effort.unlimited(),
+) -> List<MealId?> {
+  var meals = List<MealId?>.filled(lunch.people.size, none), effort = allowed
+  for planned in plan(lunch, latecomers(lunch, open), portions, open, edit effort).items {
     for pick in planned.earlier + planned.picks {
       expect meals[Int(pick.person)] is none and pick.meal.restaurant == planned.restaurant
       meals[Int(pick.person)] = pick.meal
@@ -17,6 +22,17 @@ fn planned_meals(lunch: Lunch, portions: Portions, open: OpenOrders = Map()) -> 
   }
 
   meals
+}
+
+fn plain_effort() -> Effort {
+  var effort = Effort.unlimited()
+  effort.spend(Int.max_value())
+  effort
+}
+
+// A careful search, a plain one, and none.
+fn any_effort() -> Effort {
+  each(Effort.unlimited(), plain_effort(), Effort.for_cutoff(0s))
 }
 
 fn latecomers(lunch: Lunch, open: OpenOrders) -> List<PersonId> {
@@ -108,6 +124,19 @@ test "someone who couldn't pay their share comes back once the cart has grown" {
   expect dishes(lunch) == "Curry Curry Curry Curry"
 }
 
+test "a plain search still moves up those who can pay, and with no effort nobody moves up" {
+  lunch = lunch_for([
+    (13.50, [curry, taco]),
+    (20, [curry]),
+    (20, [curry]),
+    (20, [wrap, curry]),
+    (12.50, [curry, taco]),
+  ])
+  expect planned_meals(lunch, Map(), Map(), plain_effort()) == [curry, curry, curry, curry, taco]
+  expect planned_meals(lunch, Map(), Map(), Effort.for_cutoff(0s))
+    == [taco, curry, curry, curry, taco]
+}
+
 test "a portion that's given up goes to the next person who wants it" {
   lunch = lunch_for([(12, [curry, taco]), (20, [curry, noodles]), (20, [noodles])])
   expect dishes(lunch, [(curry, 1)]) == "Taco Curry Noodles"
@@ -172,7 +201,9 @@ test "people who can only afford an addition together are added together" {
 // The orders that every second person would make without the others.
 fn early_orders(lunch: Lunch) -> OpenOrders {
   early = lunch.everyone().filter(person => Int(person) % 2 == 1)
-  carts = plan(lunch, early, Map(), Map()).items.filter(planned => not planned.picks.is_empty())
+  var effort = Effort.unlimited()
+  carts = plan(lunch, early, Map(), Map(), edit effort).items
+    .filter(planned => not planned.picks.is_empty())
   Map.of(carts, planned => (planned.restaurant, planned.picks))
 }
 
@@ -210,7 +241,11 @@ test "every plan could be ordered" (sketch: Sketch, scarce: [(MealNumber, Digit)
   lunch = sketch.lunch()
   portions = samples.portions_of(scarce)
   open: OpenOrders = each(Map(), early_orders(lunch))
-  expect is_allowed(lunch, portions_before(open, portions), planned_meals(lunch, portions, open))
+  expect is_allowed(
+    lunch,
+    portions_before(open, portions),
+    planned_meals(lunch, portions, open, any_effort()),
+  )
 }
 
 test "nobody could have a better meal while everyone else keeps theirs" (
@@ -281,7 +316,7 @@ fn ways_to_feed_more(lunch: Lunch, meals: List<MealId?>) -> List<List<MealId?>> 
 fn expect_nobody_left_out(lunch: Lunch, left: Portions) {
   open: OpenOrders = each(Map(), early_orders(lunch))
   portions = portions_before(open, left)
-  meals = planned_meals(lunch, left, open)
+  meals = planned_meals(lunch, left, open, any_effort())
   expect is_allowed(lunch, portions, meals)
   for way in ways_to_feed_more(lunch, meals) { expect not is_allowed(lunch, portions, way) }
 }
@@ -436,9 +471,16 @@ test "people move up just as they would if every try started from scratch" (seed
     }
   }
 
+  var effort = Effort.unlimited()
   for turn in 0..9 {
     restaurant = RestaurantId(turn % 3)
-    improved = draft.improved_at(lunch, hungry, restaurant, fans_among(lunch, hungry)[restaurant])
+    improved = draft.improved_at(
+      lunch,
+      hungry,
+      restaurant,
+      fans_among(lunch, hungry)[restaurant],
+      edit effort,
+    )
     expect improved?.meals == draft.slowly_improved_at(lunch, hungry, restaurant)?.meals
     if improved is some(better) { draft = better }
   }
@@ -446,8 +488,8 @@ test "people move up just as they would if every try started from scratch" (seed
 
 // Expects that nobody without a meal could have one in the place of a later person who isn't
 // booked.
-fn expect_portions_in_order(lunch: Lunch, portions: Portions, open: OpenOrders) {
-  meals = planned_meals(lunch, portions, open)
+fn expect_portions_in_order(lunch: Lunch, portions: Portions, open: OpenOrders, effort: Effort) {
+  meals = planned_meals(lunch, portions, open, effort)
   expect is_allowed(lunch, portions_before(open, portions), meals)
 
   hungry = latecomers(lunch, open)
@@ -467,8 +509,9 @@ test "nobody goes without a portion that they could have had in a later person's
   var rng = random.new(seed)
   var (lunch, portions) = crowded_lunch(edit rng)
   open: OpenOrders = each(Map(), early_orders(lunch))
-  expect_portions_in_order(lunch, portions, open)
+  effort = any_effort()
+  expect_portions_in_order(lunch, portions, open, effort)
 
   for meal: MealId, _ in lunch.meals { portions[meal] = rng.below(4) }
-  expect_portions_in_order(lunch, portions, open)
+  expect_portions_in_order(lunch, portions, open, effort)
 }

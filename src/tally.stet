@@ -50,6 +50,13 @@ pub fn Tally.remove(edit self, seat: Seat) {
   @odd_cents.remove(seat.for_odd_cent)
 }
 
+// The smaller share of the fee, in cents.
+pub fn Tally.share(self) -> Int {
+  require @shares.people > 0
+
+  @fee.units / @shares.people
+}
+
 // The same answer as the cart's own `problem`, as long as any order that it joins is fit.
 pub fn Tally.problem(self) -> Problem? {
   size = @shares.people

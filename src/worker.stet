@@ -1,6 +1,7 @@
 // Talks to all the kitchens at once, with a task for each, until lunch is settled or time runs out.
 import tasks
 import ./dispatcher { Answer, Dispatcher, Request }
+import ./effort { Effort }
 import ./interrupt { Interrupt }
 import ./kitchens { Kitchens }
 import ./lunch { Lunch, RestaurantId }
@@ -42,7 +43,7 @@ pub fn order_lunch(
 
   start = Clock.monotonic()  // Making the first plan can take a while, and that time counts too.
   last_call = start + timing.cutoff / 2
-  with Desk = Dispatcher.new(lunch) {
+  with Desk = Dispatcher.new(lunch, Effort.for_cutoff(timing.cutoff)) {
     announce_moves()
     tasks.limit_waits(
       time_until(start + timing.cutoff),

@@ -10,7 +10,7 @@ def check_long_lists(seed):
     assert report.endswith("\nLunch is confirmed for 1000 of 1000.\n"), (seed, report[-40:])
 
 
-def drawn_day(rng):
+def drawn_day(rng, longest_list):
     """Draws all that makes a plan slow: menus, lists, minimums, fees and shortages of any size."""
     count, dishes = rng.choice([5, 10, 20, 40]), rng.choice([5, 10, 20])
     diners = PEOPLE // count
@@ -26,7 +26,7 @@ def drawn_day(rng):
                 item["stock"] = rng.randint(0, most)
 
     deli, menu = place("Deli", 0, 0, [7]), [meal for other in places for meal in meals(other)]
-    size, deli_odds = min(len(menu), rng.choice([20, 40, 80])), rng.choice([0.5, 1])
+    size, deli_odds = min(len(menu), longest_list // rng.choice([4, 2, 1])), rng.choice([0.5, 1])
     people = [
         {
             "name": f"P{n}",
@@ -38,15 +38,15 @@ def drawn_day(rng):
     return {"restaurants": [*places, deli], "people": people}
 
 
-def check_drawn_day(seed):
+def check_drawn_day(seed, longest_list):
     """Time runs out on nobody, so nobody who lists Deli's dish goes without."""
-    report, _ = order(drawn_day(random.Random(seed)))
+    report, _ = order(drawn_day(random.Random(seed), longest_list))
     assert "too late" not in report and "from Deli: " not in report, (seed, report[-40:])
 
 
 if __name__ == "__main__":
-    # These are the heaviest. slow/every_seed.py tries them all.
+    # slow/every_seed.py tries many more of both kinds. These three are among the heaviest.
     for seed in [72, 150, 166]:
         check_long_lists(seed)
-    for seed in range(20):
-        check_drawn_day(seed)
+    for seed in range(10):
+        check_drawn_day(seed, longest_list=40)
