@@ -445,6 +445,9 @@ fn Dispatcher.replan(edit self) {
 fn make_plan(booked: Book, contacts: Contacts, stock: Portions, edit effort: Effort) -> Plan {
   claim is_in_stock(result, booked.orders, stock)
   claim is_up_to_date(result, booked.orders)
+  claim every planned in result.items {
+    every pick in planned.picks { book.is_free(booked.orders, pick.person) }
+  }
 
   lunch = booked.lunch
   var portions: Portions = Map()
