@@ -1187,6 +1187,42 @@ test "a trickle of newcomers doesn't keep a cart from being confirmed" with scen
   })
 }
 
+test "after the last call, a newcomer doesn't break up a cart that's being held" with scenarios {
+  // Deli is holding Bo's Wrap and Cy's Soup when Ann comes, and there's no time to ask it again.
+  menu = `{"dish": "Wrap", "price": 10, "stock": 1}, {"dish": "Soup", "price": 6}`
+  restaurants = [
+    ("Deli", `"minimum": 0, "delivery_fee": 0, "delay_ms": 1500`, menu),
+    (
+      "Grill",
+      `"minimum": 0, "delivery_fee": 0, "delay_ms": 2200, "behavior": "closed"`,
+      just_burgers,
+    ),
+    pizza,
+  ]
+  people = [
+    ("Ann", "20", burger_then_wrap),
+    ("Bo", "20", `["Deli", "Wrap"], ["Pizza", "Slice"]`),
+    ("Cy", "20", `["Deli", "Wrap"], ["Deli", "Soup"]`),
+  ]
+  with_tool(() => {
+    expect order_day(restaurants, people, "--cutoff 4s --patience 4s").stdout == """
+      Confirmed: Deli
+        Name   Meal  Price   Fee   Bill  Limit
+        Bo     Wrap  10.00  0.00  10.00  20.00
+        Cy     Soup   6.00  0.00   6.00  20.00
+        Total        16.00  0.00  16.00
+
+      Without lunch
+        Ann, with a limit of 20.00
+          Burger from Grill: the kitchen declined
+          Wrap from Deli: sold out
+
+      Lunch is confirmed for 2 of 3.
+
+      """
+  })
+}
+
 // These days have a scarce Wrap, which Ann only comes to once Grill has fallen through.
 const grill_for_three = ("Grill", `"minimum": 30, "delivery_fee": 0`, just_burgers)
 const one_wrap = `{"dish": "Wrap", "price": 10, "stock": 1}`
