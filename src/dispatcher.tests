@@ -1,4 +1,5 @@
 import random
+import ./money { Amount }
 import ./pantry { Pantry }
 import ./samples {
   Digit, MealNumber, Sketch, curry, deli, lunch_for, noodles, soup, stall, taco, thai, wrap,
@@ -344,5 +345,55 @@ test "from the last call on, a held cart is confirmed as it is, unless someone h
     }
 
     if kitchen.asked is not none { kitchen.held = none }
+  }
+}
+
+// Each kitchen's open request to hold a cart that's still all in the plan.
+fn Dispatcher.intact_holds(self, street: [SlowKitchen]) -> List<Cart> {
+  street
+    .filter_map(kitchen => if kitchen.asked is some(:hold(_, cart)) { cart } else { none })
+    .filter(cart => cart.picks.all(pick => @plan[cart.restaurant].picks.has(pick)))
+}
+
+// Six people who can afford anything, and only a portion or two of each dish.
+fn day_of_shortages(edit rng: random.Rng) -> (Lunch, Portions) {
+  var people = List<(Amount, List<MealId>)>()
+  for _ in 0..6 {
+    var choices: List<MealId> = [curry, noodles, soup, wrap, taco]
+    rng.shuffle(edit choices)
+    people.push((20, choices))
+  }
+
+  stock = Map.of_pairs(List.filled_by(5, at => (MealId(at), Size(1 + rng.below(2)))))
+  (lunch_for(people), stock)
+}
+
+fn Move.is_down(self, lunch: Lunch) -> Bool {
+  had = @from else return false
+  now = @to else return true
+  @person.rank(lunch, now) > @person.rank(lunch, had)
+}
+
+test "after the last call, nobody is moved down from a cart that's being held" (seed: u64) {
+  var rng = random.new(seed)
+  (lunch, stock) = day_of_shortages(edit rng)
+  var desk = Dispatcher.new(lunch)
+  var street = List.filled(3, SlowKitchen { pantry: Pantry.new(stock) })
+  desk.call_last_orders()
+  for _ in 0..60 {
+    at = rng.below(3)
+    request = street[at].asked.take() else {
+      street[at].asked = desk.next_request(RestaurantId(at))
+      continue
+    }
+
+    awaited = desk.intact_holds(street)
+    _ = desk.take_moves()
+    desk.hear(RestaurantId(at), street[at].answer(request, rng.below(5) > 0))
+    losers = desk.take_moves().filter(move => move.is_down(lunch)).map(move => move.person)
+    for cart in awaited {
+      expect cart.picks.any(pick => desk.book.is_booked(pick.person))
+        or not cart.picks.any(pick => losers.has(pick.person))
+    }
   }
 }
