@@ -1,7 +1,11 @@
 # Notes
 
 ## Open questions
-None.
+- Should a cart wait at the last call if someone in it is also in a hold that hasn't been answered?
+  Before the last call, a newcomer can take Bo's portion while slow Deli is being asked to hold it.
+  If Bo's next choice is held first, it's confirmed at the last call, as the ticket says. Deli's cart
+  then has someone who's in another order, and has to be held again, which may be too late for the
+  others in it. For now no held cart waits, and rule 14 only covers newcomers from the last call on.
 
 ## Rules that must always hold
 1. Nobody is in two carts that could both be confirmed. An addition counts as a cart.

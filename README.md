@@ -153,7 +153,8 @@ is the rule for them:
   still fits with them in that person's place. The last such person gives it up.
 - Those who gave one up go on down their own lists. If that leaves them without a meal, the same
   rule applies to them.
-- Nobody gives up a portion in an order that's been sent, or in a held cart from the last call on.
+- Nobody gives up a portion in an order that's been sent. From the last call on, nor does anyone in a
+  cart that's held, or that a kitchen is being asked to hold.
 
 People who are left without a meal are seated together wherever some mix of their dishes makes a cart
 fit, even if that depends on who pays the fee's odd cents. There's one limit. Such a group can be
@@ -236,7 +237,7 @@ Only tested:
 - The book agrees with what the kitchens are cooking, and no two kitchens cook for the same person,
   under simulated lost, late and reordered calls.
 - From the last call on, a held cart or addition is confirmed as it was held, in whatever order the
-  kitchens answer.
+  kitchens answer, and no newcomer pushes anyone out of one that's been asked for.
 - The cutoff, the last call and a signal take effect when they should, even if they come during a
   long replan or while standard error is blocked.
 - A kitchen that answers within the patience is heard, however long the program is held up.

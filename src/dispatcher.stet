@@ -5,7 +5,7 @@ import ./cart { Cart, Kind, Pick }
 import ./effort { Effort }
 import ./kitchens { Ticket }
 import ./lunch { Lunch, MealId, PersonId, RestaurantId }
-import ./planner { OpenOrders, Plan, Portions }
+import ./planner { KeptMeals, OpenOrders, Plan, Portions }
 
 // A kitchen is dropped after this many requests in a row go unanswered.
 pub const max_silences = 3
@@ -34,6 +34,7 @@ type Standing =
 
 data Contact {
   standing: Standing = :idle,
+  is_asked_to_hold: Bool = false,  // and its answer is still to come
   silences: Size = 0,
   dropout: Dropout? = none,
   closed_order: Size? = none,                     // the last order to which it declined an addition
@@ -141,7 +142,7 @@ pub fn Dispatcher.new(take lunch: Lunch, allowed: Effort = Effort.unlimited()) -
   announced = SideTable<PersonId, MealId?>.filled_by(lunch.people, person => person.choices.first())
   empty_book = Book.new(lunch)
   var effort = allowed
-  plan = make_plan(empty_book, contacts, Map(), edit effort)
+  plan = make_plan(empty_book, contacts, Map(), :gathering, edit effort)
   Dispatcher { book: empty_book, plan, contacts, effort, announced }
 }
 
@@ -193,6 +194,7 @@ pub fn Dispatcher.next_request(edit self, restaurant: RestaurantId) -> Request? 
   @contacts[restaurant].asked = proof_only(none)
   request = @choose_request(restaurant)
   @contacts[restaurant].asked = proof_only(request)
+  @contacts[restaurant].is_asked_to_hold = request is some(:hold(_, _))
   request
 }
 
@@ -252,6 +254,7 @@ pub fn Dispatcher.hear(edit self, restaurant: RestaurantId, answer: Answer) {
   claim are_kept(old @contacts.items, @contacts.items, restaurant)
 
   @contacts[restaurant].asked = proof_only(none)
+  @contacts[restaurant].is_asked_to_hold = false
   if answer is not :silence { @contacts[restaurant].silences = 0 }
 
   match answer {
@@ -263,7 +266,9 @@ pub fn Dispatcher.hear(edit self, restaurant: RestaurantId, answer: Answer) {
     :short(portions) => {
       @end_ticket(restaurant, :void)
       for meal, left in portions { @stock[meal] = left + @book.portions_booked(meal) }
-      if @stage is not :closed { @plan = make_plan(@book, @contacts, @stock, edit @effort) }
+      if @stage is not :closed {
+        @plan = make_plan(@book, @contacts, @stock, @stage, edit @effort)
+      }
     }
     :declined => {
       if @contacts[restaurant].standing.kind() == :addition {
@@ -377,7 +382,7 @@ fn Dispatcher.place_if_ready(edit self, restaurant: RestaurantId) {
   if is_as_planned {
     @plan[restaurant] = Cart { restaurant }
   } else {
-    @plan = make_plan(@book, @contacts, @stock, edit @effort)
+    @plan = make_plan(@book, @contacts, @stock, @stage, edit @effort)
   }
 }
 
@@ -392,7 +397,7 @@ fn Dispatcher.end_ticket(edit self, restaurant: RestaurantId, fate: book.Status)
   if @stage is :closed {
     @stopped.add(restaurant, order.picks)
   } else {
-    @plan = make_plan(@book, @contacts, @stock, edit @effort)
+    @plan = make_plan(@book, @contacts, @stock, @stage, edit @effort)
   }
 }
 
@@ -438,11 +443,19 @@ fn Dispatcher.stop_adding(edit self, restaurant: RestaurantId) {
 }
 
 fn Dispatcher.replan(edit self) {
-  if @stage is not :closed { @plan = make_plan(@book, @contacts, @stock, edit @effort) }
+  if @stage is not :closed {
+    @plan = make_plan(@book, @contacts, @stock, @stage, edit @effort)
+  }
 }
 
 // This takes fields, since the dispatcher's claims don't hold while its plan is out of date.
-fn make_plan(booked: Book, contacts: Contacts, stock: Portions, edit effort: Effort) -> Plan {
+fn make_plan(
+  booked: Book,
+  contacts: Contacts,
+  stock: Portions,
+  stage: Stage,
+  edit effort: Effort,
+) -> Plan {
   claim is_in_stock(result, booked.orders, stock)
   claim is_up_to_date(result, booked.orders)
   claim every planned in result.items {
@@ -465,13 +478,23 @@ fn make_plan(booked: Book, contacts: Contacts, stock: Portions, edit effort: Eff
     }
   }
 
-  planner.plan(
-    lunch,
-    booked.unbooked_people(),
-    portions,
-    open_orders(booked, contacts),
-    edit effort,
-  )
+  kept: KeptMeals = if stage is :last_call { awaited_meals(booked, contacts) } else { Map() }
+  open = open_orders(booked, contacts)
+  planner.plan(lunch, booked.unbooked_people(), portions, open, kept, edit effort)
+}
+
+// What's in the carts that will be ordered as soon as their kitchens say that they're held. If a
+// newcomer took someone's place in one, that person might be booked elsewhere, which would spoil
+// it. Anyone who's in two counts as being in the later one.
+fn awaited_meals(booked: Book, contacts: Contacts) -> KeptMeals {
+  awaited = contacts.items.filter_map(contact => {
+    :unsure(ticket, cart) = contact.standing else return none
+    is_spoiled = cart.picks.any(pick => booked.is_booked(pick.person))
+    if contact.is_asked_to_hold and not is_spoiled { (ticket, cart.picks) } else { none }
+  })
+
+  picks = awaited.sorted_by(hold => hold.0).flat_map(hold => hold.1)
+  Map.of(picks, pick => (pick.person, pick.meal))
 }
 
 // These include what's still pending, so that those who could join it wait and don't move on. A

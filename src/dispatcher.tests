@@ -216,6 +216,32 @@ test "after the last call, a held addition is confirmed without those who came m
   expect desk.ask(deli) == "hold Ed too"
 }
 
+test "after the last call, a portion only stays with a later person until their hold is declined" {
+  var day = lunch_for([(20, [taco, wrap]), (20, [wrap]), (20, [curry, wrap]), (20, [curry])])
+  day.restaurants[deli] = lunch.Restaurant {
+    name: "Deli",
+    minimum: 0,
+    delivery_fee: 0,
+    takes_additions: true,
+  }
+
+  var desk = Dispatcher.new(day)
+  desk.call_last_orders()
+  desk.exchange(deli, "hold Bo", :short(Map.of_pairs([(wrap, Size(2))])))
+  desk.exchange(deli, "hold Bo", :held)
+  desk.exchange(deli, "confirm Bo", :confirmed)
+  desk.exchange(thai, "hold Cy Di", :declined)
+  expect desk.ask(deli) == "hold Cy too"
+  desk.exchange(stall, "hold Ann", :declined)
+  if each(true, false) {
+    desk.hear(deli, :held)
+    expect desk.ask(deli) == "confirm Cy too"
+  } else {
+    desk.hear(deli, :declined)
+    expect desk.ask(deli) == "hold Ann"
+  }
+}
+
 test "those who wait for an order move on once its kitchen is dropped" {
   var desk = latecomers([curry, soup, taco])
   for _ in 0..3 {

@@ -1,22 +1,27 @@
-// Finds sold-out portions that should pass from those who have them to people who signed up
-// earlier.
+// Finds sold-out portions that should pass to people who signed up earlier.
 import ./cart { Pick }
 import ./lunch { Lunch, MealId, PersonId, RestaurantId }
-import ./planner { Plan, Portions }
+import ./planner { KeptMeals, Plan, Portions }
 import ./tally { Seat, Tally }
 
 pub data Handover { from: PersonId, to: Pick }
 
 // Each of `waiting`, who have no meal and are in the file's order, gets the first sold-out meal on
 // their list that they could have in a later person's place. The last such person gives it up.
-pub fn find(lunch: Lunch, carts: Plan, portions: Portions, waiting: [PersonId]) -> List<Handover> {
+pub fn find(
+  lunch: Lunch,
+  carts: Plan,
+  portions: Portions,
+  kept: KeptMeals,
+  waiting: [PersonId],
+) -> List<Handover> {
   claim every handover in result {
     waiting.has(handover.to.person)
       and lunch.people.get(Int(handover.to.person)) is some(person)
       and person.choices.has(handover.to.meal)
   }
 
-  var holders = sold_out_holders(carts, portions), tallies = Map<RestaurantId, Tally>()
+  var holders = sold_out_holders(carts, portions, kept), tallies = Map<RestaurantId, Tally>()
   var handovers = List<Handover>()
   for person in waiting {
     for meal in person.choices {
@@ -37,10 +42,17 @@ pub fn find(lunch: Lunch, carts: Plan, portions: Portions, waiting: [PersonId]) 
   handovers
 }
 
-// Who has each sold-out meal, in the file's order.
-fn sold_out_holders(carts: Plan, portions: Portions) -> Map<MealId, List<PersonId>> {
-  picks =
-    carts.items.flat_map(planned => planned.picks.filter(pick => portions.get(pick.meal) == 0))
+// Who has each sold-out meal and could be made to give it up, in the file's order.
+fn sold_out_holders(
+  carts: Plan,
+  portions: Portions,
+  kept: KeptMeals,
+) -> Map<MealId, List<PersonId>> {
+  picks = carts.items.flat_map(
+    planned => planned.picks.filter(
+      pick => portions.get(pick.meal) == 0 and not kept.has(pick.person)
+    )
+  )
   var holders = Map<MealId, List<PersonId>>()
   for pick in picks.sorted_by(pick => pick.person) {
     holders.get_or_insert(pick.meal, []).push(pick.person)

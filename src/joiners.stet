@@ -3,8 +3,7 @@ import ./cart { Cart, Pick }
 import ./lunch { Lunch, MealId, PersonId }
 import ./planner { Portions }
 
-// What each person needs room for: their share of the fee with an odd cent, or just what they'd
-// pay.
+// What each person needs room for: their share with an odd cent, or just what they'd pay.
 pub type Shares = rounded_up | exact
 
 // With scarce portions, no quick way is known to choose who's spared an odd cent. Every choice is

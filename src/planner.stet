@@ -12,6 +12,9 @@ pub type Portions = Map<MealId, Size>
 // What's in each order that people can be added to.
 pub type OpenOrders = Map<RestaurantId, List<Pick>>
 
+// The meals of people whom nobody may push out of their cart. They may still move up.
+pub type KeptMeals = Map<PersonId, MealId>
+
 // A cart for each restaurant, which is empty if nothing is wanted from it.
 pub type Plan = SideTable<RestaurantId, Cart>
 
@@ -34,15 +37,16 @@ const steps_per_choice = 2
 // People who have to leave a cart, and whether they've run out of choices.
 data Departure { picks: List<Pick>, goes_hungry: Bool }
 
-// Starts everyone at their first choice, and moves people down their lists until every cart is fit.
-// Then it moves them back up wherever that has become possible, and seats any who are left over but
-// could order together. Any who still have no meal get a scarce portion ahead of later people.
-// `hungry` is in the file's order. Only moving up is limited by `effort`.
+// Starts everyone at their kept meal or first choice, and moves people down their lists until every
+// cart is fit. Then it moves them back up wherever that has become possible, and seats any who are
+// left over but could order together. Any who still have no meal get a scarce portion ahead of
+// later people. `hungry` is in the file's order. Only moving up is limited by `effort`.
 pub fn plan(
   lunch: Lunch,
   hungry: [PersonId],
   portions: Portions,
   open: OpenOrders,
+  kept: KeptMeals,
   edit effort: Effort,
 ) -> Plan {
   claim result.items.size == lunch.restaurants.size
@@ -63,7 +67,16 @@ pub fn plan(
   for person in hungry {
     invariant is_sound(draft, lunch, hungry)
 
-    draft.seat(lunch, person, draft.next_choice(lunch, person))
+    meal = kept.get(person) else continue
+    if person.choices.has(meal) and draft.is_available(lunch, Pick { person, meal }) {
+      draft.seat(lunch, person, meal)
+    }
+  }
+
+  for person in hungry {
+    invariant is_sound(draft, lunch, hungry)
+
+    if draft.meals[person] is none { draft.seat(lunch, person, draft.next_choice(lunch, person)) }
   }
 
   while draft.next_departure(lunch) is some(departure) {
@@ -82,7 +95,7 @@ pub fn plan(
   while draft.move_people_up(lunch, hungry, edit effort)
       or draft.seat_leftovers(lunch, hungry, :rounded_up)
       or draft.seat_leftovers(lunch, hungry, :exact)
-      or draft.hand_over_portions(lunch, hungry) {
+      or draft.hand_over_portions(lunch, hungry, kept) {
     // From here on every cart is fit, since a step is only taken if it keeps them so.
     invariant is_sound(draft, lunch, hungry) and are_fit(draft.carts.items, lunch)
     invariant draft.carts.items.size == lunch.restaurants.size
@@ -177,8 +190,7 @@ fn Draft.next_choice(self, lunch: Lunch, person: PersonId) -> MealId? {
   person.choices[from..].first_where(meal => @is_available(lunch, Pick { person, meal }))
 }
 
-// Whether `next_choice` would find one. This is asked far more often, and needs no search for a
-// rank.
+// Whether `next_choice` would find one. This is asked far more often, so it doesn't look up a rank.
 fn Draft.has_next_choice(self, lunch: Lunch, pick: Pick) -> Bool {
   for meal in reverse pick.person.choices {
     if meal == pick.meal { break }
@@ -319,12 +331,13 @@ fn Draft.seat_leftovers(edit self, lunch: Lunch, hungry: [PersonId], shares: Sha
 
 // Someone who comes to a dish late may find that people after them in the file have taken it all.
 // Returns whether anyone gave up a portion.
-fn Draft.hand_over_portions(edit self, lunch: Lunch, hungry: [PersonId]) -> Bool {
+fn Draft.hand_over_portions(edit self, lunch: Lunch, hungry: [PersonId], kept: KeptMeals) -> Bool {
   proved require is_sound(self, lunch, hungry) and are_fit(@carts.items, lunch)
   claim is_sound(self, lunch, hungry) and are_fit(@carts.items, lunch)
   claim @carts.items.size == old @carts.items.size
 
-  found = handovers.find(lunch, @carts, @portions, hungry.filter(person => @meals[person] is none))
+  waiting = hungry.filter(person => @meals[person] is none)
+  found = handovers.find(lunch, @carts, @portions, kept, waiting)
   if found.is_empty() { return false }
 
   var trial = copy self

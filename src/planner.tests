@@ -14,7 +14,7 @@ fn planned_meals(
   allowed: Effort = Effort.unlimited(),
 ) -> List<MealId?> {
   var meals = List<MealId?>.filled(lunch.people.size, none), effort = allowed
-  for planned in plan(lunch, latecomers(lunch, open), portions, open, edit effort).items {
+  for planned in plan(lunch, latecomers(lunch, open), portions, open, Map(), edit effort).items {
     for pick in planned.earlier + planned.picks {
       expect meals[Int(pick.person)] is none and pick.meal.restaurant == planned.restaurant
       meals[Int(pick.person)] = pick.meal
@@ -202,7 +202,7 @@ test "people who can only afford an addition together are added together" {
 fn early_orders(lunch: Lunch) -> OpenOrders {
   early = lunch.everyone().filter(person => Int(person) % 2 == 1)
   var effort = Effort.unlimited()
-  carts = plan(lunch, early, Map(), Map(), edit effort).items
+  carts = plan(lunch, early, Map(), Map(), Map(), edit effort).items
     .filter(planned => not planned.picks.is_empty())
   Map.of(carts, planned => (planned.restaurant, planned.picks))
 }
