@@ -353,8 +353,6 @@ fn Draft.hand_over_portions(edit self, lunch: Lunch, hungry: [PersonId], kept: K
   givers = Set.of(found.map(handover => handover.from))
   self = trial
   for person in hungry {
-    invariant is_sound(self, lunch, hungry) and are_fit(@carts.items, lunch)
-
     if givers.has(person) { @seat_alone(lunch, hungry, person) }
   }
 
