@@ -1,12 +1,5 @@
 # Notes
 
-## Open questions
-- Should a cart wait at the last call if someone in it is also in a hold that hasn't been answered?
-  Before the last call, a newcomer can take Bo's portion while slow Deli is being asked to hold it.
-  If Bo's next choice is held first, it's confirmed at the last call, as the ticket says. Deli's cart
-  then has someone who's in another order, and has to be held again, which may be too late for the
-  others in it. For now no held cart waits, and rule 14 only covers newcomers from the last call on.
-
 ## Rules that must always hold
 1. Nobody is in two carts that could both be confirmed. An addition counts as a cart.
 2. Nobody pays more than their limit, including their share of the fee and their tip.
@@ -20,14 +13,15 @@
 8. Nobody is told to find more people when there were enough, by README.md's rule, and their own
    limit was in the way.
 9. Pressing Ctrl-C again while the program is stopping never costs the report.
-10. A day of up to 1,000 people is planned in time. A restaurant that people can't order from
-    doesn't hold up their lunch elsewhere.
+10. A day of up to 1,000 people is planned in time, unless hundreds of kitchens run short or decline,
+    or dozens do and people list a hundred meals or so. With that exception, a restaurant that people
+    can't order from doesn't hold up their lunch elsewhere.
 11. Adding to an order, or trying to, never raises the bill of anyone already in it, changes their
     meal, or puts their lunch in doubt.
 12. Tipping never changes who gets which meal, or anyone's share of the fee.
 13. Every row of a table adds up to its bill, and every column to its total, to the cent.
 14. From the last call on, nobody in a held cart loses lunch because others came to that restaurant
-    later.
+    later, unless someone in that cart is already in another order.
 15. With reliable kitchens and time to spare, nobody is told "sold out" of a dish that went to a
     later person whose place they could have taken.
 16. However long planning takes, a kitchen that answers within the patience never counts as having

@@ -15,6 +15,11 @@ Halfway to the cutoff comes the last call. From then on, a held cart is confirme
 was held, unless someone in it is already in another order. Anyone who came to that restaurant
 meanwhile is a latecomer, and is added to the order or makes a second one.
 
+No held cart waits at the last call, even if someone in it is also in a hold that another kitchen
+hasn't answered. That can cost the others in that hold their lunch. Their cart now has someone who's
+in another order, so it has to be held again without that person. There may be no time for that, and
+the rest may no longer reach the minimum or afford the fee.
+
 The kitchens' answers and the moves go to standard error as they happen. The report goes to standard
 output: each order, each person's bill, and why anyone is without lunch. `--cutoff` (10s) is how long
 there is to order, and `--patience` (1s) is how long to wait for each answer. Ctrl-C is an early
