@@ -6,7 +6,7 @@ import ./samples
 
 const day: [u8] = embed "../test/small.json"
 
-fn with_tool(scene: fn()) { scenarios.run(main, autostart: false, scene) }
+pub fn with_tool(scene: fn()) { scenarios.run(main, autostart: false, scene) }
 
 // Runs the command on the small day, with Thai's kitchen behaving as given.
 fn order(options: Str, thai: Str = "reliable") -> CommandResult {
@@ -151,178 +151,6 @@ fn day_for(deli_terms: Str, people: [(Str, Str, Str)]) -> Text {
 
   entries = people.map(((name, limit, choices)) => person_json(name, limit, choices)).join(", ")
   "\{\"restaurants\": [{restaurants}], \"people\": [{entries}]}"
-}
-
-fn order_for(deli_terms: Str, people: [(Str, Str, Str)], options: Str = "") -> CommandResult {
-  run_command("- {options}", input: day_for(deli_terms, people))
-}
-
-test "someone who missed an order with an hour to go isn't told that it was too late"
-    with scenarios {
-  with_tool(() => {
-    people = [("Ann", "15", wrap), ("Bo", "15", wrap), ("Cy", "15", bento_then_wrap)]
-    result = order_for(`"minimum": 20, "delivery_fee": 2`, people, "--cutoff 1h")
-    expect result.exit_code == 0
-    expect result.stdout == """
-      Confirmed: Deli
-        Name   Meal  Price   Fee   Bill  Limit
-        Ann    Wrap  10.00  1.00  11.00  15.00
-        Bo     Wrap  10.00  1.00  11.00  15.00
-        Total        20.00  2.00  22.00
-
-      Without lunch
-        Cy, with a limit of 15.00
-          Bento from Sushi: the kitchen declined
-          Wrap from Deli: its order was already placed, and a second one couldn't be made
-
-      Lunch is confirmed for 2 of 3.
-
-      """
-  })
-}
-
-test "only someone who could have paid their share is told that they missed the order"
-    with scenarios {
-  with_tool(() => {
-    result = order_for(`"minimum": 0, "delivery_fee": 6`, [
-      ("Ann", "15", wrap),
-      ("Bo", "15", wrap),
-      ("Cy", "12", bento_then_wrap),
-      ("Di", "11.99", bento_then_wrap),
-    ])
-    expect result.exit_code == 0
-    expect result.stdout == """
-      Confirmed: Deli
-        Name   Meal  Price   Fee   Bill  Limit
-        Ann    Wrap  10.00  3.00  13.00  15.00
-        Bo     Wrap  10.00  3.00  13.00  15.00
-        Total        20.00  6.00  26.00
-
-      Without lunch
-        Cy, with a limit of 12.00
-          Bento from Sushi: the kitchen declined
-          Wrap from Deli: its order was already placed, and a second one couldn't be made
-        Di, with a limit of 11.99
-          Bento from Sushi: the kitchen declined
-          Wrap from Deli: over their limit with the delivery fee
-
-      Lunch is confirmed for 2 of 4.
-
-      """
-  })
-}
-
-test "waiting until the cutoff for a quiet kitchen makes nobody else too late" with scenarios {
-  with_tool(() => {
-    people = [
-      ("Ann", "15", wrap),
-      ("Bo", "15", wrap),
-      ("Cy", "15", bento_then_wrap),
-      ("Di", "15", `["Stall", "Taco"]`),
-    ]
-    result = order_for(`"minimum": 20, "delivery_fee": 2`, people, "--cutoff 2s --patience 300ms")
-    expect result.exit_code == 1
-    expect result.stdout == """
-      Confirmed: Deli
-        Name   Meal  Price   Fee   Bill  Limit
-        Ann    Wrap  10.00  1.00  11.00  15.00
-        Bo     Wrap  10.00  1.00  11.00  15.00
-        Total        20.00  2.00  22.00
-
-      IN DOUBT: Stall may be cooking this. Ask them before you order anything else.
-        Name   Meal  Price   Fee  Bill  Limit
-        Di     Taco   5.00  0.00  5.00  15.00
-        Total         5.00  0.00  5.00
-
-      Without lunch
-        Cy, with a limit of 15.00
-          Bento from Sushi: the kitchen declined
-          Wrap from Deli: its order was already placed, and a second one couldn't be made
-
-      Lunch is confirmed for 2 of 4, and in doubt for 1.
-
-      """
-  })
-}
-
-test "people whose cart the cutoff stopped are told that it was too late" with scenarios {
-  with_tool(() => {
-    result = order_for(
-      `"minimum": 20, "delivery_fee": 2, "delay_ms": 1500`,
-      [("Ann", "15", wrap), ("Bo", "15", wrap)],
-      "--cutoff 500ms --patience 3s",
-    )
-    expect result.exit_code == 0
-    expect result.stdout == """
-      Without lunch
-        Ann, with a limit of 15.00
-          Wrap from Deli: it was too late to order
-        Bo, with a limit of 15.00
-          Wrap from Deli: it was too late to order
-
-      Lunch is confirmed for 0 of 2.
-
-      """
-  })
-}
-
-test "someone who can't pay their share of a cart that reached its minimum is told so"
-    with scenarios {
-  with_tool(() => {
-    result =
-      order_for(`"minimum": 20, "delivery_fee": 6`, [("Ann", "12", wrap), ("Bo", "20", wrap)])
-    expect result.exit_code == 0
-    expect result.stdout == """
-      Without lunch
-        Ann, with a limit of 12.00
-          Wrap from Deli: over their limit with the delivery fee
-        Bo, with a limit of 20.00
-          Wrap from Deli: too few others to reach the minimum
-
-      Lunch is confirmed for 0 of 2.
-
-      """
-  })
-}
-
-test "someone who can't afford the dish doesn't count toward the minimum" with scenarios {
-  with_tool(() => {
-    people = [("Ann", "12", wrap), ("Bo", "20", wrap), ("Cy", "9.99", wrap)]
-    result = order_for(`"minimum": 20.01, "delivery_fee": 6`, people)
-    expect result.exit_code == 0
-    expect result.stdout == """
-      Without lunch
-        Ann, with a limit of 12.00
-          Wrap from Deli: too few others to reach the minimum
-        Bo, with a limit of 20.00
-          Wrap from Deli: too few others to reach the minimum
-        Cy, with a limit of 9.99
-          Wrap from Deli: costs more than their limit
-
-      Lunch is confirmed for 0 of 3.
-
-      """
-  })
-}
-
-test "the fee is the reason only for those who are short of an even share" with scenarios {
-  with_tool(() => {
-    people = [("Ann", "11.99", wrap), ("Bo", "12", wrap), ("Cy", "10", wrap)]
-    result = order_for(`"minimum": 30, "delivery_fee": 6`, people)
-    expect result.exit_code == 0
-    expect result.stdout == """
-      Without lunch
-        Ann, with a limit of 11.99
-          Wrap from Deli: over their limit with the delivery fee
-        Bo, with a limit of 12.00
-          Wrap from Deli: too few others to reach the minimum
-        Cy, with a limit of 10.00
-          Wrap from Deli: over their limit with the delivery fee
-
-      Lunch is confirmed for 0 of 3.
-
-      """
-  })
 }
 
 // Ann's Wrap is confirmed at once, and Bo's Taco stays in doubt.
