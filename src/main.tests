@@ -130,7 +130,6 @@ test "a bad file is refused" with scenarios {
 
 const free = `"minimum": 0, "delivery_fee": 0`
 const wrap = `["Deli", "Wrap"]`
-const bento_then_wrap = `["Sushi", "Bento"], ["Deli", "Wrap"]`
 
 fn restaurant_json(name: Str, terms: Str, dish: Str, price: Int) -> Text {
   "\{\"name\": \"{name}\", {terms}, \"menu\": [\{\"dish\": \"{dish}\", \"price\": {price}}]}"
@@ -356,7 +355,7 @@ test "a scarce portion goes to whoever signed up first, whatever its rank" with 
   })
 }
 
-// These days try additions. Each restaurant has a name, its terms and a menu.
+// Each restaurant has a name, its terms and a menu.
 fn order_day(
   restaurants: [(Str, Str, Str)],
   people: [(Str, Str, Str)],
@@ -372,294 +371,8 @@ fn order_day(
 }
 
 const backs_out = `"minimum": 0, "delivery_fee": 0, "behavior": "backs_out"`
-const sushi = ("Sushi", backs_out, `{"dish": "Bento", "price": 10}`)
-const taco_stall = ("Stall", backs_out, `{"dish": "Taco", "price": 5}`)
 const pizza = ("Pizza", `"minimum": 0, "delivery_fee": 0`, `{"dish": "Slice", "price": 5}`)
 const just_wraps = `{"dish": "Wrap", "price": 10}`
-
-test "a latecomer is added to the order, and its one fee is split again" with scenarios {
-  terms = `"minimum": 20, "delivery_fee": 2, "takes_additions": true`
-  people = [("Ann", "15", bento_then_wrap), ("Bo", "15", wrap), ("Cy", "15", wrap)]
-  with_tool(() => {
-    result = order_day([("Deli", terms, just_wraps), sushi], people)
-    expect result.exit_code == 0
-    expect result.stdout == """
-      Confirmed: Deli
-        Name   Meal  Price   Fee   Bill  Limit
-        Ann    Wrap  10.00  0.67  10.67  15.00
-        Bo     Wrap  10.00  0.67  10.67  15.00
-        Cy     Wrap  10.00  0.66  10.66  15.00
-        Total        30.00  2.00  32.00
-        Added later: Ann
-
-      Lunch is confirmed for 3 of 3.
-
-      """
-  })
-}
-
-test "people who can only afford an addition together are added together" with scenarios {
-  terms = `"minimum": 20, "delivery_fee": 6, "takes_additions": true`
-  people = [
-    ("Ann", "15", wrap),
-    ("Bo", "15", wrap),
-    ("Cy", "11.5", bento_then_wrap),
-    ("Di", "11.5", bento_then_wrap),
-    ("Ed", "11.19", bento_then_wrap),
-  ]
-  with_tool(() => {
-    result = order_day([("Deli", terms, just_wraps), sushi], people)
-    expect result.exit_code == 0
-    expect result.stdout == """
-      Confirmed: Deli
-        Name   Meal  Price   Fee   Bill  Limit
-        Ann    Wrap  10.00  1.50  11.50  15.00
-        Bo     Wrap  10.00  1.50  11.50  15.00
-        Cy     Wrap  10.00  1.50  11.50  11.50
-        Di     Wrap  10.00  1.50  11.50  11.50
-        Total        40.00  6.00  46.00
-        Added later: Cy, Di
-
-      Without lunch
-        Ed, with a limit of 11.19
-          Bento from Sushi: the kitchen declined
-          Wrap from Deli: over their limit with the delivery fee
-
-      Lunch is confirmed for 4 of 5.
-
-      """
-  })
-}
-
-test "an addition follows the rules on stock and missed answers" with scenarios {
-  terms = `"minimum": 10, "delivery_fee": 6, "behavior": "flaky", "takes_additions": true`
-  people = [
-    ("Ann", "15", wrap),
-    ("Bo", "15", wrap),
-    ("Cy", "15", `["Sushi", "Bento"], ["Deli", "Wrap"], ["Deli", "Soup"]`),
-    ("Di", "15", `["Sushi", "Bento"], ["Deli", "Wrap"], ["Deli", "Soup"]`),
-    ("Ed", "15", bento_then_wrap),
-  ]
-  with_tool(() => {
-    result = order_day(
-      [
-        ("Deli", terms, `{"dish": "Wrap", "price": 10, "stock": 3}, {"dish": "Soup", "price": 6}`),
-        sushi,
-      ],
-      people,
-      "--patience 300ms",
-    )
-    expect result.exit_code == 0
-    expect result.stdout == """
-      Confirmed: Deli
-        Name   Meal  Price   Fee   Bill  Limit
-        Ann    Wrap  10.00  1.50  11.50  15.00
-        Bo     Wrap  10.00  1.50  11.50  15.00
-        Cy     Wrap  10.00  1.50  11.50  15.00
-        Di     Soup   6.00  1.50   7.50  15.00
-        Total        36.00  6.00  42.00
-        Added later: Cy, Di
-
-      Without lunch
-        Ed, with a limit of 15.00
-          Bento from Sushi: the kitchen declined
-          Wrap from Deli: sold out
-
-      Lunch is confirmed for 4 of 5.
-
-      """
-  })
-}
-
-test "an order takes one addition after another" with scenarios {
-  terms = `"minimum": 20, "delivery_fee": 2.99, "delay_ms": 200, "driver_leaves_ms": 60000, "takes_additions": true`
-  people = [
-    ("Ann", "15", wrap),
-    ("Bo", "15", wrap),
-    ("Cy", "15", `["Sushi", "Bento"], ["Stall", "Taco"], ["Deli", "Wrap"], ["Pizza", "Slice"]`),
-    ("Di", "15", `["Sushi", "Bento"], ["Deli", "Wrap"], ["Pizza", "Slice"]`),
-  ]
-  with_tool(() => {
-    result = order_day([("Deli", terms, just_wraps), sushi, taco_stall, pizza], people)
-    expect result.exit_code == 0
-    expect result.stdout == """
-      Confirmed: Deli
-        Name   Meal  Price   Fee   Bill  Limit
-        Ann    Wrap  10.00  0.75  10.75  15.00
-        Bo     Wrap  10.00  0.75  10.75  15.00
-        Cy     Wrap  10.00  0.75  10.75  15.00
-        Di     Wrap  10.00  0.74  10.74  15.00
-        Total        40.00  2.99  42.99
-        Added later: Cy, Di
-
-      Lunch is confirmed for 4 of 4.
-
-      """
-  })
-}
-
-test "once the driver has left, latecomers make a second order" with scenarios {
-  terms = `"minimum": 20, "delivery_fee": 2, "driver_leaves_ms": 0, "takes_additions": true`
-  people = [
-    ("Ann", "15", wrap),
-    ("Bo", "15", wrap),
-    ("Cy", "15", bento_then_wrap),
-    ("Di", "15", bento_then_wrap),
-  ]
-  with_tool(() => {
-    result = order_day([("Deli", terms, just_wraps), sushi], people)
-    expect result.exit_code == 0
-    expect result.stdout == """
-      Confirmed: Deli
-        Name   Meal  Price   Fee   Bill  Limit
-        Ann    Wrap  10.00  1.00  11.00  15.00
-        Bo     Wrap  10.00  1.00  11.00  15.00
-        Total        20.00  2.00  22.00
-
-      Confirmed: Deli
-        Name   Meal  Price   Fee   Bill  Limit
-        Cy     Wrap  10.00  1.00  11.00  15.00
-        Di     Wrap  10.00  1.00  11.00  15.00
-        Total        20.00  2.00  22.00
-
-      Lunch is confirmed for 4 of 4.
-
-      """
-  })
-}
-
-test "latecomers who can't be added or make a second order move on" with scenarios {
-  terms = `"minimum": 30, "delivery_fee": 3, "driver_leaves_ms": 0, "takes_additions": true`
-  people = [
-    ("Ann", "20", wrap),
-    ("Bo", "20", wrap),
-    ("Cy", "15", `["Sushi", "Bento"], ["Deli", "Soup"], ["Pizza", "Slice"]`),
-    ("Di", "15", `["Sushi", "Bento"], ["Deli", "Soup"]`),
-  ]
-  with_tool(() => {
-    result = order_day(
-      [
-        ("Deli", terms, `{"dish": "Wrap", "price": 15}, {"dish": "Soup", "price": 6}`),
-        sushi,
-        pizza,
-      ],
-      people,
-    )
-    expect result.exit_code == 0
-    expect result.stdout == """
-      Confirmed: Deli
-        Name   Meal  Price   Fee   Bill  Limit
-        Ann    Wrap  15.00  1.50  16.50  20.00
-        Bo     Wrap  15.00  1.50  16.50  20.00
-        Total        30.00  3.00  33.00
-
-      Confirmed: Pizza
-        Name   Meal   Price   Fee  Bill  Limit
-        Cy     Slice   5.00  0.00  5.00  15.00
-        Total          5.00  0.00  5.00
-
-      Without lunch
-        Di, with a limit of 15.00
-          Bento from Sushi: the kitchen declined
-          Soup from Deli: its order was already placed, and a second one couldn't be made
-
-      Lunch is confirmed for 3 of 4.
-
-      """
-  })
-}
-
-test "an addition in doubt leaves its order's bills as they were" with scenarios {
-  terms =
-    `"minimum": 20, "delivery_fee": 2, "behavior": "quiet_on_addition", "takes_additions": true`
-  people = [
-    ("Ann", "15", wrap),
-    ("Bo", "15", wrap),
-    ("Cy", "15", `["Sushi", "Bento"], ["Deli", "Wrap"], ["Pizza", "Slice"]`),
-  ]
-  with_tool(() => {
-    result =
-      order_day([("Deli", terms, just_wraps), sushi, pizza], people, "--cutoff 3s --patience 300ms")
-    expect result.exit_code == 1
-    expect result.stdout == """
-      Confirmed: Deli
-        Name   Meal  Price   Fee   Bill  Limit
-        Ann    Wrap  10.00  1.00  11.00  15.00
-        Bo     Wrap  10.00  1.00  11.00  15.00
-        Total        20.00  2.00  22.00
-
-      IN DOUBT: Deli may have added this to its order. Ask them before you order anything else.
-        Name   Meal  Price   Fee   Bill  Limit
-        Cy     Wrap  10.00  0.00  10.00  15.00
-        Total        10.00  0.00  10.00
-
-      Lunch is confirmed for 2 of 3, and in doubt for 1.
-
-      """
-  })
-}
-
-test "people wait for an unanswered order only until its kitchen is dropped" with scenarios {
-  terms = `"minimum": 20, "delivery_fee": 2, "behavior": "goes_quiet", "takes_additions": true`
-  people = [
-    ("Ann", "15", wrap),
-    ("Bo", "15", wrap),
-    ("Cy", "15", `["Sushi", "Bento"], ["Deli", "Wrap"], ["Pizza", "Slice"]`),
-  ]
-  with_tool(() => {
-    result =
-      order_day([("Deli", terms, just_wraps), sushi, pizza], people, "--cutoff 3s --patience 300ms")
-    expect result.exit_code == 1
-    expect result.stdout == """
-      IN DOUBT: Deli may be cooking this. Ask them before you order anything else.
-        Name   Meal  Price   Fee   Bill  Limit
-        Ann    Wrap  10.00  1.00  11.00  15.00
-        Bo     Wrap  10.00  1.00  11.00  15.00
-        Total        20.00  2.00  22.00
-
-      Confirmed: Pizza
-        Name   Meal   Price   Fee  Bill  Limit
-        Cy     Slice   5.00  0.00  5.00  15.00
-        Total          5.00  0.00  5.00
-
-      Lunch is confirmed for 1 of 3, and in doubt for 2.
-
-      """
-  })
-}
-
-// What Deli says after its first order, when Bo and Cy come late and there's one Wrap left.
-fn told_of_addition(terms: Str, options: Str = "") -> List<Text> {
-  deli_terms =
-    "\"minimum\": 0, \"delivery_fee\": 2, \"takes_additions\": true, \"delay_ms\": 100{terms}"
-  people = [("Ann", "15", wrap), ("Bo", "15", bento_then_wrap), ("Cy", "15", bento_then_wrap)]
-  deli = ("Deli", deli_terms[..], `{"dish": "Wrap", "price": 10, "stock": 2}`)
-  said = order_day([deli, sushi], people, options).stderr
-    .lines()
-    .filter_map(line => line.cut_text("s Deli ").1)
-  expect said[..2] == ["holds 1 meal", "confirms 1 meal"]
-  said[2..].map(line => "{line}")
-}
-
-test "the commentary calls an addition an addition" with scenarios {
-  sim.set_max_delay(0ms)
-  short = "is short for an addition: 1 left of Wrap"
-  held = "holds an addition of 1 meal"
-  with_tool(() => {
-    expect told_of_addition("") == [short, held, "confirms an addition of 1 meal"]
-    expect told_of_addition(`, "driver_leaves_ms": 0`)[0]
-      == "declines to hold an addition of 2 meals"
-    expect told_of_addition(`, "driver_leaves_ms": 250`)[2]
-      == "declines to confirm an addition of 1 meal"
-    expect told_of_addition("", "--cutoff 350ms") == [short, "releases its addition"]
-    expect told_of_addition("", "--cutoff 450ms")
-      == [short, held, "had already confirmed its addition"]
-
-    quiet = told_of_addition(`, "behavior": "quiet_on_addition"`)
-    expect quiet[2] == "didn't answer when asked to confirm an addition of 1 meal"
-    expect quiet.last() == "didn't answer when asked to release its addition"
-  })
-}
 
 // These days try tips.
 fn order_three_meals(options: Str, limits: [Str; 3] = ["20", "15", "30"]) -> CommandResult {

@@ -30,6 +30,8 @@ pub fn person(name: Str, limit: Usd, choices: List<Text>) -> Person {
   Person { name, limit, choices }
 }
 
+pub const pizza = Restaurant { name: "Pizza", menu: [dish("Slice", 5)] }
+
 pub const sushi_backs_out = Restaurant {
   name: "Sushi",
   behavior: "backs_out",
