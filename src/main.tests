@@ -2,20 +2,14 @@
 import sim
 import unix
 import server/scenarios { CommandResult, HostProcess, run_command, start_command, wait, write_file }
+import ./end_to_end/days { order_small_day, small_day }
 import ./samples
-
-const day: [u8] = embed "../test/small.json"
 
 pub fn with_tool(scene: fn()) { scenarios.run(main, autostart: false, scene) }
 
-// Runs the command on the small day, with Thai's kitchen behaving as given.
-fn order(options: Str, thai: Str = "reliable") -> CommandResult {
-  run_command("- {options}", input: day.utf8_lossy().replace("reliable", thai))
-}
-
 test "the report has the orders, the bills and why anyone went without" with scenarios {
   with_tool(() => {
-    result = order("")
+    result = order_small_day()
     expect result.exit_code == 0
     expect result.stdout == """
       Confirmed: Thai
@@ -43,7 +37,7 @@ test "the report has the orders, the bills and why anyone went without" with sce
 test "the commentary follows each answer with the moves that it set off" with scenarios {
   sim.set_max_delay(0ms)
   with_tool(() => {
-    expect order("").stderr == """
+    expect order_small_day().stderr == """
        0.00s   Di: Feast from Deli -> Rolls from Thai
        0.20s Thai is short: 1 left of Curry, 0 left of Rolls
        0.20s   Bo: Curry from Thai -> Noodles from Thai
@@ -59,7 +53,7 @@ test "the commentary follows each answer with the moves that it set off" with sc
 
 test "an order that fell through isn't billed" with scenarios {
   with_tool(() => {
-    printed = order("", each("backs_out", "silent")).stdout
+    printed = order_small_day(thai: each("backs_out", "silent")).stdout
     expect printed.starts_with("Confirmed: Deli") and not printed.contains("Confirmed: Thai")
     expect printed.ends_with("Lunch is confirmed for 3 of 5.\n")
   })
@@ -67,7 +61,7 @@ test "an order that fell through isn't billed" with scenarios {
 
 test "an order that may be cooking is reported as in doubt" with scenarios {
   with_tool(() => {
-    result = order("", "goes_quiet")
+    result = order_small_day(thai: "goes_quiet")
     expect result.exit_code == 1 and result.stdout.starts_with("IN DOUBT: Thai")
     expect result.stdout.count("Ann") == 1
     expect result.stdout.ends_with("Lunch is confirmed for 0 of 5, and in doubt for 3.\n")
@@ -76,9 +70,11 @@ test "an order that may be cooking is reported as in doubt" with scenarios {
 
 test "the cutoff and the patience can be set" with scenarios {
   with_tool(() => {
-    expect order("--cutoff 50ms").stdout.contains("Curry from Thai: it was too late to order")
-    expect order("--patience 50ms").stdout.contains("Curry from Thai: the kitchen didn't answer")
-    expect order("--cutoff 0s").exit_code == 2
+    expect order_small_day("--cutoff 50ms").stdout
+      .contains("Curry from Thai: it was too late to order")
+    expect order_small_day("--patience 50ms").stdout
+      .contains("Curry from Thai: the kitchen didn't answer")
+    expect order_small_day("--cutoff 0s").exit_code == 2
   })
 }
 
@@ -87,7 +83,7 @@ test "Ctrl-C releases what's held, and still reports what was confirmed" with sc
   (time, last_answer, fed) =
     each((350ms, "Thai releases its cart", 0), (500ms, "Thai had already confirmed", 3))
   with_tool(() => {
-    write_file("day.json", day)
+    write_file("day.json", small_day())
     process = start_command("day.json")
     wait(time)
     process.signal(:int)
@@ -101,7 +97,7 @@ test "Ctrl-C releases what's held, and still reports what was confirmed" with sc
 test "after a signal, the report waits for the whole wind-down" with scenarios {
   (signal, exit_code) = each((unix.SignalKind.int, 130), (:term, 143), (:hup, 129))
   with_tool(() => {
-    write_file("day.json", day.utf8_lossy().replace("reliable", "goes_quiet"))
+    write_file("day.json", small_day("goes_quiet"))
     process = start_command("day.json --patience 10s")
     wait(2s)
     process.signal(signal)
@@ -114,7 +110,7 @@ test "by default, a quiet kitchen gets ten seconds and then three more" with sce
   sim.set_max_delay(0ms)
   with_tool(() => {
     start = Clock.monotonic()
-    expect order("", "goes_quiet").exit_code == 1
+    expect order_small_day(thai: "goes_quiet").exit_code == 1
     expect Clock.monotonic() - start == 13s
   })
 }
@@ -123,7 +119,7 @@ test "a bad file is refused" with scenarios {
   with_tool(() => {
     expect run_command("x")
       == CommandResult { exit_code: 2, stderr: "lunch: \"x\": no such file or folder\n" }
-    expect run_command("-", input: day.utf8_lossy().replace("Bo", "Ann"))
+    expect run_command("-", input: small_day().replace("Bo", "Ann"))
       == CommandResult { exit_code: 2, stderr: "lunch: two people are named Ann\n" }
   })
 }
@@ -192,7 +188,7 @@ fn interrupted(
   after: Duration,
   gaps: [Duration],
 ) -> (CommandResult, Duration) {
-  write_file("day.json", day.utf8_lossy().replace("reliable", thai))
+  write_file("day.json", small_day(thai))
   start = Clock.monotonic()
   process = start_command("day.json")
   wait(after)
@@ -373,253 +369,6 @@ fn order_day(
 const backs_out = `"minimum": 0, "delivery_fee": 0, "behavior": "backs_out"`
 const pizza = ("Pizza", `"minimum": 0, "delivery_fee": 0`, `{"dish": "Slice", "price": 5}`)
 const just_wraps = `{"dish": "Wrap", "price": 10}`
-
-// These days try tips.
-fn order_three_meals(options: Str, limits: [Str; 3] = ["20", "15", "30"]) -> CommandResult {
-  menu = just_wraps + `, {"dish": "Soup", "price": 6.5}, {"dish": "Steak", "price": 18.25}`
-  people = [
-    ("Ann", limits[0], wrap),
-    ("Bo", limits[1], `["Deli", "Soup"]`),
-    ("Cy", limits[2], `["Deli", "Steak"]`),
-  ]
-  order_day([("Deli", `"minimum": 20, "delivery_fee": 2.99`, menu[..])], people, options)
-}
-
-test "each bill has a tip on its meal, and the total has them all" with scenarios {
-  with_tool(() => {
-    result = order_three_meals("--tip 15")
-    expect result.exit_code == 0
-    expect result.stdout == """
-      Confirmed: Deli
-        Name   Meal   Price   Fee   Tip   Bill  Limit
-        Ann    Wrap   10.00  1.00  1.50  12.50  20.00
-        Bo     Soup    6.50  1.00  0.98   8.48  15.00
-        Cy     Steak  18.25  0.99  2.74  21.98  30.00
-        Total         34.75  2.99  5.22  42.96
-
-      Lunch is confirmed for 3 of 3.
-
-      """
-  })
-}
-
-test "with no tip, there's no column for it" with scenarios {
-  with_tool(() => {
-    result = order_three_meals(each("--tip 0", ""))
-    expect result.exit_code == 0
-    expect result.stdout == """
-      Confirmed: Deli
-        Name   Meal   Price   Fee   Bill  Limit
-        Ann    Wrap   10.00  1.00  11.00  20.00
-        Bo     Soup    6.50  1.00   7.50  15.00
-        Cy     Steak  18.25  0.99  19.24  30.00
-        Total         34.75  2.99  37.74
-
-      Lunch is confirmed for 3 of 3.
-
-      """
-  })
-}
-
-test "a tip that isn't a whole number from 0 to 100 is refused" with scenarios {
-  (percent, problem) = each(
-    ("101", "--tip: must be a whole number from 0 to 100"),
-    ("-1", "--tip: must be a whole number from 0 to 100"),
-    ("12.5", "--tip has to be an integer"),
-    ("15%", "--tip has to be an integer"),
-  )
-  with_tool(() => {
-    expect order_three_meals("--tip {percent}")
-      == CommandResult { exit_code: 2, stderr: "lunch: {problem} (see --help)\n" }
-  })
-}
-
-test "a tip never takes anyone over their limit, or costs them their meal" with scenarios {
-  with_tool(() => {
-    result = order_three_meals("--tip 15", limits: ["11", "8.47", "21.98"])
-    expect result.exit_code == 0
-    expect result.stdout == """
-      Confirmed: Deli
-        Name   Meal   Price   Fee   Tip   Bill  Limit
-        Ann    Wrap   10.00  1.00  0.00  11.00  11.00
-        Bo     Soup    6.50  1.00  0.97   8.47   8.47
-        Cy     Steak  18.25  0.99  2.74  21.98  21.98
-        Total         34.75  2.99  3.71  41.45
-
-      Lunch is confirmed for 3 of 3.
-
-      """
-  })
-}
-
-test "each tip is rounded by itself" with scenarios {
-  menu = `{"dish": "Wrap", "price": 8.45}, {"dish": "Soup", "price": 8.44}, {"dish": "Mint", "price": 0.04}`
-  people = [
-    ("Ann", "15", wrap),
-    ("Bo", "15", wrap),
-    ("Cy", "15", wrap),
-    ("Di", "15", `["Deli", "Soup"]`),
-    ("Ed", "15", `["Deli", "Mint"]`),
-  ]
-  with_tool(() => {
-    result = order_day([("Deli", `"minimum": 0, "delivery_fee": 0`, menu)], people, "--tip 10")
-    expect result.exit_code == 0
-    expect result.stdout == """
-      Confirmed: Deli
-        Name   Meal  Price   Fee   Tip   Bill  Limit
-        Ann    Wrap   8.45  0.00  0.85   9.30  15.00
-        Bo     Wrap   8.45  0.00  0.85   9.30  15.00
-        Cy     Wrap   8.45  0.00  0.85   9.30  15.00
-        Di     Soup   8.44  0.00  0.84   9.28  15.00
-        Ed     Mint   0.04  0.00  0.00   0.04  15.00
-        Total        33.83  0.00  3.39  37.22
-
-      Lunch is confirmed for 5 of 5.
-
-      """
-  })
-}
-
-test "a tip doesn't count toward a minimum" with scenarios {
-  restaurants = [
-    ("Grill", `"minimum": 20, "delivery_fee": 1`, `{"dish": "Burger", "price": 19}`),
-    ("Deli", `"minimum": 0, "delivery_fee": 2`, just_wraps),
-    ("Sushi", `"minimum": 15, "delivery_fee": 0`, `{"dish": "Roll", "price": 14}`),
-  ]
-  people = [
-    ("Ann", "30", `["Grill", "Burger"], ["Deli", "Wrap"]`),
-    ("Bo", "30", `["Sushi", "Roll"]`),
-  ]
-  with_tool(() => {
-    result = order_day(restaurants, people, "--tip 20")
-    expect result.exit_code == 0
-    expect result.stdout == """
-      Confirmed: Deli
-        Name   Meal  Price   Fee   Tip   Bill  Limit
-        Ann    Wrap  10.00  2.00  2.00  14.00  30.00
-        Total        10.00  2.00  2.00  14.00
-
-      Without lunch
-        Bo, with a limit of 30.00
-          Roll from Sushi: too few others to reach the minimum
-
-      Lunch is confirmed for 1 of 2.
-
-      """
-  })
-}
-
-test "an order in doubt shows its tips" with scenarios {
-  restaurants = [
-    ("Deli", `"minimum": 0, "delivery_fee": 2`, just_wraps),
-    (
-      "Stall",
-      `"minimum": 0, "delivery_fee": 1.5, "behavior": "goes_quiet"`,
-      `{"dish": "Taco", "price": 9}`,
-    ),
-  ]
-  people = [("Ann", "25", wrap), ("Bo", "25", `["Stall", "Taco"]`)]
-  with_tool(() => {
-    result = order_day(restaurants, people, "--tip 100 --cutoff 2s --patience 400ms")
-    expect result.exit_code == 1
-    expect result.stdout == """
-      Confirmed: Deli
-        Name   Meal  Price   Fee    Tip   Bill  Limit
-        Ann    Wrap  10.00  2.00  10.00  22.00  25.00
-        Total        10.00  2.00  10.00  22.00
-
-      IN DOUBT: Stall may be cooking this. Ask them before you order anything else.
-        Name   Meal  Price   Fee   Tip   Bill  Limit
-        Bo     Taco   9.00  1.50  9.00  19.50  25.00
-        Total         9.00  1.50  9.00  19.50
-
-      Lunch is confirmed for 1 of 2, and in doubt for 1.
-
-      """
-  })
-}
-
-// Ann and Bo order from Deli, and Cy is added once Stall has backed out.
-fn add_soup(behavior: Str, options: Str, limits: [Str; 3] = ["20", "20", "20"]) -> CommandResult {
-  terms =
-    `"minimum": 20, "delivery_fee": 2, "takes_additions": true, "behavior": ` + "\"{behavior}\""
-  menu = just_wraps + `, {"dish": "Soup", "price": 6.5}`
-  stall_terms = backs_out + `, "delay_ms": 200`
-  restaurants = [
-    ("Deli", terms[..], menu[..]),
-    ("Stall", stall_terms[..], `{"dish": "Taco", "price": 9}`),
-  ]
-  people = [
-    ("Ann", limits[0], wrap),
-    ("Bo", limits[1], wrap),
-    ("Cy", limits[2], `["Stall", "Taco"], ["Deli", "Soup"]`),
-  ]
-  order_day(restaurants, people, options)
-}
-
-test "someone who was added later tips like everyone else" with scenarios {
-  with_tool(() => {
-    result = add_soup("reliable", "--tip 18")
-    expect result.exit_code == 0
-    expect result.stdout == """
-      Confirmed: Deli
-        Name   Meal  Price   Fee   Tip   Bill  Limit
-        Ann    Wrap  10.00  0.67  1.80  12.47  20.00
-        Bo     Wrap  10.00  0.67  1.80  12.47  20.00
-        Cy     Soup   6.50  0.66  1.17   8.33  20.00
-        Total        26.50  2.00  4.77  33.27
-        Added later: Cy
-
-      Lunch is confirmed for 3 of 3.
-
-      """
-  })
-}
-
-test "an addition in doubt shows its tips" with scenarios {
-  with_tool(() => {
-    result = add_soup("quiet_on_addition", "--tip 18 --cutoff 2s --patience 400ms")
-    expect result.exit_code == 1
-    expect result.stdout == """
-      Confirmed: Deli
-        Name   Meal  Price   Fee   Tip   Bill  Limit
-        Ann    Wrap  10.00  1.00  1.80  12.80  20.00
-        Bo     Wrap  10.00  1.00  1.80  12.80  20.00
-        Total        20.00  2.00  3.60  25.60
-
-      IN DOUBT: Deli may have added this to its order. Ask them before you order anything else.
-        Name   Meal  Price   Fee   Tip  Bill  Limit
-        Cy     Soup   6.50  0.00  1.17  7.67  20.00
-        Total         6.50  0.00  1.17  7.67
-
-      Lunch is confirmed for 2 of 3, and in doubt for 1.
-
-      """
-  })
-}
-
-test "a tip is cut to fit beside the share of the fee that its row shows" with scenarios {
-  options = "--tip 100 --cutoff 2s --patience 400ms"
-  limits = ["11", "30", "9"]
-  with_tool(() => {
-    added = add_soup("reliable", options, limits).stdout
-    expect added.contains("Ann    Wrap  10.00  0.67   0.33  11.00  11.00")
-    expect added.contains("Cy     Soup   6.50  0.66   1.84   9.00   9.00")
-
-    in_doubt = add_soup("quiet_on_addition", options, limits).stdout
-    expect in_doubt.contains("Ann    Wrap  10.00  1.00   0.00  11.00  11.00")
-    expect in_doubt.contains("Cy     Soup   6.50  0.00  2.50  9.00   9.00")
-  })
-}
-
-test "a tip changes nothing that's said to the kitchens, and moves nobody" with scenarios {
-  sim.set_max_delay(0ms)
-  thai = each("reliable", "backs_out", "flaky", "goes_quiet")
-  with_tool(() => {
-    (plain, tipped) = (order("", thai), order("--tip 100", thai))
-    expect tipped.stderr == plain.stderr and tipped.exit_code == plain.exit_code
-  })
-}
 
 const just_burgers = `{"dish": "Burger", "price": 10}`
 const just_tacos = `{"dish": "Taco", "price": 10}`

@@ -68,3 +68,14 @@ fn Day.restaurant_with(self, choice: Str) -> Text {
 pub fn Day.order(self, options: Str = "") -> CommandResult {
   run_command("- {options}", input: @file())
 }
+
+const small_json: [u8] = embed "../../test/small.json"
+
+// The file that test/run.sh uses too, with Thai's kitchen behaving as given.
+pub fn small_day(thai: Str = "reliable") -> Text {
+  small_json.utf8_lossy().replace("reliable", thai)
+}
+
+pub fn order_small_day(options: Str = "", thai: Str = "reliable") -> CommandResult {
+  run_command("- {options}", input: small_day(thai))
+}
