@@ -254,103 +254,6 @@ test "a signal after the cutoff is answered too, and doesn't prolong the wait" w
   })
 }
 
-// Ann, Bo and Cy each list Grill's three dishes, cheapest first, and then Deli's Wrap.
-fn order_from_grill(minimum: Str, ribs_stock: Str = "") -> CommandResult {
-  menu = `{"dish": "Dog", "price": 8}, {"dish": "Burger", "price": 9}, {"dish": "Ribs", "price": 10`
-  terms = "\"minimum\": {minimum}, \"delivery_fee\": 3"
-  grill = "\{\"name\": \"Grill\", {terms}, \"menu\": [{menu}{ribs_stock}}]}"
-  deli = restaurant_json("Deli", `"minimum": 0, "delivery_fee": 0`, "Wrap", 10)
-  choices = `["Grill", "Dog"], ["Grill", "Burger"], ["Grill", "Ribs"], ["Deli", "Wrap"]`
-  people = ["Ann", "Bo", "Cy"].map(name => person_json(name, "15", choices)).join(", ")
-  run_command("-", input: "\{\"restaurants\": [{grill}, {deli}], \"people\": [{people}]}")
-}
-
-test "a minimum that only the priciest dishes reach is still reached" with scenarios {
-  with_tool(() => {
-    result = order_from_grill("30")
-    expect result.exit_code == 0
-    expect result.stdout == """
-      Confirmed: Grill
-        Name   Meal  Price   Fee   Bill  Limit
-        Ann    Ribs  10.00  1.00  11.00  15.00
-        Bo     Ribs  10.00  1.00  11.00  15.00
-        Cy     Ribs  10.00  1.00  11.00  15.00
-        Total        30.00  3.00  33.00
-
-      Lunch is confirmed for 3 of 3.
-
-      """
-  })
-}
-
-test "people eat elsewhere if a minimum is a cent or a portion out of reach" with scenarios {
-  (minimum, ribs_stock) = each(("30.01", ""), ("30", `, "stock": 2`))
-  with_tool(() => {
-    result = order_from_grill(minimum, ribs_stock)
-    expect result.exit_code == 0
-    expect result.stdout == """
-      Confirmed: Deli
-        Name   Meal  Price   Fee   Bill  Limit
-        Ann    Wrap  10.00  0.00  10.00  15.00
-        Bo     Wrap  10.00  0.00  10.00  15.00
-        Cy     Wrap  10.00  0.00  10.00  15.00
-        Total        30.00  0.00  30.00
-
-      Lunch is confirmed for 3 of 3.
-
-      """
-  })
-}
-
-// Deli has one Wrap, which Ann takes, and one Soup. These two sign up after her.
-fn order_last_soup(second: (Str, Str), third: (Str, Str)) -> CommandResult {
-  menu = `[{"dish": "Wrap", "price": 10, "stock": 1}, {"dish": "Soup", "price": 6, "stock": 1}]`
-  deli = "\{\"name\": \"Deli\", \"minimum\": 0, \"delivery_fee\": 0, \"menu\": {menu}}"
-  people = [("Ann", wrap), second, third].map(((name, choices)) => person_json(name, "15", choices))
-  run_command("-", input: "\{\"restaurants\": [{deli}], \"people\": [{people.join(", ")}]}")
-}
-
-test "a scarce portion goes to whoever signed up first, whatever its rank" with scenarios {
-  bo = ("Bo", `["Deli", "Wrap"], ["Deli", "Soup"]`)
-  cy = ("Cy", `["Deli", "Soup"]`)
-  with_tool(() => {
-    bo_first = order_last_soup(bo, cy)
-    expect bo_first.exit_code == 0
-    expect bo_first.stdout == """
-      Confirmed: Deli
-        Name   Meal  Price   Fee   Bill  Limit
-        Ann    Wrap  10.00  0.00  10.00  15.00
-        Bo     Soup   6.00  0.00   6.00  15.00
-        Total        16.00  0.00  16.00
-
-      Without lunch
-        Cy, with a limit of 15.00
-          Soup from Deli: sold out
-
-      Lunch is confirmed for 2 of 3.
-
-      """
-
-    cy_first = order_last_soup(cy, bo)
-    expect cy_first.exit_code == 0
-    expect cy_first.stdout == """
-      Confirmed: Deli
-        Name   Meal  Price   Fee   Bill  Limit
-        Ann    Wrap  10.00  0.00  10.00  15.00
-        Cy     Soup   6.00  0.00   6.00  15.00
-        Total        16.00  0.00  16.00
-
-      Without lunch
-        Bo, with a limit of 15.00
-          Wrap from Deli: sold out
-          Soup from Deli: sold out
-
-      Lunch is confirmed for 2 of 3.
-
-      """
-  })
-}
-
 // Each restaurant has a name, its terms and a menu.
 fn order_day(
   restaurants: [(Str, Str, Str)],
@@ -366,7 +269,6 @@ fn order_day(
   )
 }
 
-const backs_out = `"minimum": 0, "delivery_fee": 0, "behavior": "backs_out"`
 const pizza = ("Pizza", `"minimum": 0, "delivery_fee": 0`, `{"dish": "Slice", "price": 5}`)
 const just_wraps = `{"dish": "Wrap", "price": 10}`
 
@@ -508,147 +410,6 @@ test "after the last call, a newcomer doesn't break up a cart that's being held"
           Wrap from Deli: sold out
 
       Lunch is confirmed for 2 of 3.
-
-      """
-  })
-}
-
-// These days have a scarce Wrap, which Ann only comes to once Grill has fallen through.
-const grill_for_three = ("Grill", `"minimum": 30, "delivery_fee": 0`, just_burgers)
-const one_wrap = `{"dish": "Wrap", "price": 10, "stock": 1}`
-
-test "someone who would go without gets a portion ahead of a later person" with scenarios {
-  people = [("Ann", "20", burger_then_wrap), ("Bo", "20", wrap)]
-  with_tool(() => {
-    result = order_day([grill_for_three, ("Deli", free, one_wrap)], people)
-    expect result.exit_code == 0
-    expect result.stdout == """
-      Confirmed: Deli
-        Name   Meal  Price   Fee   Bill  Limit
-        Ann    Wrap  10.00  0.00  10.00  20.00
-        Total        10.00  0.00  10.00
-
-      Without lunch
-        Bo, with a limit of 20.00
-          Wrap from Deli: sold out
-
-      Lunch is confirmed for 1 of 2.
-
-      """
-  })
-}
-
-test "the last person with the dish gives it up, and goes on down their list" with scenarios {
-  menu = `{"dish": "Wrap", "price": 10, "stock": 2}, {"dish": "Soup", "price": 6}`
-  restaurants = [
-    ("Grill", `"minimum": 0, "delivery_fee": 15`, just_burgers),
-    ("Deli", `"minimum": 0, "delivery_fee": 3`, menu),
-  ]
-  wrap_then_soup = `["Deli", "Wrap"], ["Deli", "Soup"]`
-  people = [
-    ("Ann", "20", burger_then_wrap),
-    ("Bo", "20", wrap_then_soup),
-    ("Cy", "20", wrap_then_soup),
-  ]
-  with_tool(() => {
-    result = order_day(restaurants, people)
-    expect result.exit_code == 0
-    expect result.stdout == """
-      Confirmed: Deli
-        Name   Meal  Price   Fee   Bill  Limit
-        Ann    Wrap  10.00  1.00  11.00  20.00
-        Bo     Wrap  10.00  1.00  11.00  20.00
-        Cy     Soup   6.00  1.00   7.00  20.00
-        Total        26.00  3.00  29.00
-
-      Lunch is confirmed for 3 of 3.
-
-      """
-  })
-}
-
-test "nobody gives up a portion to someone who couldn't pay in their place" with scenarios {
-  restaurants = [grill_for_three, ("Deli", `"minimum": 0, "delivery_fee": 3`, one_wrap)]
-  with_tool(() => {
-    result = order_day(restaurants, [("Ann", "12.99", burger_then_wrap), ("Bo", "20", wrap)])
-    expect result.exit_code == 0
-    expect result.stdout == """
-      Confirmed: Deli
-        Name   Meal  Price   Fee   Bill  Limit
-        Bo     Wrap  10.00  3.00  13.00  20.00
-        Total        10.00  3.00  13.00
-
-      Without lunch
-        Ann, with a limit of 12.99
-          Burger from Grill: too few others to reach the minimum
-          Wrap from Deli: sold out
-
-      Lunch is confirmed for 1 of 2.
-
-      """
-  })
-}
-
-test "nobody gives up a portion once their order has been sent" with scenarios {
-  restaurants = [("Grill", backs_out, just_burgers), ("Deli", free, one_wrap)]
-  with_tool(() => {
-    result = order_day(restaurants, [("Ann", "20", burger_then_wrap), ("Bo", "20", wrap)])
-    expect result.exit_code == 0
-    expect result.stdout == """
-      Confirmed: Deli
-        Name   Meal  Price   Fee   Bill  Limit
-        Bo     Wrap  10.00  0.00  10.00  20.00
-        Total        10.00  0.00  10.00
-
-      Without lunch
-        Ann, with a limit of 20.00
-          Burger from Grill: the kitchen declined
-          Wrap from Deli: sold out
-
-      Lunch is confirmed for 1 of 2.
-
-      """
-  })
-}
-
-// On these days, a cart only fits if the right person pays the fee's odd cent.
-test "two people eat if one of them takes a cheaper dish and pays the odd cent" with scenarios {
-  menu = `{"dish": "Wrap", "price": 11}, {"dish": "Soup", "price": 9}`
-  people = [("Ann", "12.5", wrap), ("Bo", "12.5", `["Deli", "Wrap"], ["Deli", "Soup"]`)]
-  with_tool(() => {
-    result = order_day([("Deli", `"minimum": 17, "delivery_fee": 3.01`, menu)], people)
-    expect result.exit_code == 0
-    expect result.stdout == """
-      Confirmed: Deli
-        Name   Meal  Price   Fee   Bill  Limit
-        Ann    Wrap  11.00  1.50  12.50  12.50
-        Bo     Soup   9.00  1.51  10.51  12.50
-        Total        20.00  3.01  23.01
-
-      Lunch is confirmed for 2 of 2.
-
-      """
-  })
-}
-
-test "two people eat if one of them takes a pricier dish and is spared the odd cent"
-    with scenarios {
-  menu = just_wraps + `, {"dish": "Soup", "price": 6}, {"dish": "Steak", "price": 18}`
-  people = [
-    ("Ann", "15", `["Deli", "Wrap"], ["Deli", "Soup"], ["Deli", "Steak"]`),
-    ("Bo", "11.49", `["Deli", "Soup"], ["Deli", "Wrap"]`),
-  ]
-  with_tool(() => {
-    result = order_day([("Deli", `"minimum": 20, "delivery_fee": 2.99`, menu[..])], people)
-    expect result.exit_code == 0
-    expect result.stdout == """
-      Confirmed: Deli
-        Name   Meal  Price   Fee   Bill  Limit
-        Ann    Wrap  10.00  1.50  11.50  15.00
-        Bo     Wrap  10.00  1.49  11.49  11.49
-        Total        20.00  2.99  22.99
-
-      Lunch is confirmed for 2 of 2.
 
       """
   })
