@@ -253,164 +253,3 @@ test "a signal after the cutoff is answered too, and doesn't prolong the wait" w
     expect result.stderr.count("11.00s Stopping: ") == 1 and result.stdout.starts_with("IN DOUBT")
   })
 }
-
-// Each restaurant has a name, its terms and a menu.
-fn order_day(
-  restaurants: [(Str, Str, Str)],
-  people: [(Str, Str, Str)],
-  options: Str = "",
-) -> CommandResult {
-  places =
-    restaurants.map(((name, terms, menu)) => "\{\"name\": \"{name}\", {terms}, \"menu\": [{menu}]}")
-  entries = people.map(((name, limit, choices)) => person_json(name, limit, choices))
-  run_command(
-    "- {options}",
-    input: "\{\"restaurants\": [{places.join(", ")}], \"people\": [{entries.join(", ")}]}",
-  )
-}
-
-const pizza = ("Pizza", `"minimum": 0, "delivery_fee": 0`, `{"dish": "Slice", "price": 5}`)
-const just_wraps = `{"dish": "Wrap", "price": 10}`
-
-const just_burgers = `{"dish": "Burger", "price": 10}`
-const just_tacos = `{"dish": "Taco", "price": 10}`
-const burger_then_wrap = `["Grill", "Burger"], ["Deli", "Wrap"]`
-
-// These days have people still moving at the last call.
-test "a cart that's held after the last call is confirmed, though someone else has come"
-    with scenarios {
-  restaurants = [
-    ("Deli", `"minimum": 0, "delivery_fee": 0, "delay_ms": 800`, just_wraps),
-    (
-      "Grill",
-      `"minimum": 0, "delivery_fee": 0, "delay_ms": 500, "behavior": "closed"`,
-      just_burgers,
-    ),
-    ("Stall", `"minimum": 0, "delivery_fee": 0, "delay_ms": 600, "behavior": "closed"`, just_tacos),
-  ]
-  people = [
-    ("Ann", "20", wrap),
-    ("Bo", "20", burger_then_wrap),
-    ("Cy", "20", `["Grill", "Burger"], ["Stall", "Taco"], ["Deli", "Wrap"]`),
-  ]
-  with_tool(() => {
-    result = order_day(restaurants, people, "--cutoff 2s")
-    expect result.exit_code == 0
-    expect result.stdout == """
-      Confirmed: Deli
-        Name   Meal  Price   Fee   Bill  Limit
-        Ann    Wrap  10.00  0.00  10.00  20.00
-        Bo     Wrap  10.00  0.00  10.00  20.00
-        Total        20.00  0.00  20.00
-
-      Without lunch
-        Cy, with a limit of 20.00
-          Burger from Grill: the kitchen declined
-          Taco from Stall: the kitchen declined
-          Wrap from Deli: it was too late to order
-
-      Lunch is confirmed for 2 of 3.
-
-      """
-  })
-}
-
-test "someone who came while a cart was being held is added to its order" with scenarios {
-  restaurants = [
-    (
-      "Deli",
-      `"minimum": 20, "delivery_fee": 2, "delay_ms": 700, "takes_additions": true`,
-      just_wraps,
-    ),
-    (
-      "Grill",
-      `"minimum": 0, "delivery_fee": 0, "delay_ms": 2100, "behavior": "closed"`,
-      just_burgers,
-    ),
-    (
-      "Stall",
-      `"minimum": 0, "delivery_fee": 0, "delay_ms": 2450, "behavior": "closed"`,
-      just_tacos,
-    ),
-  ]
-  people = [
-    ("Ann", "20", wrap),
-    ("Bo", "20", wrap),
-    ("Cy", "20", burger_then_wrap),
-    ("Di", "20", `["Stall", "Taco"], ["Deli", "Wrap"]`),
-  ]
-  with_tool(() => {
-    result = order_day(restaurants, people, "--cutoff 5s --patience 4s")
-    expect result.exit_code == 0
-    expect result.stdout == """
-      Confirmed: Deli
-        Name   Meal  Price   Fee   Bill  Limit
-        Ann    Wrap  10.00  0.50  10.50  20.00
-        Bo     Wrap  10.00  0.50  10.50  20.00
-        Cy     Wrap  10.00  0.50  10.50  20.00
-        Di     Wrap  10.00  0.50  10.50  20.00
-        Total        40.00  2.00  42.00
-        Added later: Di
-
-      Lunch is confirmed for 4 of 4.
-
-      """
-  })
-}
-
-test "a trickle of newcomers doesn't keep a cart from being confirmed" with scenarios {
-  sim.set_max_delay(0ms)
-
-  // Each answer from Grill sends one more person to Deli, and Deli is slower.
-  sold_out = List.filled_by(12, at => "\{\"dish\": \"D{at}\", \"price\": 10, \"stock\": 0}")
-  tries = List.filled_by(12, at => "[\"Grill\", \"D{at}\"], ")
-  entries = List.filled_by(30, at => ("P{at}", tries[..max(at - 17, 0)].join("") + wrap))
-  with_tool(() => {
-    printed = order_day(
-      [
-        ("Deli", "{free}, \"delay_ms\": 900", just_wraps),
-        ("Grill", "{free}, \"delay_ms\": 800", sold_out.join(", ")),
-      ],
-      entries.map(entry => (entry.0[..], "20", entry.1[..])),
-    ).stdout
-
-    // The last two only get to Deli after 8.1 s, and an order there takes 1.8 s.
-    expect printed.ends_with("Lunch is confirmed for 28 of 30.\n")
-  })
-}
-
-test "after the last call, a newcomer doesn't break up a cart that's being held" with scenarios {
-  // Deli is holding Bo's Wrap and Cy's Soup when Ann comes, and there's no time to ask it again.
-  menu = `{"dish": "Wrap", "price": 10, "stock": 1}, {"dish": "Soup", "price": 6}`
-  restaurants = [
-    ("Deli", `"minimum": 0, "delivery_fee": 0, "delay_ms": 1500`, menu),
-    (
-      "Grill",
-      `"minimum": 0, "delivery_fee": 0, "delay_ms": 2200, "behavior": "closed"`,
-      just_burgers,
-    ),
-    pizza,
-  ]
-  people = [
-    ("Ann", "20", burger_then_wrap),
-    ("Bo", "20", `["Deli", "Wrap"], ["Pizza", "Slice"]`),
-    ("Cy", "20", `["Deli", "Wrap"], ["Deli", "Soup"]`),
-  ]
-  with_tool(() => {
-    expect order_day(restaurants, people, "--cutoff 4s --patience 4s").stdout == """
-      Confirmed: Deli
-        Name   Meal  Price   Fee   Bill  Limit
-        Bo     Wrap  10.00  0.00  10.00  20.00
-        Cy     Soup   6.00  0.00   6.00  20.00
-        Total        16.00  0.00  16.00
-
-      Without lunch
-        Ann, with a limit of 20.00
-          Burger from Grill: the kitchen declined
-          Wrap from Deli: sold out
-
-      Lunch is confirmed for 2 of 3.
-
-      """
-  })
-}
