@@ -1,8 +1,8 @@
-// These tests run the real main on a simulated machine. They cover its options, its input and its
-// output, and end_to_end/ has a file for each other topic.
+// These tests run the real main on a simulated machine. They cover its options and its output, and
+// end_to_end/ has a file for each other topic.
 import sim
-import server/scenarios { CommandResult, run_command }
-import ./end_to_end/days { order_small_day, small_day }
+import server/scenarios
+import ./end_to_end/days { order_small_day }
 
 pub fn with_tool(scene: fn()) { scenarios.run(main, autostart: false, scene) }
 
@@ -83,14 +83,5 @@ test "by default, a quiet kitchen gets ten seconds and then three more" with sce
     start = Clock.monotonic()
     expect order_small_day(thai: "goes_quiet").exit_code == 1
     expect Clock.monotonic() - start == 13s
-  })
-}
-
-test "a bad file is refused" with scenarios {
-  with_tool(() => {
-    expect run_command("x")
-      == CommandResult { exit_code: 2, stderr: "lunch: \"x\": no such file or folder\n" }
-    expect run_command("-", input: small_day().replace("Bo", "Ann"))
-      == CommandResult { exit_code: 2, stderr: "lunch: two people are named Ann\n" }
   })
 }

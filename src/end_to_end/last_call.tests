@@ -113,16 +113,17 @@ test "a trickle of newcomers doesn't keep a cart from being confirmed" with scen
   })
 }
 
-test "after the last call, a newcomer doesn't break up a cart that's being held" with scenarios {
-  // Deli is holding Bo's Wrap and Cy's Soup when Ann comes, and there's no time to ask it again.
-  day = Day {
+// Deli is being asked to hold Bo's Wrap and Cy's Soup when Grill sends Ann there, and there's no
+// time to ask it again.
+fn newcomer_during_hold(deli_ms: Int, grill_ms: Int) -> Day {
+  Day {
     restaurants: [
       Restaurant {
         name: "Deli",
-        delay_ms: 1500,
+        delay_ms: deli_ms,
         menu: [dish("Wrap", 10, stock: 1), dish("Soup", 6)],
       },
-      closed_grill(delay_ms: 2200),
+      closed_grill(delay_ms: grill_ms),
       pizza,
     ],
     people: [
@@ -131,9 +132,17 @@ test "after the last call, a newcomer doesn't break up a cart that's being held"
       person("Cy", 20, ["Wrap", "Soup"]),
     ],
   }
+}
 
+test "after the last call, a newcomer doesn't break up a cart that's being held" with scenarios {
+  (day, cutoff) = each(
+    (newcomer_during_hold(deli_ms: 1500, grill_ms: 2200), "4s"),
+    (newcomer_during_hold(deli_ms: 1600, grill_ms: 2850), "5s"),
+  )
   with_tool(() => {
-    expect day.order("--cutoff 4s --patience 4s").stdout == """
+    result = day.order("--cutoff {cutoff} --patience 4s")
+    expect result.exit_code == 0
+    expect result.stdout == """
       Confirmed: Deli
         Name   Meal  Price   Fee   Bill  Limit
         Bo     Wrap  10.00  0.00  10.00  20.00
@@ -146,6 +155,33 @@ test "after the last call, a newcomer doesn't break up a cart that's being held"
           Wrap from Deli: sold out
 
       Lunch is confirmed for 2 of 3.
+
+      """
+  })
+}
+
+test "at the last call, a held cart doesn't wait for an unanswered hold that it spoils"
+    with scenarios {
+  // Ann comes just before the last call, so she takes Bo's Wrap, and his Slice is held at once.
+  day = newcomer_during_hold(deli_ms: 1500, grill_ms: 1800)
+  with_tool(() => {
+    result = day.order("--cutoff 4s --patience 4s")
+    expect result.exit_code == 0
+    expect result.stdout == """
+      Confirmed: Pizza
+        Name   Meal   Price   Fee  Bill  Limit
+        Bo     Slice   5.00  0.00  5.00  20.00
+        Total          5.00  0.00  5.00
+
+      Without lunch
+        Ann, with a limit of 20.00
+          Burger from Grill: the kitchen declined
+          Wrap from Deli: it was too late to order
+        Cy, with a limit of 20.00
+          Wrap from Deli: it was too late to order
+          Soup from Deli: it was too late to order
+
+      Lunch is confirmed for 1 of 3.
 
       """
   })

@@ -229,3 +229,31 @@ test "the fee is the reason only for those who are short of an even share" with 
       """
   })
 }
+
+test "people move on from a silent kitchen, or are told that it didn't answer" with scenarios {
+  day = Day {
+    restaurants: [
+      Restaurant { name: "Stall", behavior: "silent", menu: [dish("Taco", 5)] },
+      Restaurant { name: "Deli", delivery_fee: 2, menu: [dish("Wrap", 10)] },
+    ],
+    people: [person("Ann", 15, ["Taco", "Wrap"]), person("Bo", 15, ["Taco"])],
+  }
+
+  with_tool(() => {
+    result = day.order("--patience 200ms")
+    expect result.exit_code == 0
+    expect result.stdout == """
+      Confirmed: Deli
+        Name   Meal  Price   Fee   Bill  Limit
+        Ann    Wrap  10.00  2.00  12.00  15.00
+        Total        10.00  2.00  12.00
+
+      Without lunch
+        Bo, with a limit of 15.00
+          Taco from Stall: the kitchen didn't answer
+
+      Lunch is confirmed for 1 of 2.
+
+      """
+  })
+}

@@ -108,6 +108,64 @@ test "the last person with the dish gives it up, and goes on down their list" wi
   })
 }
 
+test "someone who gives up a portion may take a later person's in turn" with scenarios {
+  day = Day {
+    restaurants: [
+      grill_for_three,
+      Restaurant { name: "Deli", menu: [dish("Wrap", 10, stock: 1), dish("Soup", 6, stock: 1)] },
+    ],
+    people: [
+      person("Ann", 20, ["Burger", "Wrap"]),
+      person("Bo", 20, ["Wrap", "Soup"]),
+      person("Cy", 20, ["Soup"]),
+    ],
+  }
+
+  with_tool(() => {
+    result = day.order()
+    expect result.exit_code == 0
+    expect result.stdout == """
+      Confirmed: Deli
+        Name   Meal  Price   Fee   Bill  Limit
+        Ann    Wrap  10.00  0.00  10.00  20.00
+        Bo     Soup   6.00  0.00   6.00  20.00
+        Total        16.00  0.00  16.00
+
+      Without lunch
+        Cy, with a limit of 20.00
+          Soup from Deli: sold out
+
+      Lunch is confirmed for 2 of 3.
+
+      """
+  })
+}
+
+test "someone who has another lunch doesn't get a portion back" with scenarios {
+  day = Day {
+    restaurants: [
+      grill_for_three,
+      Restaurant { name: "Deli", menu: [dish("Wrap", 10, stock: 1), dish("Soup", 6)] },
+    ],
+    people: [person("Ann", 20, ["Burger", "Wrap", "Soup"]), person("Bo", 20, ["Wrap"])],
+  }
+
+  with_tool(() => {
+    result = day.order()
+    expect result.exit_code == 0
+    expect result.stdout == """
+      Confirmed: Deli
+        Name   Meal  Price   Fee   Bill  Limit
+        Ann    Soup   6.00  0.00   6.00  20.00
+        Bo     Wrap  10.00  0.00  10.00  20.00
+        Total        16.00  0.00  16.00
+
+      Lunch is confirmed for 2 of 2.
+
+      """
+  })
+}
+
 test "nobody gives up a portion to someone who couldn't pay in their place" with scenarios {
   day = Day {
     restaurants: [

@@ -93,6 +93,31 @@ test "a tip never takes anyone over their limit, or costs them their meal" with 
   })
 }
 
+test "a tip is paid in full, in part or not at all, as each limit allows" with scenarios {
+  day = Day {
+    restaurants: [
+      Restaurant { name: "Deli", minimum: 30, delivery_fee: 3, menu: [dish("Wrap", 10)] },
+    ],
+    people: [person("Ann", 20, ["Wrap"]), person("Bo", 12, ["Wrap"]), person("Cy", 11, ["Wrap"])],
+  }
+
+  with_tool(() => {
+    result = day.order("--tip 20")
+    expect result.exit_code == 0
+    expect result.stdout == """
+      Confirmed: Deli
+        Name   Meal  Price   Fee   Tip   Bill  Limit
+        Ann    Wrap  10.00  1.00  2.00  13.00  20.00
+        Bo     Wrap  10.00  1.00  1.00  12.00  12.00
+        Cy     Wrap  10.00  1.00  0.00  11.00  11.00
+        Total        30.00  3.00  3.00  36.00
+
+      Lunch is confirmed for 3 of 3.
+
+      """
+  })
+}
+
 test "each tip is rounded by itself" with scenarios {
   day = Day {
     restaurants: [
