@@ -10,6 +10,12 @@ pub data Cart {
   earlier: List<Pick> = [],  // if it's an addition, what's already in the order that it joins
 }
 
+// A cart for each restaurant, which is empty if nothing is wanted from it.
+pub type Plan = SideTable<RestaurantId, Cart>
+
+// The meals of people whom nobody may push out of their cart. They may still move up.
+pub type KeptMeals = Map<PersonId, MealId>
+
 pub type Problem = under_minimum | over_limit
 
 pub type Kind = order | addition

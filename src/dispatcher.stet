@@ -1,11 +1,11 @@
 // Decides what to ask each kitchen next, from what they have all said so far. It never waits and
 // uses no port. Its caller keeps at most one request open with each kitchen.
 import ./book { Book, Order }
-import ./cart { Cart, Kind, Pick }
+import ./cart { Cart, KeptMeals, Kind, Pick, Plan }
 import ./effort { Effort }
 import ./kitchens { Ticket }
-import ./lunch { Lunch, MealId, PersonId, RestaurantId }
-import ./planner { KeptMeals, OpenOrders, Plan, Portions }
+import ./lunch { Lunch, MealId, PersonId, Portions, RestaurantId }
+import ./planner { OpenOrders }
 
 // A kitchen is dropped after this many requests in a row go unanswered.
 pub const max_silences = 3

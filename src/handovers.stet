@@ -1,7 +1,6 @@
 // Finds sold-out portions that should pass to people who signed up earlier.
-import ./cart { Pick }
-import ./lunch { Lunch, MealId, PersonId, RestaurantId }
-import ./planner { KeptMeals, Plan, Portions }
+import ./cart { KeptMeals, Pick, Plan }
+import ./lunch { Lunch, MealId, PersonId, Portions, RestaurantId }
 import ./tally { Seat, Tally }
 
 pub data Handover { from: PersonId, to: Pick }

@@ -1,7 +1,6 @@
 // Finds the most people who could join a cart together, whichever of their choices that takes.
 import ./cart { Cart, Pick }
-import ./lunch { Lunch, MealId, PersonId }
-import ./planner { Portions }
+import ./lunch { Lunch, MealId, PersonId, Portions }
 
 // What each person needs room for: their share with an odd cent, or just what they'd pay.
 pub type Shares = rounded_up | exact

@@ -1,8 +1,7 @@
 // What the worker may ask of a restaurant's kitchen.
 import ./book { Order }
 import ./cart { Cart }
-import ./lunch { RestaurantId }
-import ./planner { Portions }
+import ./lunch { Portions, RestaurantId }
 
 // Names one hold. Later holds have higher tickets, so a kitchen can tell a request that came late.
 pub type Ticket = distinct Int

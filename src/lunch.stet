@@ -20,6 +20,9 @@ pub data Meal { restaurant: RestaurantId, dish: Text, price: Amount }
 // The choices are ranked, with the favorite first.
 pub data Person { name: Text, limit: Amount, choices: List<MealId> }
 
+// How many portions are left of each meal that's known to be scarce.
+pub type Portions = Map<MealId, Size>
+
 pub fn Lunch.everyone(self) -> List<PersonId> { List.filled_by(@people.size, at => PersonId(at)) }
 
 pub inline fn Lunch.describe(self, meal: MealId) -> Text {

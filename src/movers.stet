@@ -1,9 +1,8 @@
 // Finds people who could move up their lists together, to better meals from one restaurant.
-import ./cart { Pick, Problem }
+import ./cart { Pick, Plan, Problem }
 import ./effort { Effort }
-import ./lunch { Lunch, MealId, PersonId, RestaurantId }
+import ./lunch { Lunch, MealId, PersonId, Portions, RestaurantId }
 import ./money { Amount, Room }
-import ./planner { Plan, Portions }
 import ./tally { Seat, Tally }
 
 // A meal that someone has, or would like.

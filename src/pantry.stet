@@ -1,7 +1,7 @@
 // A stand-in kitchen's stock and orders. It keeps the promises that the Kitchens port describes.
 import ./cart { Pick }
 import ./kitchens { Kitchens, Ticket }
-import ./planner { Portions }
+import ./lunch { Portions }
 
 pub type Pantry {
   stock: Portions,  // A meal that isn't listed never runs out.

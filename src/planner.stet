@@ -1,22 +1,13 @@
 // Groups people into carts that are fit to order. It looks for a good plan, not the best one.
-import ./cart { Cart, Pick }
+import ./cart { Cart, KeptMeals, Pick, Plan }
 import ./effort { Effort }
 import ./handovers
 import ./joiners { Shares }
-import ./lunch { Lunch, MealId, PersonId, RestaurantId }
+import ./lunch { Lunch, MealId, PersonId, Portions, RestaurantId }
 import ./movers
-
-// How many portions are left of each meal that's known to be scarce.
-pub type Portions = Map<MealId, Size>
 
 // What's in each order that people can be added to.
 pub type OpenOrders = Map<RestaurantId, List<Pick>>
-
-// The meals of people whom nobody may push out of their cart. They may still move up.
-pub type KeptMeals = Map<PersonId, MealId>
-
-// A cart for each restaurant, which is empty if nothing is wanted from it.
-pub type Plan = SideTable<RestaurantId, Cart>
 
 type Draft {
   carts: Plan,

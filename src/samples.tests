@@ -1,9 +1,8 @@
 // Lunches for the other tests to use.
 import ./cart { Cart, Pick }
 import ./interrupt { Notice }
-import ./lunch { Lunch, Meal, MealId, Person, PersonId, Restaurant, RestaurantId }
+import ./lunch { Lunch, Meal, MealId, Person, PersonId, Portions, Restaurant, RestaurantId }
 import ./money { Amount, Usd }
-import ./planner { Portions }
 
 pub const thai = RestaurantId(0)
 pub const deli = RestaurantId(1)

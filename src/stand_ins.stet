@@ -3,9 +3,8 @@ import tasks
 import ./book { Order }
 import ./cart { Cart }
 import ./kitchens { Kitchens, Ticket }
-import ./lunch { RestaurantId }
+import ./lunch { Portions, RestaurantId }
 import ./pantry { Pantry }
-import ./planner { Portions }
 
 pub type Behavior =
   | reliable

@@ -3,9 +3,8 @@ import sockets
 import ./book { Order, Status }
 import ./cart { Cart, Pick }
 import ./kitchens { Ticket }
-import ./lunch { MealId }
+import ./lunch { MealId, Portions }
 import ./pantry { Pantry }
-import ./planner { Portions }
 import ./samples { Digit, MealNumber, Sketch, curry, lunch_for, noodles, taco, wrap }
 import ./stand_ins { Counter, Setup, StandIns, Street }
 
