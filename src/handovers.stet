@@ -5,24 +5,24 @@ import ./tally { Seat, Tally }
 
 pub data Handover { from: PersonId, to: Pick }
 
-// Each of `waiting`, who have no meal and are in the file's order, gets the first sold-out meal on
+// Each of `hungry`, who have no meal and are in the file's order, gets the first sold-out meal on
 // their list that they could have in a later person's place. The last such person gives it up.
 pub fn find(
   lunch: Lunch,
   carts: Plan,
   portions: Portions,
   kept: KeptMeals,
-  waiting: [PersonId],
+  hungry: [PersonId],
 ) -> List<Handover> {
   claim every handover in result {
-    waiting.has(handover.to.person)
+    hungry.has(handover.to.person)
       and lunch.people.get(Int(handover.to.person)) is some(person)
       and person.choices.has(handover.to.meal)
   }
 
   var holders = sold_out_holders(carts, portions, kept), tallies = Map<RestaurantId, Tally>()
   var handovers = List<Handover>()
-  for person in waiting {
+  for person in hungry {
     for meal in person.choices {
       edit others = holders.get(meal) else continue
       planned = carts[meal.restaurant]

@@ -1,4 +1,7 @@
 // Groups people into carts that are fit to order. It looks for a good plan, not the best one.
+//
+// The `unbooked` are all those in no order yet, whom a plan is for. The `hungry` are those of them
+// who have no meal in it, as in the report.
 import ./cart { Cart, KeptMeals, Pick, Plan }
 import ./effort { Effort }
 import ./handovers
@@ -30,11 +33,11 @@ data Departure { picks: List<Pick>, goes_hungry: Bool }
 
 // Starts everyone at their kept meal or first choice, and moves people down their lists until every
 // cart is fit. Then it moves them back up wherever that has become possible, and seats any who are
-// left over but could order together. Any who still have no meal get a scarce portion ahead of
-// later people. `hungry` is in the file's order. Only moving up is limited by `effort`.
+// hungry but could order together. Any who still have no meal get a scarce portion ahead of
+// later people. `unbooked` is in the file's order. Only moving up is limited by `effort`.
 pub fn plan(
   lunch: Lunch,
-  hungry: [PersonId],
+  unbooked: [PersonId],
   portions: Portions,
   open: OpenOrders,
   kept: KeptMeals,
@@ -45,7 +48,7 @@ pub fn plan(
   claim every planned in result.items { planned.earlier == (open.get(planned.restaurant) else []) }
   claim every planned in result.items { planned.picks.is_empty() or cart.is_fit(lunch, planned) }
   claim every planned in result.items {
-    every pick in planned.picks { hungry.has(pick.person) }
+    every pick in planned.picks { unbooked.has(pick.person) }
   }
 
   claim has_nobody_twice(result.items)
@@ -55,8 +58,8 @@ pub fn plan(
 
   // The prover can find these loops' invariants for itself, but only by a long search.
   var draft = Draft.new(lunch, portions, open)
-  for person in hungry {
-    invariant is_sound(draft, lunch, hungry)
+  for person in unbooked {
+    invariant is_sound(draft, lunch, unbooked)
 
     meal = kept.get(person) else continue
     if person.choices.has(meal) and draft.is_available(lunch, Pick { person, meal }) {
@@ -64,17 +67,17 @@ pub fn plan(
     }
   }
 
-  for person in hungry {
-    invariant is_sound(draft, lunch, hungry)
+  for person in unbooked {
+    invariant is_sound(draft, lunch, unbooked)
 
     if draft.meals[person] is none { draft.seat(lunch, person, draft.next_choice(lunch, person)) }
   }
 
   while draft.next_departure(lunch) is some(departure) {
-    invariant is_sound(draft, lunch, hungry)
+    invariant is_sound(draft, lunch, unbooked)
 
     for pick in departure.picks {
-      invariant is_sound(draft, lunch, hungry)
+      invariant is_sound(draft, lunch, unbooked)
 
       draft.seat(lunch, pick.person, draft.next_choice(lunch, pick.person))
     }
@@ -83,12 +86,12 @@ pub fn plan(
   effort.begin_plan()
 
   // This ends, since each step helps someone, and only at the cost of people later in the file.
-  while draft.move_people_up(lunch, hungry, edit effort)
-      or draft.seat_leftovers(lunch, hungry, :rounded_up)
-      or draft.seat_leftovers(lunch, hungry, :exact)
-      or draft.hand_over_portions(lunch, hungry, kept) {
+  while draft.move_people_up(lunch, unbooked, edit effort)
+      or draft.seat_hungry(lunch, unbooked, :rounded_up)
+      or draft.seat_hungry(lunch, unbooked, :exact)
+      or draft.hand_over_portions(lunch, unbooked, kept) {
     // From here on every cart is fit, since a step is only taken if it keeps them so.
-    invariant is_sound(draft, lunch, hungry) and are_fit(draft.carts.items, lunch)
+    invariant is_sound(draft, lunch, unbooked) and are_fit(draft.carts.items, lunch)
     invariant draft.carts.items.size == lunch.restaurants.size
   }
 
@@ -169,6 +172,10 @@ fn Draft.seat(edit self, lunch: Lunch, person: PersonId, choice: MealId?) {
   }
 }
 
+fn Draft.hungry_among(self, unbooked: [PersonId]) -> List<PersonId> {
+  unbooked.filter(person => @meals[person] is none)
+}
+
 fn Draft.is_available(self, lunch: Lunch, pick: Pick) -> Bool {
   @portions.get(pick.meal) != 0 and pick.room(lunch) >= 0
 }
@@ -233,20 +240,25 @@ fn Draft.departure_from(self, lunch: Lunch, planned: Cart) -> Departure? {
 
 // Someone who left a cart early may fit in it now that others have joined, and people who tried a
 // restaurant one at a time may reach its minimum together. Returns whether anyone moved.
-fn Draft.move_people_up(edit self, lunch: Lunch, hungry: [PersonId], edit effort: Effort) -> Bool {
-  proved require is_sound(self, lunch, hungry) and are_fit(@carts.items, lunch)
-  claim is_sound(self, lunch, hungry) and are_fit(@carts.items, lunch)
+fn Draft.move_people_up(
+  edit self,
+  lunch: Lunch,
+  unbooked: [PersonId],
+  edit effort: Effort,
+) -> Bool {
+  proved require is_sound(self, lunch, unbooked) and are_fit(@carts.items, lunch)
+  claim is_sound(self, lunch, unbooked) and are_fit(@carts.items, lunch)
   claim @carts.items.size == old @carts.items.size
 
   if not effort.remains() { return false }
-  effort.spend(hungry.sum(person => person.choices.size) * steps_per_choice)
+  effort.spend(unbooked.sum(person => person.choices.size) * steps_per_choice)
 
-  fans = fans_among(lunch, hungry)
+  fans = fans_among(lunch, unbooked)
   var has_moved = false
   for restaurant: RestaurantId, _ in lunch.restaurants {
-    invariant is_sound(self, lunch, hungry) and are_fit(@carts.items, lunch)
+    invariant is_sound(self, lunch, unbooked) and are_fit(@carts.items, lunch)
 
-    if @improved_at(lunch, hungry, restaurant, fans[restaurant], edit effort) is some(better) {
+    if @improved_at(lunch, unbooked, restaurant, fans[restaurant], edit effort) is some(better) {
       self = better
       has_moved = true
     }
@@ -259,20 +271,20 @@ fn Draft.move_people_up(edit self, lunch: Lunch, hungry: [PersonId], edit effort
 fn Draft.improved_at(
   self,
   lunch: Lunch,
-  hungry: [PersonId],
+  unbooked: [PersonId],
   restaurant: RestaurantId,
   fans: [PersonId],
   edit effort: Effort,
 ) -> Draft? {
-  proved require is_sound(self, lunch, hungry) and are_fit(@carts.items, lunch)
-  proved require every person in fans { hungry.has(person) }
+  proved require is_sound(self, lunch, unbooked) and are_fit(@carts.items, lunch)
+  proved require every person in fans { unbooked.has(person) }
   claim if result is some(better) {
     identical(better.supply, @supply) and identical(better.open, @open)
   }
 
   claim if result is some(better) { better.carts.items.size == @carts.items.size }
   claim if result is some(better) {
-    is_sound(better, lunch, hungry) and are_fit(better.carts.items, lunch)
+    is_sound(better, lunch, unbooked) and are_fit(better.carts.items, lunch)
   }
 
   wishes = fans.flat_map(person => @wishes(lunch, person, restaurant))
@@ -296,17 +308,17 @@ fn Draft.improved_at(
 }
 
 // Moving up follows people's rankings, so it can miss the one mix of dishes that makes a cart fit.
-// This finds such a mix for some who have no meal, and returns whether there was one.
-fn Draft.seat_leftovers(edit self, lunch: Lunch, hungry: [PersonId], shares: Shares) -> Bool {
-  proved require is_sound(self, lunch, hungry) and are_fit(@carts.items, lunch)
-  claim is_sound(self, lunch, hungry) and are_fit(@carts.items, lunch)
+// This finds such a mix for some who are hungry, and returns whether there was one.
+fn Draft.seat_hungry(edit self, lunch: Lunch, unbooked: [PersonId], shares: Shares) -> Bool {
+  proved require is_sound(self, lunch, unbooked) and are_fit(@carts.items, lunch)
+  claim is_sound(self, lunch, unbooked) and are_fit(@carts.items, lunch)
   claim @carts.items.size == old @carts.items.size
 
-  leftovers = fans_among(lunch, hungry.filter(person => @meals[person] is none))
+  hungry_fans = fans_among(lunch, @hungry_among(unbooked))
   for restaurant: RestaurantId, _ in lunch.restaurants {
     invariant identical(self, old self)
 
-    wishes = leftovers[restaurant].flat_map(person => @wishes(lunch, person, restaurant))
+    wishes = hungry_fans[restaurant].flat_map(person => @wishes(lunch, person, restaurant))
     picks = joiners.find(lunch, @carts[restaurant], wishes, @portions, shares)
     if picks.is_empty() { continue }
 
@@ -322,18 +334,22 @@ fn Draft.seat_leftovers(edit self, lunch: Lunch, hungry: [PersonId], shares: Sha
 
 // Someone who comes to a dish late may find that people after them in the file have taken it all.
 // Returns whether anyone gave up a portion.
-fn Draft.hand_over_portions(edit self, lunch: Lunch, hungry: [PersonId], kept: KeptMeals) -> Bool {
-  proved require is_sound(self, lunch, hungry) and are_fit(@carts.items, lunch)
-  claim is_sound(self, lunch, hungry) and are_fit(@carts.items, lunch)
+fn Draft.hand_over_portions(
+  edit self,
+  lunch: Lunch,
+  unbooked: [PersonId],
+  kept: KeptMeals,
+) -> Bool {
+  proved require is_sound(self, lunch, unbooked) and are_fit(@carts.items, lunch)
+  claim is_sound(self, lunch, unbooked) and are_fit(@carts.items, lunch)
   claim @carts.items.size == old @carts.items.size
 
-  waiting = hungry.filter(person => @meals[person] is none)
-  found = handovers.find(lunch, @carts, @portions, kept, waiting)
+  found = handovers.find(lunch, @carts, @portions, kept, @hungry_among(unbooked))
   if found.is_empty() { return false }
 
   var trial = copy self
   for handover in found {
-    invariant is_sound(trial, lunch, hungry)
+    invariant is_sound(trial, lunch, unbooked)
 
     trial.seat(lunch, handover.from, none)
     trial.seat(lunch, handover.to.person, handover.to.meal)
@@ -343,18 +359,18 @@ fn Draft.hand_over_portions(edit self, lunch: Lunch, hungry: [PersonId], kept: K
 
   givers = Set.of(found.map(handover => handover.from))
   self = trial
-  for person in hungry {
-    if givers.has(person) { @seat_alone(lunch, hungry, person) }
+  for person in unbooked {
+    if givers.has(person) { @seat_alone(lunch, unbooked, person) }
   }
 
   true
 }
 
 // Gives someone who has no meal the best that they can have without anyone else moving, if any.
-fn Draft.seat_alone(edit self, lunch: Lunch, hungry: [PersonId], person: PersonId) {
-  proved require is_sound(self, lunch, hungry) and are_fit(@carts.items, lunch)
-  proved require hungry.has(person)
-  claim is_sound(self, lunch, hungry) and are_fit(@carts.items, lunch)
+fn Draft.seat_alone(edit self, lunch: Lunch, unbooked: [PersonId], person: PersonId) {
+  proved require is_sound(self, lunch, unbooked) and are_fit(@carts.items, lunch)
+  proved require unbooked.has(person)
+  claim is_sound(self, lunch, unbooked) and are_fit(@carts.items, lunch)
   claim @carts.items.size == old @carts.items.size
 
   if @meals[person] is not none { return }
@@ -473,10 +489,10 @@ spec fn has_meal(draft: Draft, pick: Pick) -> Bool {
   Int(pick.person) < draft.meals.items.size and draft.meals.items[Int(pick.person)] == pick.meal
 }
 
-// Whether it's consistent, and only hungry people have meals.
-spec fn is_sound(draft: Draft, lunch: Lunch, hungry: [PersonId]) -> Bool {
+// Whether it's consistent, and only unbooked people have meals.
+spec fn is_sound(draft: Draft, lunch: Lunch, unbooked: [PersonId]) -> Bool {
   is_consistent(draft, lunch) and every planned in draft.carts.items {
-    every pick in planned.picks { hungry.has(pick.person) }
+    every pick in planned.picks { unbooked.has(pick.person) }
   }
 }
 

@@ -402,10 +402,10 @@ test "with no scarce portions, a group of any size is found if it could order" (
 fn Draft.slowly_improved_at(
   self,
   lunch: Lunch,
-  hungry: [PersonId],
+  unbooked: [PersonId],
   restaurant: RestaurantId,
 ) -> Draft? {
-  var wishes = hungry.flat_map(person => @wishes(lunch, person, restaurant))
+  var wishes = unbooked.flat_map(person => @wishes(lunch, person, restaurant))
   loop {
     var trial = copy self
     granted = trial.grant(lunch, wishes)
@@ -457,11 +457,11 @@ test "people move up just as they would if every try started from scratch" (seed
   var rng = random.new(seed)
   (lunch, portions) = crowded_lunch(edit rng)
   open: OpenOrders = each(Map(), early_orders(lunch))
-  hungry = latecomers(lunch, open)
+  unbooked = latecomers(lunch, open)
 
   // People start anywhere on their lists, so that many of them have wishes.
   var draft = Draft.new(lunch, portions, open)
-  for person in hungry {
+  for person in unbooked {
     for _ in 0..rng.below(4) { draft.seat(lunch, person, draft.next_choice(lunch, person)) }
   }
 
@@ -476,12 +476,12 @@ test "people move up just as they would if every try started from scratch" (seed
     restaurant = RestaurantId(turn % 3)
     improved = draft.improved_at(
       lunch,
-      hungry,
+      unbooked,
       restaurant,
-      fans_among(lunch, hungry)[restaurant],
+      fans_among(lunch, unbooked)[restaurant],
       edit effort,
     )
-    expect improved?.meals == draft.slowly_improved_at(lunch, hungry, restaurant)?.meals
+    expect improved?.meals == draft.slowly_improved_at(lunch, unbooked, restaurant)?.meals
     if improved is some(better) { draft = better }
   }
 }
@@ -492,10 +492,10 @@ fn expect_portions_in_order(lunch: Lunch, portions: Portions, open: OpenOrders, 
   meals = planned_meals(lunch, portions, open, effort)
   expect is_allowed(lunch, portions_before(open, portions), meals)
 
-  hungry = latecomers(lunch, open)
-  for at, person in hungry {
+  unbooked = latecomers(lunch, open)
+  for at, person in unbooked {
     if meals[Int(person)] is not none { continue }
-    for later in hungry[at + 1..] {
+    for later in unbooked[at + 1..] {
       var changed = copy meals
       changed.swap(Int(person), Int(later))
       expect changed == meals or not is_allowed(lunch, portions_before(open, portions), changed)
