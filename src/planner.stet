@@ -31,10 +31,7 @@ const steps_per_choice = 2
 // People who have to leave a cart, and whether they've run out of choices.
 data Departure { picks: List<Pick>, goes_hungry: Bool }
 
-// Starts everyone at their kept meal or first choice, and moves people down their lists until every
-// cart is fit. Then it moves them back up wherever that has become possible, and seats any who are
-// hungry but could order together. Any who still have no meal get a scarce portion ahead of
-// later people. `unbooked` is in the file's order. Only moving up is limited by `effort`.
+// `unbooked` is in the file's order. Only moving people up is limited by `effort`.
 pub fn plan(
   lunch: Lunch,
   unbooked: [PersonId],
@@ -56,63 +53,101 @@ pub fn plan(
     every meal, left in portions { planned.picks.count(pick => pick.meal == meal) <= left }
   }
 
-  // The prover can find these loops' invariants for itself, but only by a long search.
   var draft = Draft.new(lunch, portions, open)
+  draft.seat_everyone(lunch, unbooked, kept)
+  draft.move_people_down(lunch, unbooked)
+  draft.improve(lunch, unbooked, kept, edit effort)
+  draft.sort_picks(lunch, unbooked)
+  draft.carts
+}
+
+// Starts everyone at their kept meal, or else the best that's left, whether or not its cart is fit.
+fn Draft.seat_everyone(edit self, lunch: Lunch, unbooked: [PersonId], kept: KeptMeals) {
+  proved require is_sound(self, lunch, unbooked)
+  claim is_sound(self, lunch, unbooked)
+  claim @carts.items.size == old @carts.items.size
+
+  // The prover can find the invariants of this file's loops for itself, but only by a long search.
   for person in unbooked {
-    invariant is_sound(draft, lunch, unbooked)
+    invariant is_sound(self, lunch, unbooked)
 
     meal = kept.get(person) else continue
-    if person.choices.has(meal) and draft.is_available(lunch, Pick { person, meal }) {
-      draft.seat(lunch, person, meal)
+    if person.choices.has(meal) and @is_available(lunch, Pick { person, meal }) {
+      @seat(lunch, person, meal)
     }
   }
 
   for person in unbooked {
-    invariant is_sound(draft, lunch, unbooked)
+    invariant is_sound(self, lunch, unbooked)
 
-    if draft.meals[person] is none { draft.seat(lunch, person, draft.next_choice(lunch, person)) }
+    if @meals[person] is none { @seat(lunch, person, @next_choice(lunch, person)) }
   }
+}
 
-  while draft.next_departure(lunch) is some(departure) {
-    invariant is_sound(draft, lunch, unbooked)
+// Moves people down their lists until every cart is fit.
+fn Draft.move_people_down(edit self, lunch: Lunch, unbooked: [PersonId]) {
+  proved require is_sound(self, lunch, unbooked)
+  claim is_sound(self, lunch, unbooked) and are_fit(@carts.items, lunch)
+  claim @carts.items.size == old @carts.items.size
+
+  while @next_departure(lunch) is some(departure) {
+    invariant is_sound(self, lunch, unbooked)
 
     for pick in departure.picks {
-      invariant is_sound(draft, lunch, unbooked)
+      invariant is_sound(self, lunch, unbooked)
 
-      draft.seat(lunch, pick.person, draft.next_choice(lunch, pick.person))
+      @seat(lunch, pick.person, @next_choice(lunch, pick.person))
     }
   }
+}
+
+// Moves people back up wherever that has become possible, and seats any who are hungry but could
+// order together. Any who are still hungry get a scarce portion ahead of later people.
+fn Draft.improve(
+  edit self,
+  lunch: Lunch,
+  unbooked: [PersonId],
+  kept: KeptMeals,
+  edit effort: Effort,
+) {
+  proved require is_sound(self, lunch, unbooked) and are_fit(@carts.items, lunch)
+  claim is_sound(self, lunch, unbooked) and are_fit(@carts.items, lunch)
+  claim @carts.items.size == old @carts.items.size
 
   effort.begin_plan()
 
   // This ends, since each step helps someone, and only at the cost of people later in the file.
-  while draft.move_people_up(lunch, unbooked, edit effort)
-      or draft.seat_hungry(lunch, unbooked, :rounded_up)
-      or draft.seat_hungry(lunch, unbooked, :exact)
-      or draft.hand_over_portions(lunch, unbooked, kept) {
-    // From here on every cart is fit, since a step is only taken if it keeps them so.
-    invariant is_sound(draft, lunch, unbooked) and are_fit(draft.carts.items, lunch)
-    invariant draft.carts.items.size == lunch.restaurants.size
+  while @move_people_up(lunch, unbooked, edit effort)
+      or @seat_hungry(lunch, unbooked, :rounded_up)
+      or @seat_hungry(lunch, unbooked, :exact)
+      or @hand_over_portions(lunch, unbooked, kept) {
+    // Every cart stays fit, since a step is only taken if it keeps them so.
+    invariant is_sound(self, lunch, unbooked) and are_fit(@carts.items, lunch)
+    invariant @carts.items.size == old @carts.items.size
   }
+}
 
-  spec unsorted = draft.carts.items
-  prove identical(draft.supply, portions) and identical(draft.open, open)
-  prove every planned in unsorted {
-    every meal, left in portions { planned.picks.count(pick => pick.meal == meal) <= left }
-  }
+// The same people with the same meals then make equal carts, however they got there.
+fn Draft.sort_picks(edit self, lunch: Lunch, unbooked: [PersonId]) {
+  proved require is_sound(self, lunch, unbooked) and are_fit(@carts.items, lunch)
+  claim is_sound(self, lunch, unbooked) and are_fit(@carts.items, lunch)
+  claim @carts.items.size == old @carts.items.size
 
-  // The same people with the same meals then make equal carts, however they got there.
-  for edit planned in draft.carts.items { planned.picks.sort_by(pick => pick.person) }
+  spec unsorted = @carts.items
+  for edit planned in @carts.items { planned.picks.sort_by(pick => pick.person) }
 
-  prove every at, planned in draft.carts.items {
-    (planned.picks.is_empty() or cart.is_fit(lunch, planned))
+  prove every at, planned in @carts.items {
+    can_stay(lunch, planned)
+      and planned.picks.all_distinct(pick => pick.person)
       and every pick in planned.picks { unsorted[at].picks.has(pick) }
-      and every meal, left in portions { planned.picks.count(pick => pick.meal == meal) <= left }
+      and every pick in unsorted[at].picks { planned.picks.has(pick) }
+      and every meal: MealId {
+        planned.picks.count(pick => pick.meal == meal)
+          == unsorted[at].picks.count(pick => pick.meal == meal)
+      }
   } by {
     order_is_ignored(lunch, planned, unsorted[at])
   }
-
-  draft.carts
 }
 
 fn Draft.new(lunch: Lunch, portions: Portions, open: OpenOrders) -> Draft {
@@ -297,10 +332,36 @@ fn Draft.improved_at(
   }
 
   picks = movers.find(lunch, @carts, @meals, @portions, wishes, edit effort)
-  if picks.is_empty() { return none }
+  @with_granted(lunch, unbooked, restaurant, picks)
+}
+
+// A copy with these wishes for one restaurant granted, if some can be and its cart is then fit. The
+// searches that propose them needn't be trusted, since this checks what they found.
+fn Draft.with_granted(
+  self,
+  lunch: Lunch,
+  unbooked: [PersonId],
+  restaurant: RestaurantId,
+  wishes: [Pick],
+) -> Draft? {
+  proved require is_sound(self, lunch, unbooked) and are_fit(@carts.items, lunch)
+  proved require every wish in wishes {
+    unbooked.has(wish.person) and cart.is_listed(lunch, restaurant, wish)
+  }
+
+  claim if result is some(better) {
+    identical(better.supply, @supply) and identical(better.open, @open)
+  }
+
+  claim if result is some(better) { better.carts.items.size == @carts.items.size }
+  claim if result is some(better) {
+    is_sound(better, lunch, unbooked) and are_fit(better.carts.items, lunch)
+  }
+
+  if wishes.is_empty() { return none }
 
   var trial = copy self
-  if trial.grant(lunch, picks).is_empty() or trial.carts[restaurant].problem(lunch) is not none {
+  if trial.grant(lunch, wishes).is_empty() or trial.carts[restaurant].problem(lunch) is not none {
     return none
   }
 
@@ -320,11 +381,8 @@ fn Draft.seat_hungry(edit self, lunch: Lunch, unbooked: [PersonId], shares: Shar
 
     wishes = hungry_fans[restaurant].flat_map(person => @wishes(lunch, person, restaurant))
     picks = joiners.find(lunch, @carts[restaurant], wishes, @portions, shares)
-    if picks.is_empty() { continue }
-
-    var trial = copy self
-    if not trial.grant(lunch, picks).is_empty() and trial.carts[restaurant].problem(lunch) is none {
-      self = trial
+    if @with_granted(lunch, unbooked, restaurant, picks) is some(better) {
+      self = better
       return true
     }
   }
