@@ -28,15 +28,17 @@ type Stage =
   | closed     // Whatever isn't confirmed is released.
 
 // Where things stand with one kitchen.
-type Standing =
-  | idle
-  | unsure(Ticket, Cart)  // It has been asked to hold this cart or release it, and hasn't answered.
-  | holding(Ticket, Cart)
-  | confirming(Ticket, Order)
+type Standing = idle | on_hold(Ticket, Cart, HoldStatus) | confirming(Ticket, Order)
+
+// What has come of asking a kitchen to hold a cart.
+type HoldStatus =
+  | awaited  // Its answer is still to come.
+  | granted
+  | failed     // It refused, or its answer was lost, in which case it may be holding the cart.
+  | releasing  // It has since been asked to release the cart, and hasn't agreed.
 
 data Contact {
   standing: Standing = :idle,
-  is_asked_to_hold: Bool = false,  // and its answer is still to come
   silences: Size = 0,
   dropout: Dropout? = none,
   closed_order: Size? = none,                     // the last order to which it declined an addition
@@ -82,7 +84,7 @@ pub type Dispatcher {
 
   // The same goes for a cart that's held after the plan has changed, if its people are still free.
   claim every at, contact in @contacts.items {
-    if contact.standing is :unsure(_, held) | :holding(_, held) {
+    if contact.standing is :on_hold(_, held, _) {
       Int(held.restaurant) == at
         and cart.is_fit(@book.lunch, held)
         and book.is_up_to_date(@book.orders, held.restaurant, held.earlier)
@@ -196,7 +198,6 @@ pub fn Dispatcher.next_request(edit self, restaurant: RestaurantId) -> Request? 
   @contacts[restaurant].asked = proof_only(none)
   request = @choose_request(restaurant)
   @contacts[restaurant].asked = proof_only(request)
-  @contacts[restaurant].is_asked_to_hold = request is some(:hold(_, _))
   request
 }
 
@@ -208,9 +209,9 @@ fn Dispatcher.choose_request(edit self, restaurant: RestaurantId) -> Request? {
       is_given_up = @stage is :closed or @dropout(restaurant) is not none
       return if is_given_up { :release(ticket, order.kind()) } else { :confirm(ticket, order) }
     }
-    :unsure(ticket, cart) | :holding(ticket, cart) => if not @wants(restaurant) {
+    :on_hold(ticket, cart, _) => if not @wants(restaurant) {
       kind = cart.kind()
-      @contacts[restaurant].standing = :unsure(ticket, cart)
+      @contacts[restaurant].standing = :on_hold(ticket, cart, :releasing)
       return :release(ticket, kind)
     }
     :idle => {}
@@ -219,7 +220,7 @@ fn Dispatcher.choose_request(edit self, restaurant: RestaurantId) -> Request? {
   if not @wants(restaurant) or @ticket_for_plan(restaurant) is not none { return none }
 
   @last_ticket += 1
-  @contacts[restaurant].standing = :unsure(@last_ticket, @plan[restaurant])
+  @contacts[restaurant].standing = :on_hold(@last_ticket, @plan[restaurant], :awaited)
   :hold(@last_ticket, @plan[restaurant])
 }
 
@@ -256,14 +257,18 @@ pub fn Dispatcher.hear(edit self, restaurant: RestaurantId, answer: Answer) {
   claim are_kept(old @contacts.items, @contacts.items, restaurant)
 
   @contacts[restaurant].asked = proof_only(none)
-  @contacts[restaurant].is_asked_to_hold = false
   if answer is not :silence { @contacts[restaurant].silences = 0 }
+
+  // This comes before any new plan, which would keep people's places in a hold that's awaited.
+  if answer is not :held and @contacts[restaurant].standing is :on_hold(ticket, cart, :awaited) {
+    @contacts[restaurant].standing = :on_hold(ticket, cart, :failed)
+  }
 
   match answer {
     :held => {
-      :unsure(ticket, cart) =
+      :on_hold(ticket, cart, :awaited) =
         @contacts[restaurant].standing else panic("only a request to hold is answered with held")
-      @contacts[restaurant].standing = :holding(ticket, cart)
+      @contacts[restaurant].standing = :on_hold(ticket, cart, :granted)
     }
     :short(portions) => {
       @end_ticket(restaurant, :void)
@@ -321,7 +326,7 @@ fn Dispatcher.wants(self, restaurant: RestaurantId) -> Bool {
 
 // The ticket under which the kitchen is holding exactly the planned cart, if it is.
 fn Dispatcher.ticket_for_plan(self, restaurant: RestaurantId) -> Ticket? {
-  :holding(ticket, cart) = @contacts[restaurant].standing else return none
+  :on_hold(ticket, cart, :granted) = @contacts[restaurant].standing else return none
   if cart == @plan[restaurant] { ticket } else { none }
 }
 
@@ -361,7 +366,7 @@ fn Dispatcher.place_if_ready(edit self, restaurant: RestaurantId) {
   claim (old @book.orders).is_prefix_of(@book.orders)
   claim are_kept(old @contacts.items, @contacts.items, none)
 
-  :holding(ticket, held) = @contacts[restaurant].standing else return
+  :on_hold(ticket, held, :granted) = @contacts[restaurant].standing else return
   if not @is_ready(held) { return }
 
   prove every planned in @plan.items {
@@ -417,7 +422,7 @@ fn Dispatcher.count_silence(edit self, restaurant: RestaurantId) {
 
   // A hold that's left behind costs nobody anything, so once the kitchen is dropped, it gets just
   // one more try at a release. A pending order is never forgotten.
-  if contact.silences > max_silences and contact.standing is :unsure(_, _) {
+  if contact.silences > max_silences and contact.standing is :on_hold(_, _, :failed | :releasing) {
     contact.standing = :idle
   }
 
@@ -433,7 +438,7 @@ fn Dispatcher.drop_kitchen(edit self, restaurant: RestaurantId, dropout: Dropout
 fn Standing.kind(self) -> Kind? {
   match self {
     :idle => none
-    :unsure(_, cart) | :holding(_, cart) => cart.kind()
+    :on_hold(_, cart, _) => cart.kind()
     :confirming(_, order) => order.kind()
   }
 }
@@ -491,9 +496,9 @@ spec fn fate_of(order: Order, contact: Contact, answer: Answer) -> book.Status {
 // Whether this request could be the open one, for a kitchen with this standing.
 spec fn is_about(request: Request, standing: Standing) -> Bool {
   match standing {
-    :idle | :holding(_, _) => false
-    :unsure(ticket, cart) =>
-      request == :hold(ticket, cart) or request == :release(ticket, cart.kind())
+    :idle | :on_hold(_, _, :granted | :failed) => false
+    :on_hold(ticket, cart, :awaited) => request == :hold(ticket, cart)
+    :on_hold(ticket, cart, :releasing) => request == :release(ticket, cart.kind())
     :confirming(ticket, order) =>
       request == :confirm(ticket, order) or request == :release(ticket, order.kind())
   }

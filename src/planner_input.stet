@@ -42,9 +42,9 @@ fn make_plan(
 // it. Anyone who's in two counts as being in the later one.
 fn awaited_meals(booked: Book, contacts: Contacts) -> KeptMeals {
   awaited = contacts.items.filter_map(contact => {
-    :unsure(ticket, cart) = contact.standing else return none
+    :on_hold(ticket, cart, :awaited) = contact.standing else return none
     is_spoiled = cart.picks.any(pick => booked.is_booked(pick.person))
-    if contact.is_asked_to_hold and not is_spoiled { (ticket, cart.picks) } else { none }
+    if is_spoiled { none } else { (ticket, cart.picks) }
   })
 
   picks = awaited.sorted_by(hold => hold.0).flat_map(hold => hold.1)
