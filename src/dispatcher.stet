@@ -272,10 +272,9 @@ pub fn Dispatcher.hear(edit self, restaurant: RestaurantId, answer: Answer) {
     }
     :short(portions) => {
       @end_ticket(restaurant, :void)
+      @discard_plan()
       for meal, left in portions { @stock[meal] = left + @book.portions_booked(meal) }
-      if @stage is not :closed {
-        @plan = make_plan(@book, @contacts, @stock, @stage, edit @effort)
-      }
+      @replan()
     }
     :declined => {
       if @contacts[restaurant].standing.kind() == :addition {
@@ -380,32 +379,31 @@ fn Dispatcher.place_if_ready(edit self, restaurant: RestaurantId) {
     cart.has_only_own_meals(@book.lunch, held)
   }
 
-  is_as_planned = held == @plan[restaurant]
-  order = @book.place(held) catch _ {
+  // The other carts only stand if this one is just as it was planned.
+  ready = copy held
+  is_as_planned = ready == @plan[restaurant]
+  if not is_as_planned { @discard_plan() }
+
+  order = @book.place(ready) catch _ {
     panic("a cart that's ready is fit, and its people aren't booked")
   }
 
   @contacts[restaurant].standing = :confirming(ticket, order)
-  if is_as_planned {
-    @plan[restaurant] = Cart { restaurant }
-  } else {
-    @plan = make_plan(@book, @contacts, @stock, @stage, edit @effort)
-  }
+  if is_as_planned { @plan[restaurant] = Cart { restaurant } } else { @replan() }
 }
 
 // The kitchen has said its last word on its ticket. If that was for an order, this is its fate.
 fn Dispatcher.end_ticket(edit self, restaurant: RestaurantId, fate: book.Status) {
   proved require has_no_request(@contacts.items, restaurant) and fate != :pending
 
+  voids_order = fate is :void and @contacts[restaurant].standing is :confirming(_, _)
+  if voids_order { @discard_plan() }
+
   :confirming(_, order) = replace(edit @contacts[restaurant].standing, :idle) else return
   @book.settle(order.number, fate)
-  if fate is not :void { return }
+  if not voids_order { return }
 
-  if @stage is :closed {
-    @stopped.add(restaurant, order.picks)
-  } else {
-    @plan = make_plan(@book, @contacts, @stock, @stage, edit @effort)
-  }
+  if @stage is :closed { @stopped.add(restaurant, order.picks) } else { @replan() }
 }
 
 fn Stopped.add(edit self, restaurant: RestaurantId, picks: [Pick]) {
@@ -449,6 +447,14 @@ fn Dispatcher.stop_adding(edit self, restaurant: RestaurantId) {
   @replan()
 }
 
+// The plan has to agree with the book and the stock whenever a method is called, even `replan`. So
+// call this before a change to either that could contradict it, and `replan` afterward.
+fn Dispatcher.discard_plan(edit self) {
+  if @stage is :closed { return }
+  for edit planned in @plan.items { planned = Cart { restaurant: planned.restaurant } }
+}
+
+// After the cutoff the last plan stays, since the report's reasons go by it.
 fn Dispatcher.replan(edit self) {
   if @stage is not :closed {
     @plan = make_plan(@book, @contacts, @stock, @stage, edit @effort)

@@ -2,7 +2,7 @@
 // whose places are kept and which orders can be added to.
 part of dispatcher
 
-// This takes fields, since the dispatcher's claims don't hold while its plan is out of date.
+// This isn't a method, since a dispatcher can't be made without its first plan.
 fn make_plan(
   booked: Book,
   contacts: Contacts,
