@@ -1,14 +1,14 @@
 // The final report: each order with its bills, and then anyone without lunch.
-import unicode
+import unicode { Align }
 import ./book { Book, Line, Order, Status }
 import ./cart { Pick }
 import ./dispatcher { Dispatcher }
 import ./lunch { Lunch, PersonId }
 import ./obstacle
-import ./money { Usd }
+import ./money { Amount, Usd }
 import ./tip { Percent }
 
-pub fn write(ending: Dispatcher, tip_percent: Percent = 0) -> Text {
+pub fn write(ending: Dispatcher, tip_percent: Percent) -> Text {
   // Orders are confirmed by now, so the report has to come out. Only a total could overflow, and
   // that takes tens of millions of people.
   claim never panics except [prelude.Slice.sum, obstacle.Group.add]
@@ -43,15 +43,17 @@ fn order_section(booked: Book, order: Order, tip_percent: Percent) -> Text? {
 
   var text = "{heading}\n"
   if booked.last_addition(order, :confirmed) is some(addition) {
-    text.add(bills(lunch, addition.lines, tip_percent) + added_later(lunch, order, addition.lines))
+    text.add(
+      bill_table(lunch, addition.lines, tip_percent) + added_later(lunch, order, addition.lines)
+    )
   } else {
-    text.add(bills(lunch, order.lines, tip_percent))
+    text.add(bill_table(lunch, order.lines, tip_percent))
   }
 
   if booked.last_addition(order, :pending) is some(addition) {
     text.add("\nIN DOUBT: {name} may have added this to its order. ")
     text.add("Ask them before you order anything else.\n")
-    text.add(bills(lunch, addition.lines_without_fee(), tip_percent))
+    text.add(bill_table(lunch, addition.lines_without_fee(), tip_percent))
   }
 
   text
@@ -63,9 +65,29 @@ fn added_later(lunch: Lunch, order: Order, lines: [Line]) -> Text {
   "  Added later: {added.map(line => lunch.people[line.person].name).join(", ")}\n"
 }
 
-const tip_column = 5  // It's left out on a day without tips.
+// A table's columns of amounts, in order.
+table Column | heading: Str | has_total: Bool {
+  price      | "Price"      | true
+  fee        | "Fee"        | true
+  tip        | "Tip"        | true
+  bill       | "Bill"       | true
+  limit      | "Limit"      | false
+}
 
-fn bills(lunch: Lunch, lines: [Line], tip_percent: Percent) -> Text {
+// One person's row in a table.
+data Bill { line: Line, tip: Amount, limit: Amount }
+
+fn Bill.amount(self, column: Column) -> Usd {
+  match column {
+    :price => @line.price
+    :fee => @line.fee_share
+    :tip => @tip
+    :bill => @line.total() + @tip
+    :limit => @limit
+  }
+}
+
+fn bill_table(lunch: Lunch, lines: [Line], tip_percent: Percent) -> Text {
   proved require every line in lines {
     Int(line.meal) < lunch.meals.size
       and lunch.people.get(Int(line.person)) is some(person)
@@ -74,34 +96,34 @@ fn bills(lunch: Lunch, lines: [Line], tip_percent: Percent) -> Text {
 
   claim never panics except [prelude.Slice.sum]
 
-  // The empty first column indents the table.
-  var rows: List<List<Text>> = [["", "Name", "Meal", "Price", "Fee", "Tip", "Bill", "Limit"]]
-  var tips = List<Usd>(), totals = List<Usd>()
+  columns = Column.all.filter(column => column is not :tip or tip_percent > 0)
+  var rows: List<List<Text>> = [row("Name", "Meal", columns.map(column => "{column.heading}"))]
+  var bills = List<Bill>()
   for line in lines {
-    invariant every cells in rows { cells.size > tip_column }
-
     person = lunch.people[line.person]
-    tipped = tip.within_limit(line, person.limit, tip_percent)
-    total = line.total() + tipped
-    amounts = [line.price, line.fee_share, tipped, total, person.limit]
-    rows.push(row(person.name, line.meal.dish, amounts))
-    tips.push(tipped)
-    totals.push(total)
+    bill = Bill {
+      line,
+      tip: tip.within_limit(line, person.limit, tip_percent),
+      limit: person.limit,
+    }
+
+    rows.push(row(person.name, line.meal.dish, columns.map(column => "{bill.amount(column)}")))
+    bills.push(bill)
   }
 
-  food = lines.sum(line => line.price)
-  fee = lines.sum(line => line.fee_share)
-  rows.push(row("Total", "", [food, fee, tips.sum(), totals.sum()]))
-  if tip_percent == 0 {
-    for edit cells in rows { _ = cells.remove(tip_column) }
-  }
-
-  unicode.format_table(rows, [:left, :left, :left, :right, :right, :right, :right, :right])
+  rows.push(row("Total", "", columns.map(column => total(bills, column))))
+  labels: List<Align> = [:left, :left, :left]
+  unicode.format_table(rows, labels + columns.map(_ => Align.right))
 }
 
-fn row(name: Str, dish: Str, amounts: [Usd]) -> List<Text> {
+fn total(bills: [Bill], column: Column) -> Text {
+  if column.has_total { "{bills.sum(bill => bill.amount(column))}" } else { "" }
+}
+
+// The empty first cell indents the table.
+fn row(name: Str, dish: Str, cells: List<Text>) -> List<Text> {
   labels: List<Text> = ["", name, dish]
-  labels + amounts.map(amount => "{amount}")
+  labels + cells
 }
 
 fn explanation(ending: Dispatcher, groups: obstacle.Groups, id: PersonId) -> Text {

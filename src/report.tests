@@ -73,7 +73,7 @@ fn Day.order_lunch(self, cutoff: Duration) -> Dispatcher {
 // What the report says of each meal on the list of each person without lunch.
 fn printed_reasons(ending: Dispatcher) -> Map<Pick, Text> {
   lunch = ending.book.lunch
-  printed = write(ending)
+  printed = write(ending, tip_percent: 0)
   var reasons = Map<Pick, Text>()
   for id in ending.book.unbooked_people() {
     person = lunch.people[id]
@@ -107,7 +107,7 @@ fn stopped_picks(ending: Dispatcher) -> List<Pick> {
 }
 
 test "with time to spare, nobody is told that it was too late" (day: Day) {
-  expect not write(day.or_with_latecomers().order_lunch(1m)).contains(too_late)
+  expect not write(day.or_with_latecomers().order_lunch(1m), tip_percent: 0).contains(too_late)
 }
 
 test "it's too late where time ran out on a cart, and elsewhere an order was missed" (drawn: Day) {
@@ -201,7 +201,7 @@ test "an addition in doubt comes straight after its order and the confirmed addi
     desk.hear(restaurant, answer)
   }
 
-  expect write(desk) == """
+  expect write(desk, tip_percent: 0) == """
     Confirmed: Deli
       Name   Meal  Price   Fee   Bill  Limit
       Ann    Wrap   8.00  0.34   8.34  20.00
@@ -230,7 +230,7 @@ test "tips change nothing but the bills, which add up and stay within limits" (
   percent: Percent,
 ) {
   ending = drawn.or_with_latecomers().order_lunch(each(150ms, 5s))
-  (plain_text, tipped_text) = (write(ending), write(ending, percent))
+  (plain_text, tipped_text) = (write(ending, tip_percent: 0), write(ending, percent))
   if percent == 0 {
     expect not tipped_text.contains("Tip")
     return
