@@ -9,6 +9,7 @@ import ./samples { Digit, MealNumber, Sketch, curry, lunch_for, noodles, taco, w
 import ./stand_ins { Counter, Setup, StandIns, Street }
 
 const usual = Timing { cutoff: 20s, patience: 1s }
+const patient = Timing { cutoff: 20s, patience: 30s }
 
 with interrupt.Notice = samples.NoNotice {}
 
@@ -129,14 +130,16 @@ test "the book agrees with the kitchens for any lunch" (
   expect_truthful(ending, Kitchens.cooking())
 }
 
-// Orders the office's lunch from stand-ins for Thai, Deli and Stall, and returns how long it took.
-fn timed(setups: [Setup], timing: Timing) -> (Dispatcher, Duration) {
+// Orders from stand-ins for the lunch's three restaurants, with no simulated lateness.
+fn order_from(setups: [Setup], lunch: Lunch, timing: Timing) -> Dispatcher {
   sim.set_max_delay(0ms)
-  start = Clock.monotonic()
-  ending = with Counter = Street.new(setups), Kitchens = StandIns {} {
-    order_lunch(office(), timing)
-  }
+  with Counter = Street.new(setups), Kitchens = StandIns {} { order_lunch(lunch, timing) }
+}
 
+// Orders the office's lunch from Thai, Deli and Stall, and returns how long it took too.
+fn timed(setups: [Setup], timing: Timing) -> (Dispatcher, Duration) {
+  start = Clock.monotonic()
+  ending = order_from(setups, office(), timing)
   (ending, Clock.monotonic() - start)
 }
 
@@ -162,6 +165,8 @@ test "someone whom a kitchen's fault would strand is added to another order" {
   var lunch = office()
   lunch.restaurants[samples.deli].takes_additions = true
   setups = [Setup {}, Setup { delay: 100ms }, Setup { behavior: :backs_out }]
+
+  // Unlike `order_from`, this lets the simulator run tasks late.
   ending = with Counter = Street.new(setups), Kitchens = StandIns {} { order_lunch(lunch, usual) }
   expect fed_count(ending) == 6
 }
@@ -175,49 +180,52 @@ test "a slow kitchen doesn't make the others miss the cutoff, and gets no order 
 // Ann would like a taco, and Bo and Cy wait on Deli.
 fn taco_and_two_wraps() -> Lunch { lunch_for([(20, [taco]), (20, [wrap]), (20, [wrap])]) }
 
-// Notes when each answer was heard, and what it was.
-shared type Minutes { start: MonotonicTime, answers: List<(Duration, Answer)> = [] }
+// Notes each answer. It can also hold up every task, as a long plan or a log that nobody is reading
+// would: after each answer, for these times in turn, and after each move.
+shared type Listener {
+  answer_stalls: List<Duration>,
+  move_stall: Duration,
+  start: MonotonicTime,
+  notes: List<Note> = [],
+}
 
-Minutes is Progress {
-  fn heard(edit self, _restaurant: RestaurantId, _request: Request, answer: Answer) {
-    @answers.push((Clock.monotonic() - @start, answer))
+data Note { time: Duration, restaurant: RestaurantId, answer: Answer }
+
+fn Listener.new(answer_stalls: List<Duration> = [], move_stall: Duration = 0s) -> Listener {
+  Listener { answer_stalls, move_stall, start: Clock.monotonic() }
+}
+
+Listener is Progress {
+  fn heard(edit self, restaurant: RestaurantId, _request: Request, answer: Answer) {
+    turn = @notes.size
+    @notes.push(Note { time: Clock.monotonic() - @start, restaurant, answer })
+    if not @answer_stalls.is_empty() { Sim.delay(@answer_stalls[turn % @answer_stalls.size].ms()) }
   }
 
-  fn moved(self, _move: dispatcher.Move) {}
+  fn moved(self, _move: dispatcher.Move) { Sim.delay(@move_stall.ms()) }
+}
+
+fn Listener.timeline(self) -> List<(Duration, Answer)> {
+  @notes.map(note => (note.time, note.answer))
 }
 
 test "the last call is at half time, and the cutoff isn't held against a kitchen"
-    with Progress = Minutes { start: Clock.monotonic() } {
-  sim.set_max_delay(0ms)
-  with Counter = Street.new([Setup {}, Setup { delay: 25s }, Setup {}]), Kitchens = StandIns {} {
-    _ = order_lunch(taco_and_two_wraps(), Timing { cutoff: 20s, patience: 30s })
-  }
-
-  expect Progress.answers == [(0s, :held), (10s, :confirmed), (45s, :released)]
+    with Progress = Listener() {
+  _ = order_from([Setup {}, Setup { delay: 25s }, Setup {}], taco_and_two_wraps(), patient)
+  expect Progress.timeline() == [(0s, :held), (10s, :confirmed), (45s, :released)]
 }
 
 test "a call that breaks at once is only tried again after a pause"
-    with Kitchens = WatchedKitchens {}, Progress = Minutes { start: Clock.monotonic() } {
+    with Kitchens = WatchedKitchens {}, Progress = Listener() {
   sim.set_max_delay(0ms)
   Kitchens.open(Map())
   Kitchens.hold.answer_next(:malformed)
   _ = order_lunch(lunch_for([(20, [taco])]), usual)
-  expect Progress.answers == [(0s, :silence), (100ms, :held), (100ms, :confirmed)]
-}
-
-// Holds up every task for a minute, as a log that nobody is reading would.
-data StuckProgress {}
-
-StuckProgress is Progress {
-  fn heard(self, _restaurant: RestaurantId, _request: Request, _answer: Answer) {
-    Sim.delay(60_000)
-  }
-
-  fn moved(self, _move: dispatcher.Move) {}
+  expect Progress.timeline() == [(0s, :silence), (100ms, :held), (100ms, :confirmed)]
 }
 
 test "a worker that stalls past the cutoff confirms nothing"
-    with Kitchens = WatchedKitchens {}, Progress = StuckProgress {} {
+    with Kitchens = WatchedKitchens {}, Progress = Listener(answer_stalls: [1m]) {
   Kitchens.open(Map())
   ending = order_lunch(lunch_for([(20, [taco])]), usual)
   expect Kitchens.confirm never called
@@ -225,41 +233,25 @@ test "a worker that stalls past the cutoff confirms nothing"
 }
 
 test "an answer that came in time, but is only heard after the cutoff, starts no order"
-    with Progress = StuckProgress {} {
-  sim.set_max_delay(0ms)
+    with Progress = Listener(answer_stalls: [1m]) {
   setups = [Setup {}, Setup { delay: 12s }, Setup { delay: 11s }]
-  ending = with Counter = Street.new(setups), Kitchens = StandIns {} {
-    order_lunch(taco_and_two_wraps(), Timing { cutoff: 20s, patience: 30s })
-  }
-
+  ending = order_from(setups, taco_and_two_wraps(), patient)
   expect ending.book.orders.map(order => order.restaurant) == [samples.stall]
 }
 
-// Takes this long over each move, so that the first plan is slow, as it is for a large office.
-data SlowStart { ms: Size }
-
-SlowStart is Progress {
-  fn heard(self, _restaurant: RestaurantId, _request: Request, _answer: Answer) {}
-  fn moved(self, _move: dispatcher.Move) { Sim.delay(@ms) }
-}
-
+// A stall over each move makes the first plan slow, as it is for a large office.
 test "a first plan that takes until after the cutoff isn't ordered"
-    with Kitchens = WatchedKitchens {}, Progress = SlowStart { ms: 21_000 } {
+    with Kitchens = WatchedKitchens {}, Progress = Listener(move_stall: 21s) {
   Kitchens.open(Map())
   ending = order_lunch(lunch_for([(20, [curry, taco])]), usual)
   expect Kitchens.hold never called and Kitchens.confirm never called
   expect ending.stopped.people.size == 1
 }
 
-test "a slow first plan doesn't put off the last call" with Progress = SlowStart { ms: 14_000 } {
-  sim.set_max_delay(0ms)
+test "a slow first plan doesn't put off the last call" with Progress = Listener(move_stall: 14s) {
   setups = [Setup {}, Setup { behavior: :silent }, Setup { delay: 1s }]
   lunch = lunch_for([(20, [curry, taco]), (20, [wrap]), (20, [wrap])])
-  ending = with Counter = Street.new(setups), Kitchens = StandIns {} {
-    order_lunch(lunch, Timing { cutoff: 20s, patience: 30s })
-  }
-
-  expect fed_count(ending) == 1
+  expect fed_count(order_from(setups, lunch, patient)) == 1
 }
 
 test "an order that the cutoff interrupts is found to have been confirmed" {
@@ -273,55 +265,25 @@ test "a kitchen that goes quiet leaves its order pending, and its people where t
   expect time == 23s
 }
 
-// Holds up every task for a while after each answer, as a long replan or a paused terminal would.
-data SlowAnswers { ms: Size }
-
-SlowAnswers is Progress {
-  fn heard(self, _restaurant: RestaurantId, _request: Request, _answer: Answer) { Sim.delay(@ms) }
-  fn moved(self, _move: dispatcher.Move) {}
-}
-
-// Notes which answers were missed, and holds up every task after each answer, for these times in
-// turn.
-shared type BusyListener { stalls: List<Duration>, answers: List<(RestaurantId, Answer)> = [] }
-
-BusyListener is Progress {
-  fn heard(edit self, restaurant: RestaurantId, _request: Request, answer: Answer) {
-    Sim.delay(@stalls[@answers.size % @stalls.size].ms())
-    @answers.push((restaurant, answer))
-  }
-
-  fn moved(self, _move: dispatcher.Move) {}
-}
-
 test "however long the worker is held up, just those kitchens that are too slow miss answers" (
   sketch: Sketch,
   scarce: [(MealNumber, Digit); 3],
   delays: [Digit; 3],
   stalls: [Digit; 4],
-) with Progress = BusyListener { stalls: stalls.map(stall => 400ms * stall) } {
-  sim.set_max_delay(0ms)
+) with Progress = Listener(answer_stalls: stalls.map(stall => 400ms * stall)) {
   setups = delays.map(delay => Setup { delay: 150ms * delay, stock: samples.portions_of(scarce) })
-  with Counter = Street.new(setups), Kitchens = StandIns {} {
-    _ = order_lunch(sketch.lunch(), Timing { cutoff: 1h, patience: 1s })
-  }
-
-  for (restaurant, answer) in Progress.answers {
-    expect (answer is :silence) == (setups[Int(restaurant)].delay > 1s)
+  _ = order_from(setups, sketch.lunch(), Timing { cutoff: 1h, patience: 1s })
+  for note in Progress.notes {
+    expect (note.answer is :silence) == (setups[Int(note.restaurant)].delay > 1s)
   }
 }
 
 test "a last call that comes while the worker is held up still gets a held cart confirmed"
-    with Progress = SlowAnswers { ms: 1000 } {
-  sim.set_max_delay(0ms)
-
+    with Progress = Listener(answer_stalls: [1s]) {
   // Bo and Cy's cart is held when Stall sends Ann to Deli too, about the time of the last call.
   lunch = lunch_for([(20, [taco, wrap]), (20, [wrap]), (20, [wrap])])
   stall = Setup { delay: each(9100ms, 9900ms, 10100ms), behavior: :closed }
-  ending = with Counter = Street.new([Setup {}, Setup {}, stall]), Kitchens = StandIns {} {
-    order_lunch(lunch, Timing { cutoff: 20s, patience: 30s })
-  }
-
+  ending = order_from([Setup {}, Setup {}, stall], lunch, patient)
   expect picks_with(ending, :confirmed)
     == [samples.cart_of(samples.deli, [(1, wrap), (2, wrap)]).picks]
 }
@@ -364,7 +326,7 @@ test "nothing is held or confirmed after a signal, whatever was holding up the w
   signal_time = Clock.monotonic() + delay
   Signals.after(delay, each(:int, :term, :hup))
   with Counter = Street.new(setups), Kitchens = TimedStandIns {} {
-    with Progress = SlowAnswers { ms: stall * 100 } {
+    with Progress = Listener(answer_stalls: [100ms * stall]) {
       _ = interrupt.watch(1h, stop => order_lunch(sketch.lunch(), usual, stop))
     }
   }
