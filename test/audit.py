@@ -363,37 +363,6 @@ def check_slow_first_plan():
     assert run.returncode == 0 and run.stdout.endswith("\nLunch is confirmed for 0 of 20000.\n")
 
 
-def check_signal_while_held_up():
-    """A signal that comes while the program can't run still stops the order that's next."""
-    def place(name, **more):
-        menu = [{"dish": "D0", "price": 1}]
-        return {"name": name, "minimum": 0, "delivery_fee": 0, "menu": menu, **more}
-
-    # R0's cart waits for R1 to decline. The moves which that sets off are more than a pipe holds.
-    file = {
-        "restaurants": [place("R0"), place("R1", behavior="closed", delay_ms=100)],
-        "people": [
-            {"name": f"P{n:0200}", "limit": 1, "choices": [["R1" if n else "R0", "D0"]]}
-            for n in range(6000)
-        ],
-    }
-
-    pipes = dict.fromkeys(["stdin", "stdout", "stderr"], subprocess.PIPE)
-    with subprocess.Popen(command(60_000), text=True, **pipes) as run:
-        run.stdin.write(json.dumps(file))
-        run.stdin.close()
-        while "declines" not in next(run.stderr):
-            pass
-        run.send_signal(signal.SIGINT)
-        time.sleep(0.2)
-        with ThreadPoolExecutor() as pool:
-            pool.submit(run.stderr.read)
-            report = run.stdout.read()
-
-    assert run.returncode == -signal.SIGINT
-    assert report.endswith("\nLunch is confirmed for 0 of 6000.\n"), report[-40:]
-
-
 if __name__ == "__main__":
     # A program that fed nobody would pass the audit, so most people have to eat too.
     seen = on_many_days(unhurried, range(60))
@@ -427,4 +396,3 @@ if __name__ == "__main__":
     assert all(seen[reason] for reason in reasons.ALL), seen
     assert seen["added"] and seen["additions_in_doubt"], seen
     check_slow_first_plan()
-    check_signal_while_held_up()

@@ -7,16 +7,9 @@ import re
 import resource
 import subprocess
 
+from days import meals, person, place
+
 PEOPLE = 1000
-
-
-def place(name, minimum, fee, prices):
-    menu = [{"dish": f"D{at}", "price": price} for at, price in enumerate(prices)]
-    return {"name": name, "minimum": minimum, "delivery_fee": fee, "menu": menu}
-
-
-def meals(restaurant):
-    return [[restaurant["name"], item["dish"]] for item in restaurant["menu"]]
 
 
 def cpu_seconds():
@@ -37,9 +30,8 @@ def order(file, *options):
 
 
 def check_minimum_out_of_reach():
-    grill, deli = place("Grill", 50_000, 5, [8, 9, 10, 11, 12]), place("Deli", 0, 0, [10])
-    choices = meals(grill) + meals(deli)
-    people = [{"name": f"P{n}", "limit": 15, "choices": choices} for n in range(PEOPLE)]
+    grill, deli = place("Grill", [8, 9, 10, 11, 12], minimum=50_000, fee=5), place("Deli", [10])
+    people = [person(f"P{n}", 15, meals(grill, deli)) for n in range(PEOPLE)]
     report, seconds = order({"restaurants": [grill, deli], "people": people})
     assert report.endswith("\nLunch is confirmed for 1000 of 1000.\n"), report[-40:]
     assert report.startswith("Confirmed: Deli\n") and "Grill" not in report
@@ -52,7 +44,7 @@ def awkward_place(rng, name):
     most = max(prices) * PEOPLE
     minimum = rng.choice([0, most / 2, sum(prices) / len(prices) * PEOPLE, most, most + 0.01, 5 * most])
     fee = rng.choice([0, 5, 500, 2 * PEOPLE, 6 * PEOPLE, 20 * PEOPLE])
-    restaurant = place(name, round(minimum, 2), fee, sorted(prices, reverse=rng.random() < 0.3))
+    restaurant = place(name, sorted(prices, reverse=rng.random() < 0.3), round(minimum, 2), fee)
     if rng.random() < 0.3:
         for item in restaurant["menu"]:
             item["stock"] = rng.randint(0, 2 * PEOPLE // len(prices))
@@ -62,20 +54,20 @@ def awkward_place(rng, name):
 def awkward_day(rng):
     """Returns a day, and how many of its people list Deli's dish, which they can always have."""
     places = [awkward_place(rng, f"R{n}") for n in range(rng.choice([1, 1, 2, 4]))]
-    deli = place("Deli", 0, 0, [7])
+    deli = place("Deli", [7])
     limit = rng.choice([lambda: 15, lambda: rng.randint(700, 2000) / 100])
     is_shuffled, keenness, deli_odds = rng.random() < 0.5, rng.choice([0.5, 1]), rng.choice([0.5, 1])
 
     people = []
     for n in range(PEOPLE):
-        choices = [meal for other in places for meal in meals(other) if rng.random() < keenness]
+        choices = [meal for meal in meals(*places) if rng.random() < keenness]
         if is_shuffled:
             rng.shuffle(choices)
         if rng.random() < deli_odds:
             choices += meals(deli)
-        people.append({"name": f"P{n}", "limit": limit(), "choices": choices})
+        people.append(person(f"P{n}", limit(), choices))
 
-    certain = sum(meals(deli)[0] in person["choices"] for person in people)
+    certain = sum(meals(deli)[0] in entry["choices"] for entry in people)
     return {"restaurants": [*places, deli], "people": people}, certain
 
 
@@ -89,12 +81,12 @@ def check_awkward_day(seed):
 def check_awkward_additions(seed):
     """Half of the people come late, to orders whose fees and stock may leave no room for them."""
     file, certain = awkward_day(random.Random(seed))
-    sushi = {**place("Sushi", 0, 0, [7]), "behavior": "backs_out"}
+    sushi = place("Sushi", [7], behavior="backs_out")
     for restaurant in file["restaurants"]:
         restaurant["takes_additions"] = True
         restaurant["minimum"] = round(restaurant["minimum"] / 4, 2)
-    for person in file["people"][::2]:
-        person["choices"] = meals(sushi) + person["choices"]
+    for entry in file["people"][::2]:
+        entry["choices"] = meals(sushi) + entry["choices"]
 
     file["restaurants"].append(sushi)
     report, seconds = order(file)
@@ -104,16 +96,9 @@ def check_awkward_additions(seed):
 
 def check_many_additions():
     """Kitchens back out one after another, and each sends a few more people to the same order."""
-    deli = {**place("Deli", 0, 999.99, [7]), "takes_additions": True}
-    places = [{**place(f"R{n}", 0, 0, [7]), "behavior": "backs_out"} for n in range(50)]
-    people = [
-        {
-            "name": f"P{n}",
-            "limit": 12,
-            "choices": [meals(other)[0] for other in places[: n % 51 * (n % 2)]] + meals(deli),
-        }
-        for n in range(PEOPLE)
-    ]
+    deli = place("Deli", [7], fee=999.99, takes_additions=True)
+    places = [place(f"R{n}", [7], behavior="backs_out") for n in range(50)]
+    people = [person(f"P{n}", 12, meals(*places[: n % 51 * (n % 2)], deli)) for n in range(PEOPLE)]
     report, seconds = order({"restaurants": [deli, *places], "people": people})
     assert report.endswith("\nLunch is confirmed for 1000 of 1000.\n"), report[-40:]
     assert report.count("Confirmed: ") == 1 and re.search(r"Total +7000.00 +999.99 ", report)
@@ -123,15 +108,12 @@ def check_many_additions():
 def check_many_restaurants():
     """Each kitchen that runs short sets off another plan."""
     rng = random.Random(0)
-    places = [place(f"R{n}", rng.randint(0, 50), 5, [8, 10, 12]) for n in range(200)]
+    places = [place(f"R{n}", [8, 10, 12], minimum=rng.randint(0, 50), fee=5) for n in range(200)]
     for restaurant in places:
         rng.choice(restaurant["menu"])["stock"] = 1
 
-    deli, menu = place("Deli", 0, 0, [7]), [meal for other in places for meal in meals(other)]
-    people = [
-        {"name": f"P{n}", "limit": 13, "choices": rng.sample(menu, 5) + meals(deli)}
-        for n in range(PEOPLE)
-    ]
+    deli, menu = place("Deli", [7]), meals(*places)
+    people = [person(f"P{n}", 13, rng.sample(menu, 5) + meals(deli)) for n in range(PEOPLE)]
     report, seconds = order({"restaurants": [*places, deli], "people": people})
     assert report.endswith("\nLunch is confirmed for 1000 of 1000.\n"), report[-40:]
     assert seconds < 3, seconds
@@ -146,12 +128,12 @@ def day_with_long_lists(seed):
         return {"dish": f"D{number}", "price": price, **({"stock": rng.randint(0, 40)} if number % 2 else {})}
 
     places = [
-        {**place(f"R{n}", 500, 600, []), "delay_ms": 10 * n, "menu": [dish(d) for d in range(10)]}
+        place(f"R{n}", [], minimum=500, fee=600, delay_ms=10 * n, menu=[dish(d) for d in range(10)])
         for n in range(10)
     ]
-    deli, menu = place("Deli", 0, 0, [7]), [meal for other in places for meal in meals(other)]
+    deli, menu = place("Deli", [7]), meals(*places)
     people = [
-        {"name": f"P{n}", "limit": rng.randint(900, 1900) / 100, "choices": rng.sample(menu, 40) + meals(deli)}
+        person(f"P{n}", rng.randint(900, 1900) / 100, rng.sample(menu, 40) + meals(deli))
         for n in range(PEOPLE)
     ]
     return {"restaurants": [*places, deli], "people": people}

@@ -2,7 +2,8 @@
 """Runs the built program on days that take far too long to plan in full, with the default cutoff."""
 import random
 
-from big_days import PEOPLE, day_with_long_lists, meals, order, place
+from big_days import PEOPLE, day_with_long_lists, order
+from days import meals, person, place
 
 
 def check_long_lists(seed):
@@ -20,19 +21,19 @@ def drawn_day(rng, longest_list):
     places = []
     for n in range(count):
         prices = [rng.randint(700, 1600) / 100 for _ in range(dishes)]
-        places.append({**place(f"R{n}", minimum, round(fee, 2), prices), "delay_ms": rng.randint(0, 100)})
+        places.append(place(f"R{n}", prices, minimum, round(fee, 2), delay_ms=rng.randint(0, 100)))
         for item in places[-1]["menu"]:
             if rng.random() < scarcity:
                 item["stock"] = rng.randint(0, most)
 
-    deli, menu = place("Deli", 0, 0, [7]), [meal for other in places for meal in meals(other)]
+    deli, menu = place("Deli", [7]), meals(*places)
     size, deli_odds = min(len(menu), longest_list // rng.choice([4, 2, 1])), rng.choice([0.5, 1])
     people = [
-        {
-            "name": f"P{n}",
-            "limit": rng.randint(900, 1900) / 100,
-            "choices": rng.sample(menu, size) + (meals(deli) if rng.random() < deli_odds else []),
-        }
+        person(
+            f"P{n}",
+            rng.randint(900, 1900) / 100,
+            rng.sample(menu, size) + (meals(deli) if rng.random() < deli_odds else []),
+        )
         for n in range(PEOPLE)
     ]
     return {"restaurants": [*places, deli], "people": people}

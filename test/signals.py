@@ -7,48 +7,34 @@ import time
 from concurrent.futures import ThreadPoolExecutor
 from signal import SIG_DFL, SIGHUP, SIGINT, SIGTERM, signal
 
+from days import meals, person, place
+
 SIGNALS = [SIGINT, SIGTERM, SIGHUP]
 
 # Three times the patience, plus ten seconds.
 TIME_LIMIT = 11.5
 
-
-def place(name, minimum=0, dishes="A", **more):
-    menu = [{"dish": dish, "price": 1} for dish in dishes]
-    return {"name": name, "minimum": minimum, "delivery_fee": 0, "menu": menu, **more}
-
-
-def person(name, *choices):
-    return {"name": name, "limit": 1, "choices": choices}
-
+DELI = place("Deli", [1])
+STALL = place("Stall", [1], behavior="goes_quiet")
+SHUT = place("Shut", [1], behavior="closed", delay_ms=100)
+GRILL = place("Grill", [1] * 5, minimum=1_000_000)
+ANN = person("Ann", 1, meals(DELI))
 
 # Ann's order is confirmed at once, and Bo's stays in doubt.
-QUIET_DAY = {
-    "restaurants": [place("Deli"), place("Stall", behavior="goes_quiet")],
-    "people": [person("Ann", ["Deli", "A"]), person("Bo", ["Stall", "A"])],
-}
+QUIET_DAY = {"restaurants": [DELI, STALL], "people": [ANN, person("Bo", 1, meals(STALL))]}
 QUIET_SUMMARY = "\nLunch is confirmed for 1 of 2, and in doubt for 1.\n"
 
 
 def crowded_day(crowd):
     """Ann's cart waits for Shut to decline, which moves the whole crowd."""
-    return {
-        "restaurants": [
-            place("Deli"),
-            place("Shut", behavior="closed", delay_ms=100),
-            place("Grill", minimum=1_000_000, dishes="ABCDE"),
-        ],
-        "people": [person("Ann", ["Deli", "A"]), *crowd],
-    }
+    return {"restaurants": [DELI, SHUT, GRILL], "people": [ANN, *crowd]}
 
 
 # Its moves, and its report, are more than a pipe holds.
-WORDY_DAY = crowded_day(person(f"P{n:0200}", ["Shut", "A"]) for n in range(6000))
+WORDY_DAY = crowded_day(person(f"P{n:0200}", 1, meals(SHUT)) for n in range(6000))
 
 # Its second plan takes minutes.
-HUGE_DAY = crowded_day(
-    person(f"P{n}", ["Shut", "A"], *[["Grill", dish] for dish in "ABCDE"]) for n in range(200_000)
-)
+HUGE_DAY = crowded_day(person(f"P{n}", 1, meals(SHUT, GRILL)) for n in range(200_000))
 
 
 def start(day, until, cutoff="5m", ignoring=None):
@@ -91,18 +77,22 @@ def while_waiting(first):
     assert run.stderr.read().count("s Stopping: waiting up to 1.5s") == 1
 
 
-def while_held_up(first):
-    """The program can't act on any of these signals until its commentary is read."""
+def while_held_up(first, seconds_of_pressing=1):
+    """The program can't act on a signal until its commentary is read, but it still orders nothing."""
     run = start(WORDY_DAY, until="declines")
     run.send_signal(first)
-    time.sleep(0.1)
-    assert not keep_pressing(run, 1)
+    time.sleep(0.2)
+    assert not keep_pressing(run, seconds_of_pressing)
     with ThreadPoolExecutor() as pool:
         pool.submit(run.stderr.read)
         report = run.stdout.read()
 
     assert run.wait() == -first, run.returncode
     assert report.endswith("\nLunch is confirmed for 0 of 6001.\n"), report[-40:]
+
+
+def just_once_while_held_up(first):
+    while_held_up(first, seconds_of_pressing=0)
 
 
 def while_stuck(first, day, until):
@@ -147,7 +137,7 @@ if __name__ == "__main__":
         (trial, kind)
         for trial in [while_waiting, while_held_up, while_nobody_reads, while_ignored]
         for kind in SIGNALS
-    ] + [(while_planning, SIGINT)]
+    ] + [(just_once_while_held_up, SIGINT), (while_planning, SIGINT)]
 
     with ThreadPoolExecutor(len(trials)) as pool:
         results = [pool.submit(trial, kind) for trial, kind in trials]
