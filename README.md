@@ -237,7 +237,7 @@ Only tested:
 - Latecomers are added where the file allows it and nowhere else, wait for an unanswered order, and
   make a second order once an addition is declined.
 - A day of 1,000 people is planned in time, even if they list restaurants that they can't order
-  from. test/big_days.py and test/heavy_days.py time such days, and slow/every_seed.py many more.
+  from. test/fast_to_plan.py and test/slow_to_plan.py time such days, and slow/every_seed.py many more.
 - The planner's shortcuts move the same people up their lists as a plain, slow search does.
 - The book agrees with what the kitchens are cooking, and no two kitchens cook for the same person,
   under simulated lost, late and reordered calls.

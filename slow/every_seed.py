@@ -7,7 +7,7 @@ from pathlib import Path
 
 sys.dont_write_bytecode = True
 sys.path.insert(0, str(Path(__file__).parent.parent / "test"))
-from heavy_days import check_drawn_day, check_long_lists
+from slow_to_plan import check_drawn_day, check_long_lists
 
 if __name__ == "__main__":
     with ProcessPoolExecutor(3) as pool:

@@ -33,7 +33,8 @@ def crowded_day(crowd):
 # Its moves, and its report, are more than a pipe holds.
 WORDY_DAY = crowded_day(person(f"P{n:0200}", 1, meals(SHUT)) for n in range(6000))
 
-# Its second plan takes minutes.
+# Its second plan takes minutes, and has to outlast TIME_LIMIT. If planning gets faster than that,
+# make this day harder.
 HUGE_DAY = crowded_day(person(f"P{n}", 1, meals(SHUT, GRILL)) for n in range(200_000))
 
 
@@ -103,7 +104,9 @@ def while_stuck(first, day, until):
     run.send_signal(first)
     time.sleep(0.1)
     expect_end(run, TIME_LIMIT + 3)
-    assert time.monotonic() - began > TIME_LIMIT - 0.1
+    assert time.monotonic() - began > TIME_LIMIT - 0.1, (
+        "it ended early: either a signal cut it short, or it's now too fast to get stuck on this day"
+    )
     assert run.returncode == -first, run.returncode
     return run
 
@@ -114,7 +117,11 @@ def while_nobody_reads(first):
 
 def while_planning(first):
     run = while_stuck(first, HUGE_DAY, until="Deli holds")
-    assert run.stderr.read().count("s Stopping: ") == 1
+    log = run.stderr.read()
+
+    # An answer is only logged once the plan that it sets off has been made.
+    assert "Shut declines" not in log, "HUGE_DAY is now planned within the time limit: make it harder"
+    assert log.count("s Stopping: ") == 1
 
 
 def while_ignored(kind):

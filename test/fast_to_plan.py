@@ -1,32 +1,13 @@
 #!/usr/bin/env python3
-"""Runs the built program on days for 1,000 people, which have to be planned in time."""
-import json
-import os
+"""Awkward days for 1,000 people that still have to be planned in a few seconds of processor time.
+
+slow_to_plan.py has the days that can't be.
+"""
 import random
 import re
-import resource
-import subprocess
 
 from days import meals, person, place
-
-PEOPLE = 1000
-
-
-def cpu_seconds():
-    usage = resource.getrusage(resource.RUSAGE_CHILDREN)
-    return usage.ru_utime + usage.ru_stime
-
-
-def order(file, *options):
-    """Returns the report and the processor time, which a busy machine doesn't add to."""
-    before = cpu_seconds()
-    command = [os.environ["PROGRAM"], "-", *options]
-    run = subprocess.run(command, input=json.dumps(file), capture_output=True, text=True, timeout=60)
-    assert run.returncode == 0, run.stderr[-2000:]
-
-    # Every kitchen on these days answers in time, however long the program takes to look.
-    assert "didn't answer" not in run.stderr, re.findall(".*didn't answer.*", run.stderr)
-    return run.stdout, cpu_seconds() - before
+from timed import PEOPLE, order
 
 
 def check_minimum_out_of_reach():
@@ -119,31 +100,6 @@ def check_many_restaurants():
     assert seconds < 3, seconds
 
 
-def day_with_long_lists(seed):
-    """High fees make every move matter to the cart that it leaves. Anyone can have Deli's dish."""
-    rng = random.Random(seed)
-
-    def dish(number):
-        price = rng.randint(700, 1600) / 100
-        return {"dish": f"D{number}", "price": price, **({"stock": rng.randint(0, 40)} if number % 2 else {})}
-
-    places = [
-        place(f"R{n}", [], minimum=500, fee=600, delay_ms=10 * n, menu=[dish(d) for d in range(10)])
-        for n in range(10)
-    ]
-    deli, menu = place("Deli", [7]), meals(*places)
-    people = [
-        person(f"P{n}", rng.randint(900, 1900) / 100, rng.sample(menu, 40) + meals(deli))
-        for n in range(PEOPLE)
-    ]
-    return {"restaurants": [*places, deli], "people": people}
-
-
-def check_plans_longer_than_patience(seed):
-    report, _ = order(day_with_long_lists(seed), "--cutoff", "5m", "--patience", "250ms")
-    assert report.endswith("\nLunch is confirmed for 1000 of 1000.\n"), report[-40:]
-
-
 if __name__ == "__main__":
     check_minimum_out_of_reach()
     check_many_restaurants()
@@ -152,5 +108,3 @@ if __name__ == "__main__":
     check_many_additions()
     for seed in range(30):
         check_awkward_additions(seed)
-    for seed in [20, 24]:
-        check_plans_longer_than_patience(seed)

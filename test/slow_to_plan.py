@@ -1,14 +1,43 @@
 #!/usr/bin/env python3
-"""Runs the built program on days that take far too long to plan in full, with the default cutoff."""
+"""Heavy days for 1,000 people, whose full search takes far longer than the default cutoff.
+
+People still have to eat, by way of a plainer plan. fast_to_plan.py has the lighter days.
+"""
 import random
 
-from big_days import PEOPLE, day_with_long_lists, order
 from days import meals, person, place
+from timed import PEOPLE, order
+
+
+def day_with_long_lists(seed):
+    """High fees make every move matter to the cart that it leaves. Anyone can have Deli's dish."""
+    rng = random.Random(seed)
+
+    def dish(number):
+        price = rng.randint(700, 1600) / 100
+        return {"dish": f"D{number}", "price": price, **({"stock": rng.randint(0, 40)} if number % 2 else {})}
+
+    places = [
+        place(f"R{n}", [], minimum=500, fee=600, delay_ms=10 * n, menu=[dish(d) for d in range(10)])
+        for n in range(10)
+    ]
+    deli, menu = place("Deli", [7]), meals(*places)
+    people = [
+        person(f"P{n}", rng.randint(900, 1900) / 100, rng.sample(menu, 40) + meals(deli))
+        for n in range(PEOPLE)
+    ]
+    return {"restaurants": [*places, deli], "people": people}
 
 
 def check_long_lists(seed):
     report, _ = order(day_with_long_lists(seed))
     assert report.endswith("\nLunch is confirmed for 1000 of 1000.\n"), (seed, report[-40:])
+
+
+def check_plans_longer_than_patience(seed):
+    """This cutoff allows a full search, which mustn't make any kitchen seem to miss an answer."""
+    report, _ = order(day_with_long_lists(seed), "--cutoff", "5m", "--patience", "250ms")
+    assert report.endswith("\nLunch is confirmed for 1000 of 1000.\n"), report[-40:]
 
 
 def drawn_day(rng, longest_list):
@@ -51,3 +80,6 @@ if __name__ == "__main__":
         check_long_lists(seed)
     for seed in range(10):
         check_drawn_day(seed, longest_list=40)
+
+    for seed in [20, 24]:
+        check_plans_longer_than_patience(seed)
