@@ -13,9 +13,9 @@
 8. Nobody is told to find more people when there were enough, by README.md's rule, and their own
    limit was in the way.
 9. Pressing Ctrl-C again while the program is stopping never costs the report.
-10. A day of up to 1,000 people is planned in time, unless hundreds of kitchens run short or decline,
-    or dozens do and people list a hundred meals or so. With that exception, a restaurant that people
-    can't order from doesn't hold up their lunch elsewhere.
+10. A day of up to 1,000 people is planned in time, and a restaurant that people can't order from
+    doesn't hold up their lunch elsewhere. The exception is a day on which hundreds of kitchens run
+    short or decline, or dozens if people list a hundred meals or so.
 11. Adding to an order, or trying to, never raises the bill of anyone already in it, changes their
     meal, or puts their lunch in doubt.
 12. Tipping never changes who gets which meal, or anyone's share of the fee.
@@ -28,51 +28,46 @@
     missed an answer, so it's never dropped as silent.
 
 ## Other rules
-- Each order has one flat fee, split evenly. Prices include tax, but no tip.
-- A minimum counts the food alone, without the fee or the tips.
-- A tip is a percent of the person's own meal, rounded by itself to the nearest cent, with half a
-  cent going up. It's cut to what's left of their limit after the meal and the share of the fee that
-  their row shows. Nobody makes up the difference, and the report doesn't remark on it.
-- When an addition lowers someone's share of the fee, a tip that was cut grows by up to as much.
-- A fee's odd cents go to the first people in the file who have room for one. Beyond that cent,
-  nobody covers for someone who can't afford their share.
+These are the ones that neither SPEC.md nor README.md gives.
+
+### Fees
+- An order's fee is split evenly, and its odd cents go to the first people in the file who have room
+  for one. After an addition, a newcomer may therefore take one over from someone who ordered earlier.
+  Beyond that cent, nobody covers for someone who can't afford their share.
+- A tip is cut to fit beside the share of the fee that its row shows, so it can grow when an addition
+  lowers that share. Nobody makes up a cut tip, and the report doesn't remark on it.
+
+### Who moves
 - When a cart can't bear its fee, the person with the least room leaves first. When it's below its
   minimum, those who have another choice leave first.
-- Nobody gives up a choice that works to rescue another cart, even if that would feed more people.
-- People move back up their lists when there's room, unless the cart that they'd leave needs them, or
-  the day is so heavy that it gets README.md's plainer plan.
-- People who are still without a meal are then seated together wherever some mix of their choices
-  makes a cart fit. That starts from their priciest dishes, and they move up from there. Groups who
-  could all pay an odd cent are seated first, and then those in which some couldn't.
-- A group of that second kind can be missed if more than 8 people without a meal could afford a dish
-  there, and one of those dishes is scarce. Only one choice of who's spared the odd cent is then
-  tried for each size of share: those who would lose the most by a cheaper dish.
+- People move back up their lists when there's room, unless the cart that they'd leave needs them.
+  But nobody gives up a choice that works to rescue another cart, even if that would feed more people.
+- Those without a meal who are seated together start from their priciest dishes, and move up from
+  there. Groups who could all pay an odd cent are seated first. Where README.md says that a group can
+  be missed, those who are spared the odd cent are the ones who would lose the most by a cheaper dish,
+  and no other choice is tried for that size of share.
+- Nobody leaves a confirmed order.
+
+### Kitchens and time
 - The time until the cutoff starts once the file has been read, so planning uses some of it.
-- For the first half of the time, nothing is confirmed until every cart is held. Then comes the last
-  call. From then on, a held cart or addition is confirmed at once, just as it was held, unless
-  someone in it is already in another order. Those who came to it meanwhile are latecomers.
-- Nobody leaves a confirmed order. People who come to that restaurant later are added to it if it
-  takes additions. Otherwise they make a second order, with its own minimum and fee.
-- An addition's odd cents go by the file's order too, so a newcomer may take one over from someone
-  who ordered earlier.
 - An addition that awaits confirmation is waited for as an order is, and its people count toward the
   share that those who wait would pay.
-- A kitchen that declines anything but an addition, or misses three answers in a row, gets no more
-  carts or additions.
+- Once a kitchen is dropped, it's asked to release any unanswered order, again and again until time
+  runs out. Those people only move on once it agrees, so they may go hungry.
+- After the cutoff, up to three times the patience is spent releasing what's open. An order that was
+  sent in time may turn out then to have been confirmed.
 - A stand-in's driver is timed from when the kitchen first confirms the order, and not from when that
   answer arrives. Additions don't restart the clock. One that's held when the driver leaves is
   declined, and one that was confirmed stays confirmed.
-- An unanswered order is then asked to be released, again and again until time runs out. Its people
-  only move on once the kitchen agrees. If it never does, the order is reported as in doubt, and
-  they aren't moved: they may go hungry, but they never pay for two lunches.
-- After the cutoff, up to three times the patience is spent releasing what's open. An order that was
-  sent in time may turn out then to have been confirmed.
 - The program ends by the first signal that it got, unless a SIGTERM followed.
+
+### Reasons for going without
 - The cutoff stopped a cart if it was still planned then, or if it was an order that the kitchen
   released afterward. An order that ends confirmed or in doubt wasn't stopped.
-- A reason for going without judges the meal against one cart from its restaurant: the one that was
-  still planned at the end, or else the last that was ordered, even if it was then released. That
-  takes in the whole order, with its additions that are confirmed, in doubt or stopped by the cutoff,
-  but not one that was declined.
+- A meal is judged against the cart from its restaurant that was still planned at the end, or else the
+  last that was ordered, even if it was then released. Additions count if they're confirmed, in doubt
+  or stopped by the cutoff, but not if they were declined.
+
+### The file
 - Names match whatever their case. A repeated name or choice, an unknown dish or an unknown field
   refuses the whole file. Amounts are whole cents, from 0 to a billion.

@@ -62,8 +62,9 @@ Name the day's file, or `-` to read it from standard input. There are three opti
 - `--tip` is the percent that each person tips, as a whole number from 0, the default, to 100.
 
 The report goes to standard output. The kitchens' answers and people's moves go to standard error as
-they happen. A kitchen is dropped if it declines an order or misses three answers in a row. If it
-never says whether it took an order, the report marks that order IN DOUBT.
+they happen. A kitchen gets no more carts, and is said to be dropped, once it declines anything but an
+addition or misses three answers in a row. If it never says whether it took an order, the report marks
+that order IN DOUBT, and its people aren't moved.
 
 The program exits with 0 when every order's fate is known, even if some people go without. It exits
 with 1 if an order or an addition to one is in doubt, 2 for a bad file or option, and 3 if the report
