@@ -67,7 +67,6 @@ fn Draft.seat_everyone(edit self, lunch: Lunch, unbooked: [PersonId], kept: Kept
   claim is_sound(self, lunch, unbooked)
   claim @carts.items.size == old @carts.items.size
 
-  // The prover can find the invariants of this file's loops for itself, but only by a long search.
   for person in unbooked {
     invariant is_sound(self, lunch, unbooked)
 
@@ -78,8 +77,6 @@ fn Draft.seat_everyone(edit self, lunch: Lunch, unbooked: [PersonId], kept: Kept
   }
 
   for person in unbooked {
-    invariant is_sound(self, lunch, unbooked)
-
     if @meals[person] is none { @seat(lunch, person, @next_choice(lunch, person)) }
   }
 }
@@ -93,11 +90,7 @@ fn Draft.move_people_down(edit self, lunch: Lunch, unbooked: [PersonId]) {
   while @next_departure(lunch) is some(departure) {
     invariant is_sound(self, lunch, unbooked)
 
-    for pick in departure.picks {
-      invariant is_sound(self, lunch, unbooked)
-
-      @seat(lunch, pick.person, @next_choice(lunch, pick.person))
-    }
+    for pick in departure.picks { @seat(lunch, pick.person, @next_choice(lunch, pick.person)) }
   }
 }
 
@@ -291,8 +284,6 @@ fn Draft.move_people_up(
   fans = fans_among(lunch, unbooked)
   var has_moved = false
   for restaurant: RestaurantId, _ in lunch.restaurants {
-    invariant is_sound(self, lunch, unbooked) and are_fit(@carts.items, lunch)
-
     if @improved_at(lunch, unbooked, restaurant, fans[restaurant], edit effort) is some(better) {
       self = better
       has_moved = true
@@ -377,8 +368,6 @@ fn Draft.seat_hungry(edit self, lunch: Lunch, unbooked: [PersonId], shares: Shar
 
   hungry_fans = fans_among(lunch, @hungry_among(unbooked))
   for restaurant: RestaurantId, _ in lunch.restaurants {
-    invariant identical(self, old self)
-
     wishes = hungry_fans[restaurant].flat_map(person => @wishes(lunch, person, restaurant))
     picks = joiners.find(lunch, @carts[restaurant], wishes, @portions, shares)
     if @with_granted(lunch, unbooked, restaurant, picks) is some(better) {
