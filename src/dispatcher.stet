@@ -274,6 +274,12 @@ pub fn Dispatcher.hear(edit self, restaurant: RestaurantId, answer: Answer) {
       @end_ticket(restaurant, :void)
       @discard_plan()
       for meal, left in portions { @stock[meal] = left + @book.portions_booked(meal) }
+
+      // Without this step, the claim on stock needs a long search.
+      prove every meal, left in portions {
+        @stock.get(meal) is some(total) and total == left + book.portions_in(@book.orders, meal)
+      }
+
       @replan()
     }
     :declined => {
